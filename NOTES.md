@@ -1,0 +1,24 @@
+# Notes
+
+## Open questions for the owner
+SPEC.md leaves these open. Each has the answer that the program takes today.
+
+- **Is demand that can't be met lost, or does it wait?** It's lost. Filling it from a later delivery
+  would let that delivery cover demand dated before it arrives.
+- **When does an overdue delivery arrive?** Nobody knows, so it covers no demand and takes no shelf
+  space, and the report points it out. If it does turn up, it comes on top of the new order. To have
+  it counted, give it a new date.
+- **How far ahead does an order look?** To the day before the next order could arrive, which is the
+  item's lead time plus the days between orders. Later shortages are the next order's business.
+- **What if the shelf and the supplier's minimum conflict?** The shelf wins. Nothing is ordered, and
+  the shortage is reported.
+
+## Rules that must always hold
+1. Every suggested quantity is a whole number of packs, and is either zero or at least the
+   supplier's minimum.
+2. A delivery never covers demand dated before it arrives.
+3. A shortage that no permitted order can prevent is always reported.
+4. A suggested order never overfills the shelf, or crowds out a delivery that's on its way.
+5. We never run short when a permitted order would have helped, and never buy more than that takes.
+6. Every order that changes is explained, and the reasons add up to the change.
+7. The forecast and the old suggestion are the old module's own.
