@@ -1,0 +1,28 @@
+// These call the real Python module. test/legacy.py has the tests of its own rules.
+import ./examples { on_day }
+import ./units { max_units }
+
+test "the forecast comes from Python" {
+  sales = Map<PythonDate, Units>.of_pairs([(on_day(-5), 10), (on_day(-12), 30), (on_day(-7), 4)])
+  expect OldModule.forecast(sales, on_day(0), 8) == [1, 0, 10, 0, 0, 0, 0, 1]
+}
+
+test "the largest sales give a forecast that's in range" {
+  var sales = Map<PythonDate, Units>()
+  for offset in -28..0 { sales[on_day(offset)] = max_units }
+  expect OldModule.forecast(sales, on_day(0), 2) == [max_units, max_units]
+}
+
+test "the old formula counts every outstanding delivery" {
+  expect OldModule.suggest_order([5, 5, 5], 4, [3, 6]) == 2
+  expect OldModule.suggest_order([5, 5, 5], 4, [100]) == 0
+}
+
+test "Python takes the first and last dates that the port allows" {
+  first = Date { year: 1, month: 1, day: 1 }
+  last = Date { year: 9999, month: 12, day: 31 }
+  sales = Map<PythonDate, Units>.of_pairs([(first, 4), (last, 4)])
+  expect OldModule.forecast(sales, first, 2) == [0, 0]
+  expect OldModule.forecast(sales, last, 2) == [0, 0]
+  expect PythonDate.of(Date { year: 0, month: 12, day: 31 }) is none
+}
