@@ -1,0 +1,95 @@
+// Follows one item's stock from day to day. Day 0 is today. Deliveries come in the morning, and
+// demand that the shelf can't meet on its own day is lost.
+import ./units { Units }
+
+// What's expected on one day: the deliveries that are due, and then the demand.
+pub data Day { due: Units, demand: Units }
+
+// What's expected of an item. A new order would come on the day `lead_days`.
+pub data Outlook { on_hand: Units, days: List<Day>, lead_days: Size }
+
+// How a day goes: the stock after the morning's deliveries, and the demand that it can't meet.
+pub data Outcome { stock: Int, shortage: Units }
+
+pub spec fn arriving_on(outlook: Outlook, ordered: Int, day: Int) -> Int {
+  if not 0 <= day < outlook.days.size { return 0 }
+  outlook.days[day].due + if day == outlook.lead_days { ordered } else { 0 }
+}
+
+// The stock that's left from the night before `day`, if `ordered` units are ordered today.
+pub spec fn left_before(outlook: Outlook, ordered: Int, day: Int) -> Int {
+  claim result >= 0
+
+  if not 0 < day <= outlook.days.size { return outlook.on_hand }
+  stock = left_before(outlook, ordered, day - 1) + arriving_on(outlook, ordered, day - 1)
+  max(stock - outlook.days[day - 1].demand, 0)
+}
+
+pub spec fn stock_on(outlook: Outlook, ordered: Int, day: Int) -> Int {
+  left_before(outlook, ordered, day) + arriving_on(outlook, ordered, day)
+}
+
+pub spec fn shortage_on(outlook: Outlook, ordered: Int, day: Int) -> Int {
+  if not 0 <= day < outlook.days.size { return 0 }
+  max(outlook.days[day].demand - stock_on(outlook, ordered, day), 0)
+}
+
+// Returns how each day goes if `ordered` units are ordered today.
+pub fn project(outlook: Outlook, ordered: Units) -> List<Outcome> {
+  claim result.size == outlook.days.size
+  claim every day, outcome in result {
+    outcome.stock == stock_on(outlook, ordered, day)
+      and outcome.shortage == shortage_on(outlook, ordered, day)
+  }
+
+  var outcomes = List<Outcome>(), left: Int = outlook.on_hand
+  for day, expected in outlook.days {
+    invariant left == left_before(outlook, ordered, day) and outcomes.size == day
+    invariant every past, outcome in outcomes {
+      outcome.stock == stock_on(outlook, ordered, past)
+        and outcome.shortage == shortage_on(outlook, ordered, past)
+    }
+
+    stock = left + expected.due + if day == outlook.lead_days { ordered } else { 0 }
+    outcomes.push(Outcome { stock, shortage: max(expected.demand - stock, 0) })
+    left = max(stock - expected.demand, 0)
+  }
+
+  outcomes
+}
+
+// A delivery never covers demand dated before it arrives: whatever is due or ordered for after a
+// day, that day's shortage is the same.
+pub proof fn later_deliveries_cover_nothing(
+  one: Outlook,
+  one_order: Units,
+  other: Outlook,
+  other_order: Units,
+  day: Size,
+) {
+  require day < one.days.size and day < other.days.size and one.on_hand == other.on_hand
+  require every past in 0..=day {
+    one.days[past].demand == other.days[past].demand
+      and arriving_on(one, one_order, past) == arriving_on(other, other_order, past)
+  }
+
+  claim stock_on(one, one_order, day) == stock_on(other, other_order, day)
+  claim shortage_on(one, one_order, day) == shortage_on(other, other_order, day)
+
+  if day > 0 {
+    later_deliveries_cover_nothing(one, one_order, other, other_order, day - 1)
+  }
+}
+
+// Nor is anything sold that wasn't there: the demand that's met in the first `days` days, and the
+// stock that's left, come to just what was on hand or arrived in them.
+pub proof fn only_what_arrived_is_sold(outlook: Outlook, ordered: Units, days: Size) {
+  require days <= outlook.days.size
+
+  claim range_list(0, days)
+        .sum(day => outlook.days[day].demand - shortage_on(outlook, ordered, day))
+      + left_before(outlook, ordered, days)
+    == outlook.on_hand + range_list(0, days).sum(day => arriving_on(outlook, ordered, day))
+
+  if days > 0 { only_what_arrived_is_sold(outlook, ordered, days - 1) }
+}
