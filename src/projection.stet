@@ -5,8 +5,11 @@ import ./units { Units }
 // What's expected on one day: the deliveries that are due, and then the demand.
 pub data Day { due: Units, demand: Units }
 
-// What's expected of an item. A new order would come on the day `lead_days`.
-pub data Outlook { on_hand: Units, days: List<Day>, lead_days: Size }
+// What's expected of an item. A new order would come on the day `lead_days`, and has to last until
+// the next one could come, on the day `planned_days`. Any days from then on are there because a
+// delivery is due that will need shelf space.
+pub data Outlook { on_hand: Units, days: List<Day>, lead_days: Size, planned_days: Size }
+  where lead_days < planned_days <= days.size
 
 // How a day goes: the stock after the morning's deliveries, and the demand that it can't meet.
 pub data Outcome { stock: Int, shortage: Units }

@@ -1,0 +1,149 @@
+// Chooses how much of an item to order.
+part proofs/ordering
+
+import ./projection { Outcome, Outlook, left_before, project, shortage_on, stock_on }
+import ./units { Units, max_units }
+
+pub type PackSize = Int where 1 <= it <= max_units
+
+// What limits an order. All three are counted in units.
+pub data Terms { pack_size: PackSize, minimum: Units, shelf_space: Units }
+
+// The quantity to order, and the figures that led to it.
+pub data Choice {
+  needed: Int,  // what would be short from the order's arrival to the end of the plan
+  wanted: Int,  // the least that the supplier sells which covers that
+  room: Units,  // the most that the shelf can take
+  quantity: Units,
+}
+
+pub spec fn supplier_accepts(terms: Terms, ordered: Int) -> Bool {
+  ordered % terms.pack_size == 0 and (ordered == 0 or ordered >= terms.minimum)
+}
+
+// A shelf may be overfull without the order, and then the order mustn't add to it.
+pub spec fn fits_on(outlook: Outlook, terms: Terms, ordered: Int, day: Int) -> Bool {
+  stock_on(outlook, ordered, day) <= max(terms.shelf_space, stock_on(outlook, 0, day))
+}
+
+pub spec fn is_permitted(outlook: Outlook, terms: Terms, ordered: Int) -> Bool {
+  supplier_accepts(terms, ordered)
+    and every day in 0..outlook.days.size { fits_on(outlook, terms, ordered, day) }
+}
+
+// Returns the smallest permitted order that leaves the least shortage in the planned days.
+pub fn choose(outlook: Outlook, terms: Terms) -> Choice {
+  claim result.quantity % terms.pack_size == 0
+  claim result.quantity == 0 or result.quantity >= terms.minimum
+  claim is_permitted(outlook, terms, result.quantity)
+
+  // No permitted order does better on any day, so a shortage that's left can't be prevented.
+  claim every other: Units {
+    if is_permitted(outlook, terms, other) { is_no_worse(outlook, result.quantity, other) }
+  }
+
+  // Nothing is bought in vain: each smaller order that's permitted does worse on some day.
+  claim every other: Units {
+    if other < result.quantity and is_permitted(outlook, terms, other) {
+      not is_no_worse(outlook, other, result.quantity)
+    }
+  }
+
+  unaided = project(outlook, 0)
+  needed = units_needed(outlook, unaided)
+  room = shelf_room(outlook, terms, unaided)
+  wanted = least_sold(terms, needed)
+  quantity = if wanted <= room { wanted } else { most_sold(terms, room) }
+
+  prove every other: Units {
+    if other <= quantity or needed <= quantity { is_no_worse(outlook, quantity, other) }
+  } by {
+    enough_is_no_worse(outlook, quantity, other)
+  }
+
+  prove every other: Units {
+    if other < quantity and other < needed { not is_no_worse(outlook, other, quantity) }
+  } by {
+    too_little_is_worse(outlook, other, quantity, outlook.planned_days)
+  }
+
+  Choice { needed, wanted, room, quantity }
+}
+
+// Whether ordering `one` leaves no more shortage than ordering `other`, on each planned day.
+pub spec fn is_no_worse(outlook: Outlook, one: Int, other: Int) -> Bool {
+  every day in 0..outlook.planned_days {
+    shortage_on(outlook, one, day) <= shortage_on(outlook, other, day)
+  }
+}
+
+fn units_needed(outlook: Outlook, unaided: [Outcome]) -> Int {
+  proved require is_unaided(outlook, unaided)
+  claim result == usable_before(outlook, outlook.planned_days)
+
+  var needed = 0
+  for day in outlook.lead_days..outlook.planned_days {
+    invariant needed == usable_before(outlook, day)
+
+    needed += unaided[day].shortage
+  }
+
+  needed
+}
+
+// On each day from its arrival, the shelf has to hold what's left of an order. That's all of it
+// but what has been sold on days that would otherwise have been short.
+fn shelf_room(outlook: Outlook, terms: Terms, unaided: [Outcome]) -> Units {
+  proved require is_unaided(outlook, unaided)
+  claim every ordered: Units {
+    (ordered <= result)
+      == every day in 0..outlook.days.size { fits_on(outlook, terms, ordered, day) }
+  }
+
+  var room: Units = terms.shelf_space, sold = 0
+  spec var tightest: Int = outlook.lead_days
+  for day in outlook.lead_days..outlook.days.size {
+    invariant sold == usable_before(outlook, day)
+    invariant every past in outlook.lead_days..day { room <= room_on(outlook, terms, past) }
+    invariant outlook.lead_days <= tightest < outlook.days.size
+    invariant room >= room_on(outlook, terms, tightest)
+
+    room_today = sold + max(terms.shelf_space - unaided[day].stock, 0)
+    if room_today < room {
+      room = room_today
+      spec tightest = day
+    }
+
+    sold += unaided[day].shortage
+  }
+
+  prove every ordered: Units {
+    (ordered <= room) == every day in 0..outlook.days.size { fits_on(outlook, terms, ordered, day) }
+  } by {
+    fits_up_to_room(outlook, terms, ordered, room, tightest)
+  }
+
+  room
+}
+
+// Returns the smallest order that the supplier accepts and that has at least `needed` units.
+fn least_sold(terms: Terms, needed: Int) -> Int {
+  require needed >= 0
+  claim result >= needed and supplier_accepts(terms, result)
+  claim every other: Int {
+    if needed <= other < result { not supplier_accepts(terms, other) }
+  }
+
+  if needed == 0 { 0 } else { max(needed, terms.minimum).round_up(terms.pack_size) }
+}
+
+// Returns the largest order that the supplier accepts and that has at most `room` units.
+fn most_sold(terms: Terms, room: Units) -> Units {
+  claim result <= room and supplier_accepts(terms, result)
+  claim every other: Int {
+    if result < other <= room { not supplier_accepts(terms, other) }
+  }
+
+  whole_packs = room - room % terms.pack_size
+  if whole_packs >= terms.minimum { whole_packs } else { 0 }
+}

@@ -1,0 +1,89 @@
+// Why one projection with no order is enough to tell what any order would do.
+part of ordering
+
+spec fn is_unaided(outlook: Outlook, outcomes: [Outcome]) -> Bool {
+  outcomes.size == outlook.days.size and every day, outcome in outcomes {
+    outcome.stock == stock_on(outlook, 0, day) and outcome.shortage == shortage_on(outlook, 0, day)
+  }
+}
+
+// How much of an order could be put to use before `day`: the shortage since its arrival.
+spec fn usable_before(outlook: Outlook, day: Int) -> Int {
+  claim result >= 0
+
+  if day <= outlook.lead_days { return 0 }
+  usable_before(outlook, day - 1) + shortage_on(outlook, 0, day - 1)
+}
+
+// The largest order that fits on `day`, which is the day of its arrival or a later one.
+spec fn room_on(outlook: Outlook, terms: Terms, day: Int) -> Int {
+  usable_before(outlook, day) + max(terms.shelf_space - stock_on(outlook, 0, day), 0)
+}
+
+// From its arrival, an order adds to the stock whatever part of it hasn't been used.
+proof fn unused_part_is_added(outlook: Outlook, ordered: Units, day: Int) {
+  require 0 <= day < outlook.days.size
+  claim stock_on(outlook, ordered, day)
+    == stock_on(outlook, 0, day)
+      + if day < outlook.lead_days { 0 } else { max(ordered - usable_before(outlook, day), 0) }
+
+  if day > 0 { unused_part_is_added(outlook, ordered, day - 1) }
+}
+
+proof fn usable_grows(outlook: Outlook, day: Int, later: Int) {
+  require day <= later
+  claim usable_before(outlook, day) <= usable_before(outlook, later)
+  decreases later - day
+
+  if day < later { usable_grows(outlook, day, later - 1) }
+}
+
+proof fn fits_up_to_room(outlook: Outlook, terms: Terms, ordered: Units, room: Int, tightest: Int) {
+  require outlook.lead_days <= tightest < outlook.days.size
+  require room >= room_on(outlook, terms, tightest)
+  require every day in outlook.lead_days..outlook.days.size { room <= room_on(outlook, terms, day) }
+  claim (ordered <= room)
+    == every day in 0..outlook.days.size { fits_on(outlook, terms, ordered, day) }
+
+  unused_part_is_added(outlook, ordered, tightest)
+  prove if ordered > room { not fits_on(outlook, terms, ordered, tightest) }
+  prove every day in 0..outlook.days.size {
+    if ordered <= room { fits_on(outlook, terms, ordered, day) }
+  } by {
+    unused_part_is_added(outlook, ordered, day)
+  }
+}
+
+proof fn enough_is_no_worse(outlook: Outlook, ordered: Units, other: Units) {
+  claim if other <= ordered or usable_before(outlook, outlook.planned_days) <= ordered {
+    is_no_worse(outlook, ordered, other)
+  }
+
+  if other <= ordered or usable_before(outlook, outlook.planned_days) <= ordered {
+    prove every day in 0..outlook.planned_days {
+      shortage_on(outlook, ordered, day) <= shortage_on(outlook, other, day)
+    } by {
+      unused_part_is_added(outlook, ordered, day)
+      unused_part_is_added(outlook, other, day)
+      usable_grows(outlook, day + 1, outlook.planned_days)
+    }
+  }
+}
+
+// The smaller order does worse on the day that it runs out.
+proof fn too_little_is_worse(outlook: Outlook, smaller: Units, larger: Units, days: Int) {
+  require 0 <= days <= outlook.planned_days
+  claim if smaller < larger and smaller < usable_before(outlook, days) {
+    not is_no_worse(outlook, smaller, larger)
+  }
+
+  if days > 0 {
+    too_little_is_worse(outlook, smaller, larger, days - 1)
+    unused_part_is_added(outlook, smaller, days - 1)
+    unused_part_is_added(outlook, larger, days - 1)
+    prove if smaller < larger
+        and usable_before(outlook, days - 1) <= smaller < usable_before(outlook, days) {
+      shortage_on(outlook, smaller, days - 1) > shortage_on(outlook, larger, days - 1)
+    }
+  }
+}
