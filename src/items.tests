@@ -1,0 +1,76 @@
+import ./examples { on_day }
+
+const header = "sku,on_hand,lead_days,pack_size,minimum,shelf_space\n"
+
+fn only_tape() -> Items { read_items("{header}tape,1,2,3,4,5\n") }
+
+test "columns are found by name, in a file as a spreadsheet saves it" {
+  items = read_items(
+    "\u{feff}Shelf_Space,note,minimum,pack_size,lead_days,on_hand, SKU\r\n5,\"a, b\",4,3,2,1, tape\r\n"
+  )
+  terms = Terms { pack_size: 3, minimum: 4, shelf_space: 5 }
+  expect items.values() == [Item { sku: "tape", on_hand: 1, lead_days: 2, terms }]
+}
+
+test "rows for one date are added up, in any order" {
+  var items = only_tape()
+  add_sales(edit items, "sku,date,sold\ntape,2027-01-05,2\ntape,2027-01-01,7\ntape,2027-01-05,3")
+  add_deliveries(edit items, "sku,due,quantity\ntape,2027-01-09,6\ntape,2027-01-09,4")
+  expect items["tape"].sales == Map.of_pairs([(on_day(-1), 5), (on_day(-5), 7)])
+  expect items["tape"].deliveries == Map.of_pairs([(on_day(3), 10)])
+}
+
+test "a delivery of nothing isn't outstanding" {
+  var items = only_tape()
+  add_deliveries(edit items, "sku,due,quantity\ntape,2027-01-01,0")
+  expect items["tape"].deliveries.is_empty()
+}
+
+test "a cell that's out of range is refused" {
+  (row, column) = each(
+    (",1,2,3,4,5", "sku"),
+    ("tape,-1,2,3,4,5", "on_hand"),
+    ("tape,1,-2,3,4,5", "lead_days"),
+    ("tape,1,2,0,4,5", "pack_size"),
+    ("tape,1,2,3,,5", "minimum"),
+    ("tape,1,2,3,4,1000000000001", "shelf_space"),
+  )
+  _ = read_items("{header}{row}") catch csv.RecordError(e) {
+    expect e.line == 2 and e.column == column
+    return
+  }
+
+  panic("the row was accepted")
+}
+
+test "a sale needs a date that Python has" {
+  var items = only_tape()
+  date = each("2027-02-30", "0000-01-01", "5/1/27")
+  expect add_sales(edit items, "sku,date,sold\ntape,{date},1") fails csv.RecordError { line: 2, .. }
+}
+
+test "an item is listed once, and only listed items are sold or delivered" {
+  var items = only_tape()
+  expect read_items("{header}tape,1,2,3,4,5\ntape,1,2,3,4,5") fails BadRow.repeated_item(3, "tape")
+  expect add_sales(edit items, "sku,date,sold\nTape,2027-01-01,1") fails BadRow.unknown_item(
+    2,
+    "Tape",
+  )
+  expect add_deliveries(
+    edit items,
+    "sku,due,quantity\nglue,2027-01-09,1",
+  ) fails BadRow.unknown_item(2, "glue")
+}
+
+test "a day's total has to be in range too" {
+  var items = only_tape()
+  rows = "tape,2027-01-01,1000000000000\ntape,2027-01-01,1"
+  expect add_sales(edit items, "sku,date,sold\n{rows}") fails BadRow.too_many_units(3)
+  expect add_deliveries(edit items, "sku,due,quantity\n{rows}") fails BadRow.too_many_units(3)
+}
+
+test "an empty file, or the wrong one, is refused" {
+  var items = only_tape()
+  expect add_sales(edit items, "") fails BadRow.missing_column("sku")
+  expect add_sales(edit items, "sku,due,quantity\n") fails BadRow.missing_column("date")
+}
