@@ -1,8 +1,24 @@
 // Helpers that several modules' tests share.
 import time { Date }
+import ./items { Item }
+import ./ordering { Terms }
+import ./units { Units }
 
 // Returns the date that's `offset` days after the tests' today, which is Wednesday 2027-01-06.
 pub fn on_day(offset: Int) -> Date {
   today = Date { year: 2027, month: 1, day: 6 }
   today.plus_days(offset) else panic("the tests stay inside the calendar")
+}
+
+// Returns an item that sells five a day and takes two days to come. Each delivery is a day and a
+// quantity.
+pub fn steady_item(
+  on_hand: Units,
+  deliveries: [(Int, Units)] = [],
+  terms: Terms = Terms { pack_size: 1, minimum: 0, shelf_space: 100 },
+) -> Item {
+  var item = Item { sku: "tape", on_hand, lead_days: 2, terms }
+  for day in -28..0 { item.sales[on_day(day)] = 5 }
+  for (day, quantity) in deliveries { item.deliveries[on_day(day)] = quantity }
+  item
 }

@@ -1,0 +1,150 @@
+// Works out one item's order on the calendar, from the old module's forecast.
+import time { Date, days_between }
+import ./items { Item }
+import ./old_module { OldModule, PythonDate }
+import ./ordering { Choice, choose, is_permitted }
+import ./projection { Day, Outlook, project, shortage_on }
+import ./units { Units }
+
+// The days from today's order to the next one.
+pub type ReviewDays = Size where it >= 1
+
+pub data Shortage { date: Date, units: Units }
+
+pub data Advice {
+  outlook: Outlook,
+  old_quantity: Int,
+  choice: Choice,
+  shortages_without_order: List<Shortage>,
+  shortages_with_order: List<Shortage>,
+}
+
+pub data PastEndOfCalendar {}
+
+// Whether the outlook has the item's own figures, with each delivery on the day that it's due.
+spec fn describes(outlook: Outlook, item: Item, today: Date) -> Bool {
+  outlook.on_hand == item.on_hand
+    and outlook.lead_days == item.lead_days
+    and every date, _ in item.deliveries { days_between(today, date) < outlook.days.size }
+    and every day, expected in outlook.days {
+      today.plus_days(day) is some(date) and expected.due == (item.deliveries.get(date) else 0)
+    }
+}
+
+spec fn is_listed(shortages: [Shortage], today: Date, day: Int) -> Bool {
+  any shortage in shortages { days_between(today, shortage.date) == day }
+}
+
+// Whether these are the planned days that an order of `ordered` leaves short, in order.
+spec fn lists_shortages(
+  shortages: [Shortage],
+  outlook: Outlook,
+  ordered: Int,
+  today: Date,
+) -> Bool {
+  every day in 0..outlook.planned_days {
+    if shortage_on(outlook, ordered, day) > 0 { is_listed(shortages, today, day) }
+  }
+    and every shortage in shortages {
+      day = days_between(today, shortage.date)
+      0 <= day < outlook.planned_days and 0 < shortage.units == shortage_on(outlook, ordered, day)
+    }
+    and every at in 1..shortages.size {
+      days_between(today, shortages[at - 1].date) < days_between(today, shortages[at].date)
+    }
+}
+
+pub fn advise(item: Item, today: PythonDate, review_days: ReviewDays) -> Advice {
+  claim if succeeds {
+    describes(result.outlook, item, today)
+      and result.outlook.planned_days == item.lead_days + review_days
+      and is_permitted(result.outlook, item.terms, result.choice.quantity)
+      and result.choice == choose(result.outlook, item.terms)
+      and lists_shortages(result.shortages_without_order, result.outlook, 0, today)
+      and lists_shortages(
+        result.shortages_with_order, result.outlook, result.choice.quantity, today,
+      )
+  }
+
+  // A shortage that no permitted order can prevent is always reported.
+  claim if succeeds {
+    every day in 0..result.outlook.planned_days {
+      is_listed(result.shortages_with_order, today, day) or any ordered: Units {
+        is_permitted(result.outlook, item.terms, ordered)
+          and shortage_on(result.outlook, ordered, day) == 0
+      }
+    }
+  }
+
+  planned_days = item.lead_days + review_days
+  if today.plus_days(planned_days - 1) is none { fail PastEndOfCalendar {} }
+
+  demand = OldModule.forecast(item.sales, today, days_to_project(item, today, planned_days))
+  outstanding = item.deliveries.values()
+  old_quantity = OldModule.suggest_order(demand[..planned_days], item.on_hand, outstanding)
+
+  days = expected_days(item, today, demand)
+  outlook = Outlook { on_hand: item.on_hand, days, lead_days: item.lead_days, planned_days }
+  choice = choose(outlook, item.terms)
+  shortages_without_order = shortages(outlook, 0, today)
+  shortages_with_order = shortages(outlook, choice.quantity, today)
+  Advice { outlook, old_quantity, choice, shortages_without_order, shortages_with_order }
+}
+
+// The projection goes on to the last delivery, since the order has to leave room for it.
+fn days_to_project(item: Item, today: Date, planned_days: Size) -> Size {
+  claim result >= planned_days
+  claim every date, _ in item.deliveries { days_between(today, date) < result }
+
+  var days = planned_days
+  for date, _ in item.deliveries { days = max(days, days_between(today, date) + 1) }
+  days
+}
+
+// An overdue delivery falls on none of these days, so it counts for nothing.
+fn expected_days(item: Item, today: Date, demand: [Units]) -> List<Day> {
+  claim result.size == demand.size
+  claim every day, expected in result {
+    expected.demand == demand[day]
+      and today.plus_days(day) is some(date)
+      and expected.due == (item.deliveries.get(date) else 0)
+  }
+
+  List.filled_by(demand.size, day => Day {
+    due: item.deliveries.get(date_of(today, day)) else 0,
+    demand: demand[day],
+  })
+}
+
+fn shortages(outlook: Outlook, ordered: Units, today: Date) -> List<Shortage> {
+  claim lists_shortages(result, outlook, ordered, today)
+
+  outcomes = project(outlook, ordered)
+  var found = List<Shortage>()
+  for day in 0..outlook.planned_days {
+    invariant every past in 0..day {
+      if shortage_on(outlook, ordered, past) > 0 { is_listed(found, today, past) }
+    }
+
+    invariant every shortage in found {
+      past = days_between(today, shortage.date)
+      0 <= past < day and 0 < shortage.units == shortage_on(outlook, ordered, past)
+    }
+
+    invariant every at in 1..found.size {
+      days_between(today, found[at - 1].date) < days_between(today, found[at].date)
+    }
+
+    units = outcomes[day].shortage
+    if units > 0 { found.push(Shortage { date: date_of(today, day), units }) }
+  }
+
+  found
+}
+
+// Returns the date of one of an outlook's days.
+pub fn date_of(today: Date, day: Int) -> Date {
+  claim today.plus_days(day) == result and days_between(today, result) == day
+
+  today.plus_days(day) else panic("advise refuses a plan that runs past the end of the calendar")
+}

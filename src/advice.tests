@@ -1,0 +1,47 @@
+import ./examples { on_day, steady_item }
+import ./ordering { Terms }
+
+fn short(day: Int, units: Units) -> Shortage { Shortage { date: on_day(day), units } }
+
+// With two days' lead, this plans for days 0 to 5.
+fn advice_for(item: Item) -> Advice { advise(item, on_day(0), review_days: 4) }
+
+test "the two formulas agree when no date, pack or limit matters" {
+  advice = advice_for(steady_item(12, [(1, 6)]))
+  expect advice.old_quantity == 12 and advice.choice.quantity == 12
+  expect advice.shortages_without_order == [short(3, 2), short(4, 5), short(5, 5)]
+  expect advice.shortages_with_order == []
+}
+
+test "a late delivery hides a shortage from the old formula" {
+  advice = advice_for(steady_item(12, [(4, 50)]))
+  expect advice.old_quantity == 0 and advice.choice.quantity == 8
+  expect advice.shortages_without_order == [short(2, 3), short(3, 5)]
+}
+
+test "a delivery that's due today counts, and an overdue one doesn't" {
+  expect advice_for(steady_item(0, [(0, 30)])).shortages_without_order == []
+  overdue = advice_for(steady_item(0, [(-1, 30)]))
+  expect overdue.old_quantity == 0 and overdue.choice.quantity == 20
+  expect overdue.shortages_with_order == [short(0, 5), short(1, 5)]
+}
+
+test "a shelf that's too small leaves a shortage" {
+  advice = advice_for(steady_item(10, terms: Terms { pack_size: 6, minimum: 0, shelf_space: 17 }))
+  expect advice.choice.quantity == 12
+  expect advice.shortages_with_order == [short(4, 3), short(5, 5)]
+}
+
+test "a delivery after the plan takes shelf space, but days after the plan aren't reported" {
+  terms = Terms { pack_size: 50, minimum: 0, shelf_space: 100 }
+  expect advice_for(steady_item(25, [(12, 100)], terms)).choice.quantity == 0
+  advice = advice_for(steady_item(25, [(40, 100)], terms))
+  expect advice.choice.quantity == 50 and advice.shortages_with_order == []
+  expect advice.old_quantity == 0
+}
+
+test "a plan may end on the calendar's last day, and no later" {
+  today = Date { year: 9999, month: 12, day: 26 }
+  expect advise(steady_item(0), today, 4).choice.quantity == 0
+  expect advise(steady_item(0), today, each(5, 1 << 56)) fails PastEndOfCalendar {}
+}
