@@ -7,7 +7,7 @@ import ./projection { Day, Outlook, project, shortage_on }
 import ./units { Units }
 
 // The days from today's order to the next one.
-pub type ReviewDays = Size where it >= 1
+pub type ReviewDays = Int where it >= 1
 
 pub data Shortage { date: Date, units: Units }
 
@@ -76,7 +76,7 @@ pub fn advise(item: Item, today: PythonDate, review_days: ReviewDays) -> Advice 
     }
   }
 
-  planned_days = item.lead_days + review_days
+  planned_days = item.lead_days.checked_add(review_days) else fail PastEndOfCalendar {}
   if today.plus_days(planned_days - 1) is none { fail PastEndOfCalendar {} }
 
   demand = OldModule.forecast(item.sales, today, days_to_project(item, today, planned_days))

@@ -43,5 +43,5 @@ test "a delivery after the plan takes shelf space, but days after the plan aren'
 test "a plan may end on the calendar's last day, and no later" {
   today = Date { year: 9999, month: 12, day: 26 }
   expect advise(steady_item(0), today, 4).choice.quantity == 0
-  expect advise(steady_item(0), today, each(5, 1 << 56)) fails PastEndOfCalendar {}
+  expect advise(steady_item(0), today, each(5, 1 << 56, Int.max_value())) fails PastEndOfCalendar {}
 }

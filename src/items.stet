@@ -46,9 +46,9 @@ pub BadRow is Shown {
   fn text(self) -> LogLine {
     match self {
       :missing_column(name) => "the header has no column named {name}"
-      :repeated_item(line, sku) => "line {line}: {sku} is listed twice"
-      :unknown_item(line, sku) => "line {line}: {sku} isn't in the items file"
-      :too_many_units(line) => "line {line}: that day's total is over a trillion units"
+      :repeated_item(line, sku) => "{sku} is listed twice, on line {line}"
+      :unknown_item(line, sku) => "{sku} isn't in the items file, on line {line}"
+      :too_many_units(line) => "a day's total is over a trillion units, on line {line}"
     }
   }
 }

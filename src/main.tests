@@ -1,0 +1,78 @@
+// These run the real main, and the real Python module, on a simulated machine.
+import time
+import server/scenarios { CommandResult, run_command, write_file }
+
+const sample_items: [u8] = embed "../sample/items.csv"
+const sample_sales: [u8] = embed "../sample/sales.csv"
+const sample_deliveries: [u8] = embed "../sample/deliveries.csv"
+const sample_report: [u8] = embed "../sample/report.txt"
+
+const items_header = "sku,on_hand,lead_days,pack_size,minimum,shelf_space\n"
+const command = "items sales deliveries --today 2027-01-06"
+
+fn with_sample(scene: fn()) {
+  files = [("items", sample_items), ("sales", sample_sales), ("deliveries", sample_deliveries)]
+  scenarios.run(main, autostart: false, files: files, scene)
+}
+
+fn refusal(message: Str) -> CommandResult {
+  CommandResult { exit_code: 1, stderr: "reorder: {message}\n" }
+}
+
+test "the sample's report" with scenarios {
+  with_sample(() => {
+    expect run_command(command) == CommandResult { stdout: sample_report.utf8_lossy() }
+  })
+}
+
+test "today is the local date unless it's given" with scenarios {
+  with_sample(() => {
+    date = time.date(Clock.now() + 14h)
+    expect run_command("TZ=LINT-14 items sales deliveries").stdout
+      .starts_with("Orders for {date}\n")
+    expect run_command("TZ=Nowhere items sales deliveries").stderr.contains("pass --today")
+  })
+}
+
+test "a bad file is named, with its line, and nothing is printed" with scenarios {
+  (file, text, problem) = each(
+    ("items", "{items_header}tape,1,2,0,4,5", "pack_size: must be 1 to 1000000000000"),
+    ("sales", "sku,date,sold\nglue,2027-01-01,1", `"glue" isn't in the items file`),
+    ("sales", "sku,date,sold\ntape,0000-01-01,1", "date: can't be in the year 0"),
+    ("deliveries", "sku,due,quantity\ntape,2027-01-09,1.5", "quantity: must be a whole number"),
+  )
+  with_sample(() => {
+    write_file(file, text)
+    expect run_command(command) == refusal("{file}: {problem}, on line 2")
+  })
+}
+
+test "a missing file is named" with scenarios {
+  with_sample(() => {
+    expect run_command("items gone deliveries --today 2027-01-06")
+      == refusal(`"gone": no such file or folder`)
+  })
+}
+
+test "a plan has to end inside the calendar" with scenarios {
+  with_sample(() => {
+    expect run_command("{command} --review-days 3000000")
+      == refusal(`"tape": the plan would run past 9999-12-31`)
+  })
+}
+
+test "a bad option exits with 2" with scenarios {
+  options = each("--review-days 0", "--today 2027-02-30", "--today 0000-01-01")
+  with_sample(() => {
+    expect run_command("items sales deliveries {options}").exit_code == 2
+  })
+}
+
+test "an item's name can't forge a line of the report" with scenarios {
+  with_sample(() => {
+    write_file("items", "{items_header}\"a\nb\u{1b}\",0,2,1,0,9")
+    write_file("sales", "sku,date,sold\n\"a\nb\u{1b}\",2026-12-30,4")
+    write_file("deliveries", "sku,due,quantity")
+    expect run_command(command).stdout.count("\na\u{fffd}b\u{fffd}") == 2
+  })
+}
