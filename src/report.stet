@@ -3,6 +3,7 @@ import printf
 import time { Date }
 import unicode { Align }
 import ./advice { Advice, Shortage, date_of }
+import ./explanation { Reason, explain, late_deliveries }
 import ./items { Item }
 
 table Column  | heading: Str  | align: Align {
@@ -25,7 +26,9 @@ pub fn Report.new(today: Date) -> Report {
 pub fn Report.add(edit self, item: Item, advice: Advice) {
   @rows.push(Column.all.map(column => cell(column, item, advice, @today)))
 
-  lines = shortage_lines(item, advice, @today) + overdue_lines(item, @today)
+  lines = change_lines(item, advice, @today)
+    + shortage_lines(item, advice, @today)
+    + overdue_lines(item, @today)
   if lines.is_empty() { return }
   @notes.add("\n{printf.replace_control_chars(item.sku)}\n")
   for line in lines { @notes.add("  {line}\n") }
@@ -54,13 +57,41 @@ fn first_date(shortages: [Shortage]) -> Text {
   if shortages.first() is some(first) { "{first.date}" } else { "-" }
 }
 
+fn change_lines(item: Item, advice: Advice, today: Date) -> List<Text> {
+  steps = explain(item, advice)
+  if steps.is_empty() { return [] }
+
+  var lines: List<Text> = ["Changed from {advice.old_quantity} to {advice.choice.quantity}:"]
+  for step in steps {
+    change = if step.change > 0 { "+{step.change}" } else { "{step.change}" }
+    lines.push("{change.pad_start(6)} {describe_reason(step.reason, item, advice, today)}")
+  }
+
+  lines
+}
+
+fn describe_reason(reason: Reason, item: Item, advice: Advice, today: Date) -> Text {
+  match reason {
+    :late_deliveries => {
+      late = late_deliveries(item, advice, today).map(due => "{item.deliveries[due]} due on {due}")
+      "for demand that comes before these deliveries: {late.join(", ")}"
+    }
+    :before_arrival => "for demand that comes before this order could arrive"
+    :minimum => "to reach the supplier's minimum of {item.terms.minimum}"
+    :whole_packs => "to make whole packs of {item.terms.pack_size}"
+    :shelf_space => "to fit the shelf, which has room for {advice.choice.room}"
+    :nothing_fits =>
+      "since the shelf has room for {advice.choice.room}, less than the supplier will sell"
+  }
+}
+
 fn shortage_lines(item: Item, advice: Advice, today: Date) -> List<Text> {
   shortages = advice.shortages_with_order
   arrival = date_of(today, item.lead_days)
   split = shortages.count(shortage => shortage.date < arrival)
   causes = [
     (shortages[..split], "No order can arrive before {arrival}."),
-    (shortages[split..], "No larger order that the supplier accepts fits the shelf."),
+    (shortages[split..], "The shelf has no room for a larger order."),
   ]
 
   causes.filter_map(((days, cause)) => "SHORT by {try describe_shortages(days)}. {cause}")
