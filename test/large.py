@@ -1,0 +1,52 @@
+#!/usr/bin/env python3
+"""Runs the built program on a large stockroom, and on the largest numbers that it takes."""
+import os
+import subprocess
+from datetime import date, timedelta
+from pathlib import Path
+
+TRILLION = 10**12
+
+
+def table_rows(today, items, sales, deliveries):
+    for name, header, rows in [
+        ("items", "sku,on_hand,lead_days,pack_size,minimum,shelf_space", items),
+        ("sales", "sku,date,sold", sales),
+        ("deliveries", "sku,due,quantity", deliveries),
+    ]:
+        Path(name).write_text("\n".join([header, *rows]))
+    command = [os.environ["PROGRAM"], "items", "sales", "deliveries", "--today", str(today)]
+    report = subprocess.run(command, check=True, stdout=subprocess.PIPE, text=True).stdout
+    return [line.split() for line in report.split("\n\n")[1].splitlines()[1:]]
+
+
+def many_items():
+    today = date(2027, 1, 6)
+    skus = [f"item{n}" for n in range(10_000)]
+    dates = [str(today - timedelta(days)) for days in range(1, 101)]
+    rows = table_rows(
+        today,
+        [f"{sku},20,3,10,0,100" for sku in skus],
+        [f"{sku},{day},5" for day in dates for sku in skus],
+        [f"{sku},2027-01-14,50" for sku in skus],
+    )
+    assert rows == [[sku, "2027-01-15", "50", "0", "20", "2", "2027-01-10", "-"] for sku in skus]
+
+
+def largest_numbers():
+    """A trillion units a day, with a plan that ends on the calendar's last day."""
+    today = date(1, 1, 29)
+    days = (date.max - today).days + 1
+    rows = table_rows(
+        today,
+        [f"x,{TRILLION},{days - 7},{TRILLION},{TRILLION},{TRILLION}"],
+        [f"x,{today - timedelta(back)},{TRILLION}" for back in range(1, 29)],
+        [f"x,{date.max},{TRILLION}"],
+    )
+    demand = days * TRILLION
+    quantities = [str(n) for n in [demand, demand - 2 * TRILLION, TRILLION, 1]]
+    assert rows == [["x", "9999-12-31", *quantities, "0001-01-30", "0001-01-30"]], rows
+
+
+many_items()
+largest_numbers()
