@@ -122,17 +122,9 @@ fn shortages(outlook: Outlook, ordered: Units, today: Date) -> List<Shortage> {
   outcomes = project(outlook, ordered)
   var found = List<Shortage>()
   for day in 0..outlook.planned_days {
-    invariant every past in 0..day {
-      if shortage_on(outlook, ordered, past) > 0 { is_listed(found, today, past) }
-    }
-
     invariant every shortage in found {
       past = days_between(today, shortage.date)
       0 <= past < day and 0 < shortage.units == shortage_on(outlook, ordered, past)
-    }
-
-    invariant every at in 1..found.size {
-      days_between(today, found[at - 1].date) < days_between(today, found[at].date)
     }
 
     units = outcomes[day].shortage

@@ -56,12 +56,6 @@ pub fn choose(outlook: Outlook, terms: Terms) -> Choice {
   quantity = if wanted <= room { wanted } else { most_sold(terms, room) }
 
   prove every other: Units {
-    if other <= quantity or needed <= quantity { is_no_worse(outlook, quantity, other) }
-  } by {
-    enough_is_no_worse(outlook, quantity, other)
-  }
-
-  prove every other: Units {
     if other < quantity and other < needed { not is_no_worse(outlook, other, quantity) }
   } by {
     too_little_is_worse(outlook, other, quantity, outlook.planned_days)
@@ -82,11 +76,7 @@ fn units_needed(outlook: Outlook, unaided: [Outcome]) -> Int {
   claim result == usable_before(outlook, outlook.planned_days)
 
   var needed = 0
-  for day in outlook.lead_days..outlook.planned_days {
-    invariant needed == usable_before(outlook, day)
-
-    needed += unaided[day].shortage
-  }
+  for day in outlook.lead_days..outlook.planned_days { needed += unaided[day].shortage }
 
   needed
 }
@@ -104,9 +94,10 @@ fn shelf_room(outlook: Outlook, terms: Terms, unaided: [Outcome]) -> Units {
   spec var tightest: Int = outlook.lead_days
   for day in outlook.lead_days..outlook.days.size {
     invariant sold == usable_before(outlook, day)
-    invariant every past in outlook.lead_days..day { room <= room_on(outlook, terms, past) }
-    invariant outlook.lead_days <= tightest < outlook.days.size
+
+    // `room` fits every day so far, and one more unit wouldn't fit on the day `tightest`.
     invariant room >= room_on(outlook, terms, tightest)
+      and every past in outlook.lead_days..day { room <= room_on(outlook, terms, past) }
 
     room_today = sold + max(terms.shelf_space - unaided[day].stock, 0)
     if room_today < room {

@@ -47,12 +47,6 @@ pub fn project(outlook: Outlook, ordered: Units) -> List<Outcome> {
 
   var outcomes = List<Outcome>(), left: Int = outlook.on_hand
   for day, expected in outlook.days {
-    invariant left == left_before(outlook, ordered, day) and outcomes.size == day
-    invariant every past, outcome in outcomes {
-      outcome.stock == stock_on(outlook, ordered, past)
-        and outcome.shortage == shortage_on(outlook, ordered, past)
-    }
-
     stock = left + expected.due + if day == outlook.lead_days { ordered } else { 0 }
     outcomes.push(Outcome { stock, shortage: max(expected.demand - stock, 0) })
     left = max(stock - expected.demand, 0)

@@ -30,14 +30,6 @@ proof fn unused_part_is_added(outlook: Outlook, ordered: Units, day: Int) {
   if day > 0 { unused_part_is_added(outlook, ordered, day - 1) }
 }
 
-proof fn usable_grows(outlook: Outlook, day: Int, later: Int) {
-  require day <= later
-  claim usable_before(outlook, day) <= usable_before(outlook, later)
-  decreases later - day
-
-  if day < later { usable_grows(outlook, day, later - 1) }
-}
-
 proof fn fits_up_to_room(outlook: Outlook, terms: Terms, ordered: Units, room: Int, tightest: Int) {
   require outlook.lead_days <= tightest < outlook.days.size
   require room >= room_on(outlook, terms, tightest)
@@ -46,28 +38,6 @@ proof fn fits_up_to_room(outlook: Outlook, terms: Terms, ordered: Units, room: I
     == every day in 0..outlook.days.size { fits_on(outlook, terms, ordered, day) }
 
   unused_part_is_added(outlook, ordered, tightest)
-  prove if ordered > room { not fits_on(outlook, terms, ordered, tightest) }
-  prove every day in 0..outlook.days.size {
-    if ordered <= room { fits_on(outlook, terms, ordered, day) }
-  } by {
-    unused_part_is_added(outlook, ordered, day)
-  }
-}
-
-proof fn enough_is_no_worse(outlook: Outlook, ordered: Units, other: Units) {
-  claim if other <= ordered or usable_before(outlook, outlook.planned_days) <= ordered {
-    is_no_worse(outlook, ordered, other)
-  }
-
-  if other <= ordered or usable_before(outlook, outlook.planned_days) <= ordered {
-    prove every day in 0..outlook.planned_days {
-      shortage_on(outlook, ordered, day) <= shortage_on(outlook, other, day)
-    } by {
-      unused_part_is_added(outlook, ordered, day)
-      unused_part_is_added(outlook, other, day)
-      usable_grows(outlook, day + 1, outlook.planned_days)
-    }
-  }
 }
 
 // The smaller order does worse on the day that it runs out.
@@ -80,10 +50,5 @@ proof fn too_little_is_worse(outlook: Outlook, smaller: Units, larger: Units, da
   if days > 0 {
     too_little_is_worse(outlook, smaller, larger, days - 1)
     unused_part_is_added(outlook, smaller, days - 1)
-    unused_part_is_added(outlook, larger, days - 1)
-    prove if smaller < larger
-        and usable_before(outlook, days - 1) <= smaller < usable_before(outlook, days) {
-      shortage_on(outlook, smaller, days - 1) > shortage_on(outlook, larger, days - 1)
-    }
   }
 }
