@@ -22,3 +22,21 @@ SPEC.md leaves these open. Each has the answer that the program takes today.
 5. We never run short when a permitted order would have helped, and never buy more than that takes.
 6. Every order that changes is explained, and the reasons add up to the change.
 7. The forecast and the old suggestion are the old module's own.
+
+## Other rules
+- Lead times are calendar days. Deliveries come in the morning, before that day's demand, so one
+  that's due today counts today, and so does an order with a lead time of 0.
+- Shelf space is measured each morning after the deliveries, even those due after the plan ends.
+- If a delivery overfills the shelf by itself, an order is still permitted if it will be used up
+  before then. The overfull shelf isn't reported.
+- An order is raised to the minimum or to a whole pack even to prevent a shortage of one unit.
+- The forecast ignores sales dated today or later. An item with under four weeks of sales is taken
+  to have sold nothing on the other days.
+- The old formula is given the same days to cover as the new one.
+- Rows for the same item and date are added up. A delivery of 0 is ignored.
+- Columns may come in any order and letter case, and extra ones are ignored. Spaces around a cell are
+  dropped. SKUs have to match exactly.
+- Any bad row stops the run, with no report. That includes a repeated item, a negative quantity, and
+  a sale or a delivery of an item that isn't listed. A file with no rows still needs its header.
+- A quantity, or an item's total for one date, is at most a trillion, so that sums fit in 64 bits.
+  Today and the dates of sales are in Python's years, 1 to 9999, and a plan has to end by then.
