@@ -25,6 +25,25 @@ test "the sample's report" with scenarios {
   })
 }
 
+test "an item that has never sold still gets its row and its notes" with scenarios {
+  with_sample(() => {
+    write_file("sales", "sku,date,sold")
+    expect run_command(command).stdout == """
+      Orders for 2027-01-06
+
+      Item    Through     Forecast  Old  New  Packs  Runs short  Still short
+      tape    2027-01-15         0    0    0      0  -           -
+      gloves  2027-01-17         0    0    0      0  -           -
+      boxes   2027-01-14         0    0    0      0  -           -
+      labels  2027-01-16         0    0    0      0  -           -
+
+      labels
+        OVERDUE: 20 due on 2027-01-04, not counted until it has a new date.
+
+      """
+  })
+}
+
 test "today is the local date unless it's given" with scenarios {
   with_sample(() => {
     date = time.date(Clock.now() + 14h)

@@ -1,0 +1,60 @@
+import ./advice { advise }
+import ./examples { on_day, steady_item }
+import ./ordering { Terms }
+
+// Returns the printed lines below the item's name. With two days' lead, the plan is for days 0 to
+// 5, which are 2027-01-06 to 2027-01-11.
+fn printed_notes(item: Item) -> List<Text> {
+  var report = Report.new(on_day(0))
+  report.add(item, advise(item, on_day(0), review_days: 4))
+  text = report.text()
+  notes = text.cut_text("\n\ntape\n").1 else return []
+  notes.lines().map(line => "{line.trim()}")
+}
+
+test "an item that's in order has no notes" { expect printed_notes(steady_item(12)) == [] }
+
+test "every overdue delivery is pointed out, oldest first, and one that's due today isn't" {
+  expect printed_notes(steady_item(50, [(-1, 7), (0, 8), (-30, 9), (-2, 6)])) == [
+    "OVERDUE: 9 due on 2026-12-07, not counted until it has a new date.",
+    "OVERDUE: 6 due on 2027-01-04, not counted until it has a new date.",
+    "OVERDUE: 7 due on 2027-01-05, not counted until it has a new date.",
+  ]
+}
+
+test "every late delivery is named, and one that's in time isn't" {
+  expect printed_notes(steady_item(10, [(9, 3), (3, 1), (7, 2)])) == [
+    "Changed from 14 to 19:",
+    "+5 for demand that comes before these deliveries: 2 due on 2027-01-13, 3 due on 2027-01-15",
+  ]
+}
+
+test "the room on the shelf leaves out what's already there" {
+  cut_down = steady_item(12, terms: Terms { pack_size: 1, minimum: 0, shelf_space: 19 })
+  expect printed_notes(cut_down) == [
+    "Changed from 18 to 17:",
+    "-1 to fit the shelf, which has room for 17",
+    "SHORT by 1 on 2027-01-11. The shelf has no room for a larger order.",
+  ]
+
+  nothing_fits = steady_item(12, terms: Terms { pack_size: 1, minimum: 18, shelf_space: 19 })
+  expect printed_notes(nothing_fits) == [
+    "Changed from 18 to 0:",
+    "-18 since the shelf has room for 17, less than the supplier will sell",
+    "SHORT by 18 on 4 days from 2027-01-08 to 2027-01-11. The shelf has no room for a larger order.",
+  ]
+}
+
+test "a day between two short ones isn't counted as short" {
+  item = steady_item(12, [(3, 5)], Terms { pack_size: 1, minimum: 30, shelf_space: 20 })
+  expect printed_notes(item).last()
+    == "SHORT by 13 on 3 days from 2027-01-08 to 2027-01-11. The shelf has no room for a larger order."
+}
+
+test "a shortage is blamed on the shelf from the day that an order could arrive" {
+  item = steady_item(3, terms: Terms { pack_size: 1, minimum: 0, shelf_space: 4 })
+  expect printed_notes(item).last_items(2) == [
+    "SHORT by 7 on 2 days from 2027-01-06 to 2027-01-07. No order can arrive before 2027-01-08.",
+    "SHORT by 16 on 4 days from 2027-01-08 to 2027-01-11. The shelf has no room for a larger order.",
+  ]
+}
