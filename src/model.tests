@@ -1,44 +1,68 @@
-// Compares the whole command with a model that tries every order, on small stockrooms.
-import server/scenarios { run_command, write_file }
+// Compares all that the command prints with a model that tries every order, on small stockrooms.
+// The model shares no code with the program, and finds each figure by search.
+import random { Rng }
+import server/scenarios { CommandResult, run_command, write_file }
 import ./examples { on_day }
 import ./main
 
 type Small = Int where 0 <= it <= 9
 type Positive = Int where 1 <= it <= 9
 type Amount = Int where 0 <= it <= 60
-type Offset = Int where -2 <= it <= 20
+type SaleDay = Int where -30 <= it <= 1
+type DueDay = Int where -2 <= it <= 20
+type Few<T> = List<T> where it.size <= 4
 
-// Each week sells the same, so the forecast is just that week again.
-data World {
-  week: [Small; 7],
-  deliveries: [(Offset, Amount); 3],
-  delivery_count: Int,
+// Longer than any plan or delivery takes, and more than any shelf holds.
+const days_played = 30
+const largest_order = 150
+
+data Product {
+  week: [Small; 7],  // what it sold in each of the last four weeks, from today's weekday on
+  other_sales: Few<(SaleDay, Small)>,
+  deliveries: Few<(DueDay, Amount)>,
   on_hand: Amount,
   lead_days: Small,
-  review_days: Positive,
   pack_size: Positive,
   minimum: Amount,
   shelf_space: Amount,
-} where 0 <= delivery_count <= 3
+}
+
+fn Product.sales(self) -> List<(Int, Int)> {
+  var sales = List<(Int, Int)>()
+  for (day, units) in @other_sales { sales.push((day, units)) }
+  for day in 0..28 {
+    if @week[day % 7] > 0 { sales.push((day - 28, @week[day % 7])) }
+  }
+
+  sales
+}
+
+fn Product.forecast(self) -> List<Int> {
+  sales = @sales().filter(((day, _)) => -28 <= day < 0)
+  var demand = List<Int>(), quarters = 0
+  for day in 0..days_played {
+    quarters += sales.sum(((past, units)) => if (day - past) % 7 == 0 { units } else { 0 })
+    demand.push(quarters.ceil_div(4) - demand.sum())
+  }
+
+  demand
+}
+
+fn Product.due_on(self, day: Int) -> Int {
+  @deliveries.sum(((due, quantity)) => if due == day { quantity } else { 0 })
+}
 
 // One day's stock after the deliveries, and the customers who left with nothing.
 data Tally { stock: Int, missed: Int }
 
-fn World.outstanding(self) -> [(Offset, Amount)] { @deliveries[..@delivery_count] }
-
-fn World.planned_days(self) -> Int { @lead_days + @review_days }
-
-// Serves one customer at a time, for longer than any plan or delivery takes.
-fn World.play(self, ordered: Int) -> List<Tally> {
+// Serves one customer at a time.
+fn Product.play(self, demand: [Int], ordered: Int) -> List<Tally> {
   var shelf: Int = @on_hand, tallies = List<Tally>()
-  for day in 0..30 {
-    for (due, quantity) in @outstanding() {
-      if due == day { shelf += quantity }
-    }
-
+  for day, customers in demand {
+    shelf += @due_on(day)
     if day == @lead_days { shelf += ordered }
     var tally = Tally { stock: shelf, missed: 0 }
-    for _ in 0..@week[day % 7] {
+    for _ in 0..customers {
       if shelf > 0 { shelf -= 1 } else { tally.missed += 1 }
     }
 
@@ -48,72 +72,203 @@ fn World.play(self, ordered: Int) -> List<Tally> {
   tallies
 }
 
-fn World.permits(self, ordered: Int) -> Bool {
-  if ordered % @pack_size != 0 or 0 < ordered < @minimum { return false }
-  without = @play(0)
-  for day, tally in @play(ordered) {
-    if tally.stock > @shelf_space and tally.stock > without[day].stock { return false }
+// What each order would do to a product. `plays[n]` is for an order of n.
+data Trial { product: Product, planned_days: Int, demand: List<Int>, plays: List<List<Tally>> }
+
+fn Trial.new(product: Product, review_days: Int) -> Trial {
+  demand = product.forecast()
+  plays = List.filled_by(largest_order + 1, ordered => product.play(demand, ordered))
+  Trial { product, planned_days: product.lead_days + review_days, demand, plays }
+}
+
+fn numbers_where(from: Int, to: Int, is_wanted: fn(Int) -> Bool) -> List<Int> {
+  List.filled_by(to - from, at => from + at).filter(n => is_wanted(n))
+}
+
+fn orders_where(is_wanted: fn(Int) -> Bool) -> List<Int> {
+  numbers_where(0, largest_order + 1, is_wanted)
+}
+
+fn Trial.is_sold(self, ordered: Int) -> Bool {
+  ordered % @product.pack_size == 0 and not 0 < ordered < @product.minimum
+}
+
+fn Trial.fits(self, ordered: Int) -> Bool {
+  for day, tally in @plays[ordered] {
+    if tally.stock > @product.shelf_space and tally.stock > @plays[0][day].stock { return false }
   }
 
   true
 }
 
-fn World.missed(self, ordered: Int) -> List<Int> {
-  @play(ordered)[..@planned_days()].map(tally => tally.missed)
+fn Trial.missed(self, ordered: Int, from: Int, to: Int) -> Int {
+  @plays[ordered][from..to].sum(tally => tally.missed)
 }
 
-fn World.best_order(self) -> Int {
+fn Trial.short_days(self, ordered: Int, from: Int, to: Int) -> List<Int> {
+  numbers_where(from, to, day => @plays[ordered][day].missed > 0)
+}
+
+fn Trial.forecast(self) -> Int { @demand[..@planned_days].sum() }
+
+fn Trial.old_order(self) -> Int {
+  max(@forecast() - @product.on_hand - @product.deliveries.sum(pair => pair.1), 0)
+}
+
+fn Trial.best_order(self) -> Int {
   var best = 0
-  for ordered in 1..=100 {
-    if @permits(ordered) and @missed(ordered).sum() < @missed(best).sum() { best = ordered }
+  for ordered in orders_where(n => @is_sold(n) and @fits(n)) {
+    if @missed(ordered, 0, @planned_days) < @missed(best, 0, @planned_days) { best = ordered }
   }
 
   best
 }
 
-fn World.first_short(self, ordered: Int) -> Text {
-  if @missed(ordered).find_where(n => n > 0) is some(day) { "{on_day(day)}" } else { "-" }
+fn Trial.first_short(self, ordered: Int) -> Text {
+  if @short_days(ordered, 0, @planned_days).first() is some(day) { "{on_day(day)}" } else { "-" }
 }
 
-fn World.write_files(self) {
-  var sales = "sku,date,sold\n", deliveries = "sku,due,quantity\n"
-  for day in 0..28 { sales.add("x,{on_day(day - 28)},{@week[day % 7]}\n") }
-  for (due, quantity) in @outstanding() { deliveries.add("x,{on_day(due)},{quantity}\n") }
-  row = "x,{@on_hand},{@lead_days},{@pack_size},{@minimum},{@shelf_space}"
-  write_file("items", "sku,on_hand,lead_days,pack_size,minimum,shelf_space\n{row}")
-  write_file("sales", sales)
-  write_file("deliveries", deliveries)
+fn Trial.row(self, sku: Str) -> Text {
+  best = @best_order()
+  "{sku} {on_day(@planned_days - 1)} {@forecast()} {@old_order()} {best} "
+    + "{best / @product.pack_size} {@first_short(0)} {@first_short(best)}\n"
 }
 
-// Returns the number that follows `prefix` on each line that has one there.
-fn numbers_after(prefix: Str, lines: [Str]) -> List<Int> {
-  lines.filter_map(line => (try (try line.trim().strip_prefix(prefix)).words().first()).to_int())
+// Lists the deliveries on the days that are picked.
+fn Trial.deliveries_where(self, is_picked: fn(Int) -> Bool) -> List<Text> {
+  numbers_where(-2, days_played, day => @product.due_on(day) > 0 and is_picked(day))
+    .map(day => "{@product.due_on(day)} due on {on_day(day)}")
 }
 
-test "the report agrees with trying every order" (world: World) with scenarios {
-  var forecast = 0
-  for day in 0..world.planned_days() { forecast += world.week[day % 7] }
-  old_order = max(forecast - world.on_hand - world.outstanding().sum(pair => pair.1), 0)
-  new_order = world.best_order()
+fn Trial.reasons(self) -> Text {
+  best = @best_order()
+  if best == @old_order() { return "" }
 
+  last_short = @short_days(0, 0, @planned_days).last() else days_played
+  late = @deliveries_where(day => day < 0 or day > last_short).join(", ")
+  needed = orders_where(n => @missed(n, @product.lead_days, @planned_days) == 0)[0]
+  raised = orders_where(n => n >= needed and not 0 < n < @product.minimum)[0]
+  wanted = orders_where(n => n >= needed and @is_sold(n))[0]
+  room = orders_where(n => not @fits(n))[0] - 1
+  shelf_reason = if orders_where(n => 0 < n <= room and @is_sold(n)).is_empty() {
+    "since the shelf has room for {room}, less than the supplier will sell"
+  } else {
+    "to fit the shelf, which has room for {room}"
+  }
+
+  stages: List<(Int, Text)> = [
+    (@missed(0, 0, @planned_days), "for demand that comes before these deliveries: {late}"),
+    (needed, "for demand that comes before this order could arrive"),
+    (raised, "to reach the supplier's minimum of {@product.minimum}"),
+    (wanted, "to make whole packs of {@product.pack_size}"),
+    (best, shelf_reason),
+  ]
+
+  var text = "Changed from {@old_order()} to {best}:\n", so_far = @old_order()
+  for (quantity, reason) in stages {
+    if quantity > so_far { text.add("+{quantity - so_far} {reason}\n") }
+    if quantity < so_far { text.add("-{so_far - quantity} {reason}\n") }
+    so_far = quantity
+  }
+
+  text
+}
+
+fn Trial.shortage(self, from: Int, to: Int, cause: Str) -> Text {
+  best = @best_order()
+  units = @missed(best, from, to)
+  match @short_days(best, from, to).map(day => on_day(day)) {
+    [] => ""
+    [only] => "SHORT by {units} on {only}. {cause}\n"
+    dates =>
+      "SHORT by {units} on {dates.size} days from {dates[0]} to {dates[dates.size - 1]}. {cause}\n"
+  }
+}
+
+fn Trial.notes(self, sku: Str) -> Text {
+  arrival = @product.lead_days
+  var notes = @reasons()
+    + @shortage(0, arrival, "No order can arrive before {on_day(arrival)}.")
+    + @shortage(arrival, @planned_days, "The shelf has no room for a larger order.")
+  for delivery in @deliveries_where(day => day < 0) {
+    notes.add("OVERDUE: {delivery}, not counted until it has a new date.\n")
+  }
+
+  if notes.is_empty() { "" } else { "\n{sku}\n{notes}" }
+}
+
+// The names run backward, so that a report that's sorted by name won't match.
+fn sku_at(at: Int) -> Text { "item{999 - at}" }
+
+fn expected_report(products: [Product], review_days: Int) -> Text {
+  var rows = "Item Through Forecast Old New Packs Runs short Still short\n", notes = ""
+  for at, product in products {
+    trial = Trial(product, review_days)
+    rows.add(trial.row(sku_at(at)))
+    notes.add(trial.notes(sku_at(at)))
+  }
+
+  "Orders for {on_day(0)}\n\n{rows}{notes}"
+}
+
+// The sales and deliveries of different items are mixed together, in no order.
+fn write_files(products: [Product]) {
+  var items = "", sales = List<Text>(), deliveries = List<Text>(), rng = random.new(0)
+  for at, product in products {
+    sku = sku_at(at)
+    items.add("{sku},{product.on_hand},{product.lead_days},")
+    items.add("{product.pack_size},{product.minimum},{product.shelf_space}\n")
+    for (day, units) in product.sales() { sales.push("{sku},{on_day(day)},{units}\n") }
+    for (day, units) in product.deliveries { deliveries.push("{sku},{on_day(day)},{units}\n") }
+  }
+
+  rng.shuffle(edit sales)
+  rng.shuffle(edit deliveries)
+  write_file("items", "sku,on_hand,lead_days,pack_size,minimum,shelf_space\n{items}")
+  write_file("sales", "sku,date,sold\n{sales.join("")}")
+  write_file("deliveries", "sku,due,quantity\n{deliveries.join("")}")
+}
+
+// The model leaves out only the spaces that line things up, which the sample's test checks.
+fn expect_agreement(products: [Product], review_days: Int) {
+  expected = expected_report(products, review_days)
   scenarios.run(main.main, autostart: false, () => {
-    world.write_files()
-    options = "--today {on_day(0)} --review-days {world.review_days}"
-    report = run_command("items sales deliveries {options}").stdout
-    lines = report.lines()
-    expect lines[3].words().list().join(" ")
-      == [
-        "x {on_day(world.planned_days() - 1)} {forecast} {old_order} {new_order}",
-        "{new_order / world.pack_size} {world.first_short(0)} {world.first_short(new_order)}",
-      ].join(" ")
-
-    missed = world.missed(new_order)
-    by_cause = [missed[..world.lead_days].sum(), missed[world.lead_days..].sum()]
-    expect numbers_after("SHORT by", lines) == by_cause.filter(units => units > 0)
-
-    expect report.contains("Changed from") == (new_order != old_order)
-    expect numbers_after("", lines).sum() == new_order - old_order
-    expect not report.contains("deliveries: \n")
-    expect report.contains("OVERDUE") == world.outstanding().any(pair => pair.0 < 0 < pair.1)
+    write_files(products)
+    ran = run_command("items sales deliveries --today {on_day(0)} --review-days {review_days}")
+    stdout = ran.stdout.split('\n').map(line => line.words().list().join(" ")).join("\n")
+    expect CommandResult { ..ran, stdout } == CommandResult { stdout: expected }
   })
+}
+
+test "the report agrees with trying every order" (products: Few<Product>, review_days: Positive)
+    with scenarios {
+  expect_agreement(products, review_days)
+}
+
+fn random_product(edit rng: Rng) -> Product {
+  var week: [Small; 7] = [0; 7], other_sales = List<(SaleDay, Small)>()
+  var deliveries = List<(DueDay, Amount)>()
+  most_sold = rng.between(0, 9)
+  for edit units in week { units = rng.between(0, most_sold) }
+  for _ in 0..rng.below(5) { other_sales.push((rng.between(-30, 1), rng.between(0, 9))) }
+  for _ in 0..rng.below(5) { deliveries.push((rng.between(-2, 20), rng.between(0, 15))) }
+  Product {
+    week,
+    other_sales,
+    deliveries,
+    on_hand: rng.between(0, 20),
+    lead_days: rng.between(0, 9),
+    pack_size: rng.between(1, 9),
+    minimum: rng.between(0, 30),
+    shelf_space: rng.between(0, 60),
+  }
+}
+
+// Generated values lean toward the ends of their ranges, where limits seldom meet each other.
+test "the report agrees on a busy stockroom, whose figures are spread evenly" with scenarios {
+  set_time_limit(120s)
+  review_days = each(1, 4, 9)
+  var rng = random.new(review_days), products = List<Product>()
+  for _ in 0..100 { products.push(random_product(edit rng)) }
+  expect_agreement(products, review_days)
 }
