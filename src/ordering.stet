@@ -1,7 +1,7 @@
 // Chooses how much of an item to order.
 part proofs/ordering
 
-import ./projection { Outcome, Outlook, left_before, project, shortage_on, stock_on }
+import ./projection { Outcome, Outlook, left_before, project, shortage_in, shortage_on, stock_on }
 import ./units { Units, max_units }
 
 pub type PackSize = Int where 1 <= it <= max_units
@@ -26,9 +26,29 @@ pub spec fn fits_on(outlook: Outlook, terms: Terms, ordered: Int, day: Int) -> B
   stock_on(outlook, ordered, day) <= max(terms.shelf_space, stock_on(outlook, 0, day))
 }
 
+pub spec fn fits(outlook: Outlook, terms: Terms, ordered: Int) -> Bool {
+  every day in 0..outlook.days.size { fits_on(outlook, terms, ordered, day) }
+}
+
 pub spec fn is_permitted(outlook: Outlook, terms: Terms, ordered: Int) -> Bool {
-  supplier_accepts(terms, ordered)
-    and every day in 0..outlook.days.size { fits_on(outlook, terms, ordered, day) }
+  supplier_accepts(terms, ordered) and fits(outlook, terms, ordered)
+}
+
+// Whether an order leaves no day short, from its arrival to the end of the plan.
+pub spec fn lasts(outlook: Outlook, ordered: Int) -> Bool {
+  every day in outlook.lead_days..outlook.planned_days { shortage_on(outlook, ordered, day) == 0 }
+}
+
+// Whether a choice's figures mean what the reasons for an order say that they do.
+pub spec fn has_true_figures(choice: Choice, outlook: Outlook, terms: Terms) -> Bool {
+  choice.needed == shortage_in(outlook, 0, outlook.lead_days, outlook.planned_days)
+    and every ordered: Units { (ordered >= choice.needed) == lasts(outlook, ordered) }
+    and every ordered: Units { (ordered <= choice.room) == fits(outlook, terms, ordered) }
+    and 0 <= choice.needed <= choice.wanted
+    and supplier_accepts(terms, choice.wanted)
+    and every other: Int {
+      if choice.needed <= other < choice.wanted { not supplier_accepts(terms, other) }
+    }
 }
 
 // Returns the smallest permitted order that leaves the least shortage in the planned days.
@@ -49,6 +69,14 @@ pub fn choose(outlook: Outlook, terms: Terms) -> Choice {
     }
   }
 
+  claim has_true_figures(result, outlook, terms)
+
+  // Less is ordered than is wanted only when the shelf has no room for more.
+  claim result.quantity == result.wanted
+    or result.quantity <= result.room < result.wanted and every other: Int {
+      if result.quantity < other <= result.room { not supplier_accepts(terms, other) }
+    }
+
   unaided = project(outlook, 0)
   needed = units_needed(outlook, unaided)
   room = shelf_room(outlook, terms, unaided)
@@ -59,6 +87,10 @@ pub fn choose(outlook: Outlook, terms: Terms) -> Choice {
     if other < quantity and other < needed { not is_no_worse(outlook, other, quantity) }
   } by {
     too_little_is_worse(outlook, other, quantity, outlook.planned_days)
+  }
+
+  prove every ordered: Units { (ordered >= needed) == lasts(outlook, ordered) } by {
+    lasts_if_it_covers_the_shortage(outlook, ordered, outlook.planned_days)
   }
 
   Choice { needed, wanted, room, quantity }
@@ -85,10 +117,7 @@ fn units_needed(outlook: Outlook, unaided: [Outcome]) -> Int {
 // but what has been sold on days that would otherwise have been short.
 fn shelf_room(outlook: Outlook, terms: Terms, unaided: [Outcome]) -> Units {
   proved require is_unaided(outlook, unaided)
-  claim every ordered: Units {
-    (ordered <= result)
-      == every day in 0..outlook.days.size { fits_on(outlook, terms, ordered, day) }
-  }
+  claim every ordered: Units { (ordered <= result) == fits(outlook, terms, ordered) }
 
   var room: Units = terms.shelf_space, sold = 0
   spec var tightest: Int = outlook.lead_days
@@ -108,9 +137,7 @@ fn shelf_room(outlook: Outlook, terms: Terms, unaided: [Outcome]) -> Units {
     sold += unaided[day].shortage
   }
 
-  prove every ordered: Units {
-    (ordered <= room) == every day in 0..outlook.days.size { fits_on(outlook, terms, ordered, day) }
-  } by {
+  prove every ordered: Units { (ordered <= room) == fits(outlook, terms, ordered) } by {
     fits_up_to_room(outlook, terms, ordered, room, tightest)
   }
 

@@ -37,6 +37,11 @@ pub spec fn shortage_on(outlook: Outlook, ordered: Int, day: Int) -> Int {
   max(outlook.days[day].demand - stock_on(outlook, ordered, day), 0)
 }
 
+// The total shortage from the day `from` up to the day before `to`.
+pub spec fn shortage_in(outlook: Outlook, ordered: Int, from: Int, to: Int) -> Int {
+  range_list(from, to).sum(day => shortage_on(outlook, ordered, day))
+}
+
 // Returns how each day goes if `ordered` units are ordered today.
 pub fn project(outlook: Outlook, ordered: Units) -> List<Outcome> {
   claim result.size == outlook.days.size

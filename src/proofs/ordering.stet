@@ -10,6 +10,7 @@ spec fn is_unaided(outlook: Outlook, outcomes: [Outcome]) -> Bool {
 // How much of an order could be put to use before `day`: the shortage since its arrival.
 spec fn usable_before(outlook: Outlook, day: Int) -> Int {
   claim result >= 0
+  claim if day >= outlook.lead_days { result == shortage_in(outlook, 0, outlook.lead_days, day) }
 
   if day <= outlook.lead_days { return 0 }
   usable_before(outlook, day - 1) + shortage_on(outlook, 0, day - 1)
@@ -34,8 +35,7 @@ proof fn fits_up_to_room(outlook: Outlook, terms: Terms, ordered: Units, room: I
   require outlook.lead_days <= tightest < outlook.days.size
   require room >= room_on(outlook, terms, tightest)
   require every day in outlook.lead_days..outlook.days.size { room <= room_on(outlook, terms, day) }
-  claim (ordered <= room)
-    == every day in 0..outlook.days.size { fits_on(outlook, terms, ordered, day) }
+  claim (ordered <= room) == fits(outlook, terms, ordered)
 
   unused_part_is_added(outlook, ordered, tightest)
 }
@@ -50,5 +50,16 @@ proof fn too_little_is_worse(outlook: Outlook, smaller: Units, larger: Units, da
   if days > 0 {
     too_little_is_worse(outlook, smaller, larger, days - 1)
     unused_part_is_added(outlook, smaller, days - 1)
+  }
+}
+
+proof fn lasts_if_it_covers_the_shortage(outlook: Outlook, ordered: Units, days: Int) {
+  require outlook.lead_days <= days <= outlook.planned_days
+  claim (ordered >= usable_before(outlook, days))
+    == every day in outlook.lead_days..days { shortage_on(outlook, ordered, day) == 0 }
+
+  if days > outlook.lead_days {
+    lasts_if_it_covers_the_shortage(outlook, ordered, days - 1)
+    unused_part_is_added(outlook, ordered, days - 1)
   }
 }
