@@ -21,6 +21,8 @@ pub data Advice {
 
 pub data PastEndOfCalendar {}
 
+const last_date = Date { year: 9999, month: 12, day: 31 }
+
 // Whether the outlook has the item's own figures, with each delivery on the day that it's due.
 spec fn describes(outlook: Outlook, item: Item, today: Date) -> Bool {
   outlook.on_hand == item.on_hand
@@ -76,6 +78,30 @@ pub fn advise(item: Item, today: PythonDate, review_days: ReviewDays) -> Advice 
     }
   }
 
+  // The forecast and the old suggestion are the old module's own.
+  claim if succeeds {
+    any OldModule.forecast(sales, first_day, _) returned answer {
+      identical(sales, item.sales)
+        and first_day == today
+        and answer == result.outlook.days.map(day => day.demand)
+    }
+  }
+
+  claim if succeeds {
+    any OldModule.suggest_order(planned, on_hand, due) returned answer {
+      planned == result.outlook.days[..result.outlook.planned_days].map(day => day.demand)
+        and on_hand == item.on_hand
+        and due == item.deliveries.values()
+        and answer == result.old_quantity
+    }
+  }
+
+  // No item is refused without cause.
+  claim fails
+    == (days_between(today, last_date) < item.lead_days + review_days - 1
+      or OldModule.forecast failed _
+      or OldModule.suggest_order failed _)
+
   planned_days = item.lead_days.checked_add(review_days) else fail PastEndOfCalendar {}
   if today.plus_days(planned_days - 1) is none { fail PastEndOfCalendar {} }
 
@@ -95,6 +121,8 @@ pub fn advise(item: Item, today: PythonDate, review_days: ReviewDays) -> Advice 
 fn days_to_project(item: Item, today: Date, planned_days: Size) -> Size {
   claim result >= planned_days
   claim every date, _ in item.deliveries { days_between(today, date) < result }
+  claim result == planned_days
+    or any date, _ in item.deliveries { days_between(today, date) == result - 1 }
 
   var days = planned_days
   for date, _ in item.deliveries { days = max(days, days_between(today, date) + 1) }

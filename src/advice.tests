@@ -1,3 +1,4 @@
+import glue
 import ./examples { on_day, steady_item }
 import ./ordering { Terms }
 
@@ -44,4 +45,25 @@ test "a plan may end on the calendar's last day, and no later" {
   today = Date { year: 9999, month: 12, day: 26 }
   expect advise(steady_item(0), today, 4).choice.quantity == 0
   expect advise(steady_item(0), today, each(5, 1 << 56, Int.max_value())) fails PastEndOfCalendar {}
+}
+
+test "the old module's answers are used as they are, even if they disagree with the sales" {
+  OldModule.forecast.answer_next([0, 9, 0, 4, 0, 1, 70])
+  OldModule.suggest_order.answer_next(123)
+  advice = advice_for(steady_item(10, [(6, 2), (-1, 3)]))
+  expect advice.old_quantity == 123 and advice.choice.quantity == 4
+
+  asked = OldModule.suggest_order.calls[0].args
+  expect asked.demand == [0, 9, 0, 4, 0, 1] and asked.on_hand == 10 and asked.outstanding == [2, 3]
+}
+
+test "there's no advice if the old module fails" {
+  error = glue.LibraryError { message: "broken" }
+  if each(true, false) {
+    OldModule.forecast.answer_next(error)
+  } else {
+    OldModule.suggest_order.answer_next(error)
+  }
+
+  expect advice_for(steady_item(0)) fails glue.LibraryError { message: "broken" }
 }

@@ -80,6 +80,13 @@ test "a plan has to end inside the calendar" with scenarios {
   })
 }
 
+test "nothing is printed if a later item has no advice" with scenarios {
+  with_sample(() => {
+    write_file("items", "{sample_items.utf8_lossy()}glue,0,3000000,1,0,9")
+    expect run_command(command) == refusal(`"glue": the plan would run past 9999-12-31`)
+  })
+}
+
 test "a bad option exits with 2" with scenarios {
   options = each("--review-days 0", "--today 2027-02-30", "--today 0000-01-01")
   with_sample(() => {
