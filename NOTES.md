@@ -6,8 +6,9 @@ SPEC.md leaves these open. Each has the answer that the program takes today.
 - **Is demand that can't be met lost, or does it wait?** It's lost. Filling it from a later delivery
   would let that delivery cover demand dated before it arrives.
 - **When does an overdue delivery arrive?** Nobody knows, so it covers no demand and takes no shelf
-  space, and the report points it out. If it does turn up, it comes on top of the new order. To have
-  it counted, give it a new date.
+  space, and the report points it out. If it does turn up, it comes on top of the new order, so the
+  shelf can be overfilled by up to its quantity, and the order may not have been needed. Keeping
+  space for it would mean running short if it never comes. To have it counted, give it a new date.
 - **How far ahead does an order look?** To the day before the next order could arrive, which is the
   item's lead time plus the days between orders. Later shortages are the next order's business.
 - **What if the shelf and the supplier's minimum conflict?** The shelf wins. Nothing is ordered, and
@@ -22,6 +23,13 @@ SPEC.md leaves these open. Each has the answer that the program takes today.
 5. We never run short when a permitted order would have helped, and never buy more than that takes.
 6. Every order that changes is explained, and the reasons add up to the change.
 7. The forecast and the old suggestion are the old module's own.
+8. A report has a row for every item in the items file.
+
+Rules 3 to 5 take demand to be as forecast, and depend on two of the answers above:
+- Rules 3 and 5 are about the days that today's order has to cover. A later day is left to the run
+  that covers it. Rule 4 is about every day.
+- Rules 4 and 5 count the deliveries that are due today or later, and not overdue ones. Rule 3 holds
+  whether or not those turn up.
 
 ## Other rules
 - Lead times are calendar days. Deliveries come in the morning, before that day's demand, so one

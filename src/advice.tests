@@ -41,6 +41,22 @@ test "a delivery after the plan takes shelf space, but days after the plan aren'
   expect advice.old_quantity == 0
 }
 
+test "a shortage just after the plan is reported on the day of the next order" {
+  item = steady_item(30, terms: Terms { pack_size: 1, minimum: 50, shelf_space: 40 })
+  expect advice_for(item).shortages_with_order == []
+
+  var later = Item { ..item, on_hand: 10 }
+  for day in 0..4 { later.sales[on_day(day)] = 5 }
+  expect advise(later, on_day(4), review_days: 4).shortages_with_order.first() == short(6, 5)
+}
+
+// This is an open question in NOTES.md. If the delivery turns up now, the shelf is overfilled.
+test "an overdue delivery takes no shelf space until it has a new date" {
+  terms = Terms { pack_size: 1, minimum: 0, shelf_space: 30 }
+  expect advice_for(steady_item(10, [(-1, 30)], terms)).choice.quantity == 20
+  expect advice_for(steady_item(10, [(2, 30)], terms)).choice.quantity == 0
+}
+
 test "a plan may end on the calendar's last day, and no later" {
   today = Date { year: 9999, month: 12, day: 26 }
   expect advise(steady_item(0), today, 4).choice.quantity == 0

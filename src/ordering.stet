@@ -1,7 +1,10 @@
 // Chooses how much of an item to order.
 part proofs/ordering
 
-import ./projection { Outcome, Outlook, left_before, project, shortage_in, shortage_on, stock_on }
+import ./projection {
+  Outcome, Outlook, later_deliveries_cover_nothing, left_before, project, shortage_in, shortage_on,
+  stock_on,
+}
 import ./units { Units, max_units }
 
 pub type PackSize = Int where 1 <= it <= max_units
@@ -100,6 +103,34 @@ pub fn choose(outlook: Outlook, terms: Terms) -> Choice {
 pub spec fn is_no_worse(outlook: Outlook, one: Int, other: Int) -> Bool {
   every day in 0..outlook.planned_days {
     shortage_on(outlook, one, day) <= shortage_on(outlook, other, day)
+  }
+}
+
+// Whether `longer` goes on past the outlook's last day, with any demand and no more deliveries.
+spec fn continues(longer: Outlook, outlook: Outlook) -> Bool {
+  longer.on_hand == outlook.on_hand
+    and longer.lead_days == outlook.lead_days
+    and outlook.days.is_prefix_of(longer.days)
+    and every day in outlook.days.size..longer.days.size { longer.days[day].due == 0 }
+}
+
+// An order that fits on the outlook's days fits on every later day too, whatever is sold then.
+pub proof fn fits_for_good(
+  longer: Outlook,
+  outlook: Outlook,
+  terms: Terms,
+  ordered: Units,
+  day: Size,
+) {
+  require continues(longer, outlook) and fits(outlook, terms, ordered) and day < longer.days.size
+
+  claim fits_on(longer, terms, ordered, day)
+
+  if day < outlook.days.size {
+    later_deliveries_cover_nothing(longer, ordered, outlook, ordered, day)
+    later_deliveries_cover_nothing(longer, 0, outlook, 0, day)
+  } else {
+    fits_for_good(longer, outlook, terms, ordered, day - 1)
   }
 }
 

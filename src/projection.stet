@@ -95,3 +95,33 @@ pub proof fn only_what_arrived_is_sold(outlook: Outlook, ordered: Units, days: S
 
   if days > 0 { only_what_arrived_is_sold(outlook, ordered, days - 1) }
 }
+
+// Whether `actual` is the outlook with more deliveries, as when overdue ones turn up on any days.
+spec fn has_extra_deliveries(actual: Outlook, outlook: Outlook) -> Bool {
+  actual.on_hand == outlook.on_hand
+    and actual.lead_days == outlook.lead_days
+    and actual.days.size == outlook.days.size
+    and every day, expected in outlook.days {
+      actual.days[day].demand == expected.demand and actual.days[day].due >= expected.due
+    }
+}
+
+// Leaving an overdue delivery out never hides a shortage. If it turns up, no day is any shorter,
+// and the shelf is fuller by no more than what has turned up.
+pub proof fn overdue_deliveries_hide_no_shortage(
+  actual: Outlook,
+  outlook: Outlook,
+  ordered: Units,
+  day: Size,
+) {
+  require has_extra_deliveries(actual, outlook) and day < outlook.days.size
+
+  claim shortage_on(actual, ordered, day) <= shortage_on(outlook, ordered, day)
+  claim 0
+    <= stock_on(actual, ordered, day) - stock_on(outlook, ordered, day)
+    <= range_list(0, day + 1).sum(past => actual.days[past].due - outlook.days[past].due)
+
+  if day > 0 {
+    overdue_deliveries_hide_no_shortage(actual, outlook, ordered, day - 1)
+  }
+}
