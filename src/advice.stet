@@ -2,8 +2,8 @@
 import time { Date, days_between }
 import ./items { Item }
 import ./old_module { OldModule, PythonDate }
-import ./ordering { Choice, choose, is_permitted }
-import ./projection { Day, Outlook, project, shortage_on }
+import ./ordering { Choice, choose, has_true_figures, is_cut_only_to_fit, is_permitted }
+import ./projection { Day, Outlook, project, shortage_in, shortage_on }
 import ./units { Units }
 
 // The days from today's order to the next one.
@@ -51,21 +51,31 @@ spec fn lists_shortages(
       day = days_between(today, shortage.date)
       0 <= day < outlook.planned_days and 0 < shortage.units == shortage_on(outlook, ordered, day)
     }
-    and every at in 1..shortages.size {
-      days_between(today, shortages[at - 1].date) < days_between(today, shortages[at].date)
+    and every at, shortage in shortages {
+      every earlier in 0..at {
+        days_between(today, shortages[earlier].date) < days_between(today, shortage.date)
+      }
     }
+    and shortages.sum(shortage => shortage.units)
+      == shortage_in(outlook, ordered, 0, outlook.planned_days)
+}
+
+// What the reasons and the report rely on.
+pub spec fn is_advice_for(advice: Advice, item: Item, today: Date) -> Bool {
+  Advice { outlook, choice, .. } = advice
+  describes(outlook, item, today)
+    and is_permitted(outlook, item.terms, choice.quantity)
+    and has_true_figures(choice, outlook, item.terms)
+    and is_cut_only_to_fit(choice, item.terms)
+    and lists_shortages(advice.shortages_without_order, outlook, 0, today)
+    and lists_shortages(advice.shortages_with_order, outlook, choice.quantity, today)
 }
 
 pub fn advise(item: Item, today: PythonDate, review_days: ReviewDays) -> Advice {
   claim if succeeds {
-    describes(result.outlook, item, today)
+    is_advice_for(result, item, today)
       and result.outlook.planned_days == item.lead_days + review_days
-      and is_permitted(result.outlook, item.terms, result.choice.quantity)
       and result.choice == choose(result.outlook, item.terms)
-      and lists_shortages(result.shortages_without_order, result.outlook, 0, today)
-      and lists_shortages(
-        result.shortages_with_order, result.outlook, result.choice.quantity, today,
-      )
   }
 
   // A shortage that no permitted order can prevent is always reported.
@@ -154,6 +164,8 @@ fn shortages(outlook: Outlook, ordered: Units, today: Date) -> List<Shortage> {
       past = days_between(today, shortage.date)
       0 <= past < day and 0 < shortage.units == shortage_on(outlook, ordered, past)
     }
+
+    invariant found.sum(shortage => shortage.units) == shortage_in(outlook, ordered, 0, day)
 
     units = outcomes[day].shortage
     if units > 0 { found.push(Shortage { date: date_of(today, day), units }) }

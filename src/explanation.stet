@@ -1,7 +1,11 @@
 // Accounts for the difference between the old formula's order and the new one.
-import time { Date }
-import ./advice { Advice }
+part proofs/explanation
+
+import time { Date, days_between }
+import ./advice { Advice, is_advice_for }
 import ./items { Item }
+import ./ordering { Terms, supplier_accepts }
+import ./projection { Outlook, shortage_in, shortage_on, shortage_splits }
 
 pub type Reason =
   | late_deliveries  // The old formula counts deliveries that come after the demand.
@@ -13,11 +17,31 @@ pub type Reason =
 
 pub data Step { reason: Reason, change: Int }
 
+// Whether a step's reason applies to this order, and accounts for just that much of the change.
+spec fn is_justified(step: Step, advice: Advice, terms: Terms) -> Bool {
+  Advice { outlook, choice, .. } = advice
+  match step.reason {
+    :late_deliveries =>
+      advice.old_quantity + step.change == shortage_in(outlook, 0, 0, outlook.planned_days)
+    :before_arrival => step.change == -shortage_in(outlook, 0, 0, outlook.lead_days)
+    :minimum => 0 < choice.needed < terms.minimum == choice.needed + step.change
+    :whole_packs => 0 < step.change < terms.pack_size
+      and max(choice.needed, terms.minimum) + step.change == choice.wanted
+    :shelf_space => choice.wanted + step.change == choice.quantity
+      and 0 < choice.quantity <= choice.room < choice.wanted
+    :nothing_fits => choice.wanted + step.change == choice.quantity == 0 and every other: Int {
+      if 0 < other <= choice.room { not supplier_accepts(terms, other) }
+    }
+  }
+}
+
 // Returns the steps from the old quantity to the new, in the order that they apply.
-pub fn explain(item: Item, advice: Advice) -> List<Step> {
+pub fn explain(item: Item, advice: Advice, today: Date) -> List<Step> {
+  proved require is_advice_for(advice, item, today)
   claim result.sum(step => step.change) == advice.choice.quantity - advice.old_quantity
   claim result.is_empty() == (advice.choice.quantity == advice.old_quantity)
-  claim every step in result { step.change != 0 }
+  claim every step in result { step.change != 0 and is_justified(step, advice, item.terms) }
+  claim every reason: Reason { result.count(step => step.reason == reason) <= 1 }
 
   choice = advice.choice
   if choice.quantity == advice.old_quantity { return [] }
@@ -25,6 +49,8 @@ pub fn explain(item: Item, advice: Advice) -> List<Step> {
   short = advice.shortages_without_order.sum(shortage => shortage.units)
   raised = if choice.needed == 0 { 0 } else { max(choice.needed, item.terms.minimum) }
   shelf_reason: Reason = if choice.quantity == 0 { :nothing_fits } else { :shelf_space }
+  proof shortage_splits(advice.outlook, 0, advice.outlook.lead_days, advice.outlook.planned_days)
+  proof rounding_adds_part_of_a_pack(item.terms, raised, choice.wanted)
   steps = [
     Step { reason: :late_deliveries, change: short - advice.old_quantity },
     Step { reason: :before_arrival, change: choice.needed - short },
@@ -36,9 +62,27 @@ pub fn explain(item: Item, advice: Advice) -> List<Step> {
   steps.filter(step => step.change != 0)
 }
 
+// Whether the item runs short with no order, and a delivery that's due on `day` is overdue or comes
+// after all of that.
+spec fn is_late(outlook: Outlook, day: Int) -> Bool {
+  any short in 0..outlook.planned_days { shortage_on(outlook, 0, short) > 0 }
+    and (day < 0
+      or every later in day..outlook.planned_days { shortage_on(outlook, 0, later) == 0 })
+}
+
 // Returns the dates of the deliveries that hid a shortage from the old formula. One that's due by
 // the last short day is all sold by then, so only later ones and overdue ones can have.
 pub fn late_deliveries(item: Item, advice: Advice, today: Date) -> List<Date> {
+  proved require is_advice_for(advice, item, today)
+  claim every due: Date {
+    result.has(due)
+      == (item.deliveries.has(due) and is_late(advice.outlook, days_between(today, due)))
+  }
+
   last_short = advice.shortages_without_order.last() else return []
+  prove every day: Int {
+    is_late(advice.outlook, day) == (day < 0 or day > days_between(today, last_short.date))
+  }
+
   item.deliveries.keys().filter(due => due < today or due > last_short.date).sorted()
 }

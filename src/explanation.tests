@@ -4,7 +4,8 @@ import ./ordering { Terms }
 
 // With two days' lead, this plans for days 0 to 5.
 fn steps_for(item: Item) -> List<(Reason, Int)> {
-  explain(item, advise(item, on_day(0), review_days: 4)).map(step => (step.reason, step.change))
+  advice = advise(item, on_day(0), review_days: 4)
+  explain(item, advice, on_day(0)).map(step => (step.reason, step.change))
 }
 
 test "every reason can apply to one order" {

@@ -54,6 +54,14 @@ pub spec fn has_true_figures(choice: Choice, outlook: Outlook, terms: Terms) -> 
     }
 }
 
+// Whether less is ordered than is wanted only when the shelf has no room for more.
+pub spec fn is_cut_only_to_fit(choice: Choice, terms: Terms) -> Bool {
+  choice.quantity == choice.wanted
+    or choice.quantity <= choice.room < choice.wanted and every other: Int {
+      if choice.quantity < other <= choice.room { not supplier_accepts(terms, other) }
+    }
+}
+
 // Returns the smallest permitted order that leaves the least shortage in the planned days.
 pub fn choose(outlook: Outlook, terms: Terms) -> Choice {
   claim result.quantity % terms.pack_size == 0
@@ -72,13 +80,7 @@ pub fn choose(outlook: Outlook, terms: Terms) -> Choice {
     }
   }
 
-  claim has_true_figures(result, outlook, terms)
-
-  // Less is ordered than is wanted only when the shelf has no room for more.
-  claim result.quantity == result.wanted
-    or result.quantity <= result.room < result.wanted and every other: Int {
-      if result.quantity < other <= result.room { not supplier_accepts(terms, other) }
-    }
+  claim has_true_figures(result, outlook, terms) and is_cut_only_to_fit(result, terms)
 
   unaided = project(outlook, 0)
   needed = units_needed(outlook, unaided)

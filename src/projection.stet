@@ -42,6 +42,14 @@ pub spec fn shortage_in(outlook: Outlook, ordered: Int, from: Int, to: Int) -> I
   range_list(from, to).sum(day => shortage_on(outlook, ordered, day))
 }
 
+pub proof fn shortage_splits(outlook: Outlook, ordered: Int, middle: Int, to: Int) {
+  require 0 <= middle <= to
+  claim shortage_in(outlook, ordered, 0, to)
+    == shortage_in(outlook, ordered, 0, middle) + shortage_in(outlook, ordered, middle, to)
+
+  if middle < to { shortage_splits(outlook, ordered, middle, to - 1) }
+}
+
 // Returns how each day goes if `ordered` units are ordered today.
 pub fn project(outlook: Outlook, ordered: Units) -> List<Outcome> {
   claim result.size == outlook.days.size

@@ -2,7 +2,7 @@
 import printf
 import time { Date }
 import unicode { Align }
-import ./advice { Advice, Shortage, date_of }
+import ./advice { Advice, Shortage, date_of, is_advice_for }
 import ./explanation { Reason, explain, late_deliveries }
 import ./items { Item }
 
@@ -24,6 +24,8 @@ pub fn Report.new(today: Date) -> Report {
 }
 
 pub fn Report.add(edit self, item: Item, advice: Advice) {
+  proved require is_advice_for(advice, item, @today)
+
   @rows.push(Column.all.map(column => cell(column, item, advice, @today)))
 
   lines = change_lines(item, advice, @today)
@@ -58,7 +60,9 @@ fn first_date(shortages: [Shortage]) -> Text {
 }
 
 fn change_lines(item: Item, advice: Advice, today: Date) -> List<Text> {
-  steps = explain(item, advice)
+  proved require is_advice_for(advice, item, today)
+
+  steps = explain(item, advice, today)
   if steps.is_empty() { return [] }
 
   var lines: List<Text> = ["Changed from {advice.old_quantity} to {advice.choice.quantity}:"]
@@ -71,6 +75,8 @@ fn change_lines(item: Item, advice: Advice, today: Date) -> List<Text> {
 }
 
 fn describe_reason(reason: Reason, item: Item, advice: Advice, today: Date) -> Text {
+  proved require is_advice_for(advice, item, today)
+
   match reason {
     :late_deliveries => {
       late = late_deliveries(item, advice, today).map(due => "{item.deliveries[due]} due on {due}")

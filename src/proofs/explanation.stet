@@ -1,0 +1,17 @@
+part of explanation
+
+proof fn rounding_adds_part_of_a_pack(terms: Terms, raised: Int, wanted: Int) {
+  require 0 <= raised <= wanted <= Int.max_value() and supplier_accepts(terms, wanted)
+  require raised == 0 or raised >= terms.minimum
+  require every other: Int {
+    if raised <= other < wanted { not supplier_accepts(terms, other) }
+  }
+
+  claim wanted - raised < terms.pack_size
+
+  prove (wanted - terms.pack_size) % terms.pack_size == 0
+  prove if raised == 0 { supplier_accepts(terms, 0) }
+  prove if 0 < raised <= wanted - terms.pack_size {
+    supplier_accepts(terms, wanted - terms.pack_size)
+  }
+}
