@@ -37,25 +37,37 @@ spec fn is_listed(shortages: [Shortage], today: Date, day: Int) -> Bool {
   any shortage in shortages { days_between(today, shortage.date) == day }
 }
 
-// Whether these are the planned days that an order of `ordered` leaves short, in order.
-spec fn lists_shortages(
+// Whether these are the days in `from..to` that an order of `ordered` leaves short, in order.
+pub spec fn lists_shortages_in(
   shortages: [Shortage],
   outlook: Outlook,
   ordered: Int,
   today: Date,
+  from: Int,
+  to: Int,
 ) -> Bool {
-  every day in 0..outlook.planned_days {
+  every day in from..to {
     if shortage_on(outlook, ordered, day) > 0 { is_listed(shortages, today, day) }
   }
     and every shortage in shortages {
       day = days_between(today, shortage.date)
-      0 <= day < outlook.planned_days and 0 < shortage.units == shortage_on(outlook, ordered, day)
+      from <= day < to and 0 < shortage.units == shortage_on(outlook, ordered, day)
     }
     and every at, shortage in shortages {
       every earlier in 0..at {
         days_between(today, shortages[earlier].date) < days_between(today, shortage.date)
       }
     }
+}
+
+// The same for the whole plan, with the total.
+spec fn lists_shortages(
+  shortages: [Shortage],
+  outlook: Outlook,
+  ordered: Int,
+  today: Date,
+) -> Bool {
+  lists_shortages_in(shortages, outlook, ordered, today, 0, outlook.planned_days)
     and shortages.sum(shortage => shortage.units)
       == shortage_in(outlook, ordered, 0, outlook.planned_days)
 }

@@ -5,6 +5,7 @@ import unicode { Align }
 import ./advice { Advice, Shortage, date_of, is_advice_for }
 import ./explanation { Reason, explain, late_deliveries }
 import ./items { Item }
+import ./warnings { Warning, overdue_deliveries, shortage_warnings }
 
 table Column  | heading: Str  | align: Align {
   item        | "Item"        | :left
@@ -92,28 +93,28 @@ fn describe_reason(reason: Reason, item: Item, advice: Advice, today: Date) -> T
 }
 
 fn shortage_lines(item: Item, advice: Advice, today: Date) -> List<Text> {
-  shortages = advice.shortages_with_order
-  arrival = date_of(today, item.lead_days)
-  split = shortages.count(shortage => shortage.date < arrival)
-  causes = [
-    (shortages[..split], "No order can arrive before {arrival}."),
-    (shortages[split..], "The shelf has no room for a larger order."),
-  ]
+  proved require is_advice_for(advice, item, today)
 
-  causes.filter_map(((days, cause)) => "SHORT by {try describe_shortages(days)}. {cause}")
+  shortage_warnings(item, advice, today).map(warning => shortage_line(warning, item, today))
 }
 
-fn describe_shortages(shortages: [Shortage]) -> Text? {
-  first = try shortages.first()
-  last = try shortages.last()
-  units = shortages.sum(shortage => shortage.units)
-  if shortages.size == 1 { return "{units} on {first.date}" }
-  "{units} on {shortages.size} days from {first.date} to {last.date}"
+fn shortage_line(warning: Warning, item: Item, today: Date) -> Text {
+  dates = if warning.short_days == 1 {
+    "{warning.first}"
+  } else {
+    "{warning.short_days} days from {warning.first} to {warning.last}"
+  }
+
+  cause = match warning.cause {
+    :before_arrival => "No order can arrive before {date_of(today, item.lead_days)}."
+    :shelf_space => "The shelf has no room for a larger order."
+  }
+
+  "SHORT by {warning.units} on {dates}. {cause}"
 }
 
 fn overdue_lines(item: Item, today: Date) -> List<Text> {
-  overdue = item.deliveries.keys().filter(due => due < today).sorted()
-  overdue.map(
+  overdue_deliveries(item, today).map(
     due => "OVERDUE: {item.deliveries[due]} due on {due}, not counted until it has a new date."
   )
 }

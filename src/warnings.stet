@@ -1,0 +1,107 @@
+// Sums up what the buyer has to be warned of: the shortages that are left, and overdue deliveries.
+part proofs/warnings
+
+import time { Date, days_between }
+import ./advice { Advice, Shortage, is_advice_for, lists_shortages_in }
+import ./items { Item }
+import ./ordering { Terms, fits, is_permitted, lasts }
+import ./projection { Outlook, shortage_in, shortage_on, shortage_splits }
+import ./units { Units }
+
+pub type Cause = before_arrival | shelf_space
+
+// The short days that have one cause. Some of the days between the first and last may not be short.
+pub data Warning { cause: Cause, units: Int, short_days: Size, first: Date, last: Date }
+
+pub spec fn spans(warning: Warning, today: Date, day: Int) -> Bool {
+  days_between(today, warning.first) <= day <= days_between(today, warning.last)
+}
+
+// Whether the warning has the dates, the number and the total of the short days in `from..to`.
+spec fn sums_up(warning: Warning, advice: Advice, today: Date, from: Int, to: Int) -> Bool {
+  outlook = advice.outlook
+  ordered = advice.choice.quantity
+  first = days_between(today, warning.first)
+  last = days_between(today, warning.last)
+  from <= first <= last < to
+    and shortage_on(outlook, ordered, first) > 0
+    and shortage_on(outlook, ordered, last) > 0
+    and every day in from..to {
+      shortage_on(outlook, ordered, day) == 0 or first <= day <= last
+    }
+    and warning.units == shortage_in(outlook, ordered, from, to)
+    and warning.short_days
+      == range_list(from, to).count(day => shortage_on(outlook, ordered, day) > 0)
+}
+
+// Whether a warning's figures and its cause are true. The shelf is only blamed if there's no room
+// for any larger order that the supplier would accept.
+pub spec fn is_accurate(warning: Warning, advice: Advice, terms: Terms, today: Date) -> Bool {
+  outlook = advice.outlook
+  match warning.cause {
+    :before_arrival => sums_up(warning, advice, today, 0, outlook.lead_days)
+    :shelf_space => sums_up(warning, advice, today, outlook.lead_days, outlook.planned_days)
+      and every larger: Units {
+        if larger > advice.choice.quantity { not is_permitted(outlook, terms, larger) }
+      }
+  }
+}
+
+pub fn shortage_warnings(item: Item, advice: Advice, today: Date) -> List<Warning> {
+  proved require is_advice_for(advice, item, today)
+  claim every warning in result { is_accurate(warning, advice, item.terms, today) }
+  claim every day in 0..advice.outlook.planned_days {
+    if shortage_on(advice.outlook, advice.choice.quantity, day) > 0 {
+      any warning in result { spans(warning, today, day) }
+    }
+  }
+
+  // No shortage is told twice.
+  claim result.sum(warning => warning.units)
+    == shortage_in(advice.outlook, advice.choice.quantity, 0, advice.outlook.planned_days)
+
+  outlook = advice.outlook
+  proof shortage_splits(outlook, advice.choice.quantity, outlook.lead_days, outlook.planned_days)
+  proof short_after_arrival_means_full(advice, item, today)
+
+  var warnings = List<Warning>()
+  if summarize(advice, today, 0, outlook.lead_days, :before_arrival) is some(warning) {
+    warnings.push(warning)
+  }
+
+  if summarize(advice, today, outlook.lead_days, outlook.planned_days, :shelf_space)
+      is some(warning) {
+    warnings.push(warning)
+  }
+
+  warnings
+}
+
+// Sums up the shortages on the days in `from..to`, if there are any.
+fn summarize(advice: Advice, today: Date, from: Size, to: Size, cause: Cause) -> Warning? {
+  proved require from <= to <= advice.outlook.planned_days
+  proved require lists(advice.shortages_with_order, advice, today, 0, advice.outlook.planned_days)
+  claim if result is some(warning) {
+    warning.cause == cause and sums_up(warning, advice, today, from, to)
+  } else {
+    shortage_in(advice.outlook, advice.choice.quantity, from, to) == 0 and every day in from..to {
+      shortage_on(advice.outlook, advice.choice.quantity, day) == 0
+    }
+  }
+
+  shortages =
+    advice.shortages_with_order.filter(shortage => from <= days_between(today, shortage.date) < to)
+  proof summary_is_true(shortages, advice, today, from, to)
+  first = try shortages.first()
+  last = try shortages.last()
+  units = shortages.sum(shortage => shortage.units)
+  Warning { cause, units, short_days: shortages.size, first: first.date, last: last.date }
+}
+
+pub fn overdue_deliveries(item: Item, today: Date) -> List<Date> {
+  claim every due: Date {
+    result.has(due) == (item.deliveries.has(due) and days_between(today, due) < 0)
+  }
+
+  item.deliveries.keys().filter(due => due < today).sorted()
+}
