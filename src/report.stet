@@ -1,11 +1,12 @@
 // Lays out the advice: a table with a row for each item, and then notes on those that need them.
 import printf
-import time { Date }
+import time { Date, days_between }
 import unicode { Align }
 import ./advice { Advice, Shortage, date_of, is_advice_for }
 import ./explanation { Reason, explain, late_deliveries }
 import ./items { Item }
-import ./warnings { Warning, overdue_deliveries, shortage_warnings }
+import ./projection { Outlook, shortage_on }
+import ./warnings { Warning, is_accurate, overdue_deliveries, shortage_warnings, spans }
 
 table Column  | heading: Str  | align: Align {
   item        | "Item"        | :left
@@ -27,11 +28,8 @@ pub fn Report.new(today: Date) -> Report {
 pub fn Report.add(edit self, item: Item, advice: Advice) {
   proved require is_advice_for(advice, item, @today)
 
-  @rows.push(Column.all.map(column => cell(column, item, advice, @today)))
-
-  lines = change_lines(item, advice, @today)
-    + shortage_lines(item, advice, @today)
-    + overdue_lines(item, @today)
+  @rows.push(row_for(item, advice, @today))
+  lines = lines_for(item, advice, @today)
   if lines.is_empty() { return }
   @notes.add("\n{printf.replace_control_chars(item.sku)}\n")
   for line in lines { @notes.add("  {line}\n") }
@@ -40,6 +38,43 @@ pub fn Report.add(edit self, item: Item, advice: Advice) {
 pub fn Report.text(self) -> Text {
   summary = unicode.format_table(@rows, Column.all.map(column => column.align))
   "Orders for {@today}\n\n{summary}{@notes}"
+}
+
+// Whether `text` is the first planned day that an order of `ordered` leaves short, or a dash.
+spec fn is_first_short(text: Str, outlook: Outlook, ordered: Int, today: Date) -> Bool {
+  if every day in 0..outlook.planned_days { shortage_on(outlook, ordered, day) == 0 } {
+    return text == "-"
+  }
+
+  any date: Date {
+    first = days_between(today, date)
+    text == "{date}"
+      and 0 <= first < outlook.planned_days
+      and shortage_on(outlook, ordered, first) > 0
+      and every day in 0..first { shortage_on(outlook, ordered, day) == 0 }
+  }
+}
+
+spec fn is_row_for(row: [Text], item: Item, advice: Advice, today: Date) -> Bool {
+  ordered = advice.choice.quantity
+  planned = advice.outlook.days[..advice.outlook.planned_days]
+  row.size == Column.all.size
+    and row[Int(Column.item)] == item.sku
+    and today.plus_days(planned.size - 1) is some(through)
+    and row[Int(Column.through)] == "{through}"
+    and row[Int(Column.forecast)] == "{planned.sum(day => day.demand)}"
+    and row[Int(Column.old_order)] == "{advice.old_quantity}"
+    and row[Int(Column.new_order)] == "{ordered}"
+    and row[Int(Column.packs)] == "{ordered / item.terms.pack_size}"
+    and is_first_short(row[Int(Column.runs_short)], advice.outlook, 0, today)
+    and is_first_short(row[Int(Column.still_short)], advice.outlook, ordered, today)
+}
+
+fn row_for(item: Item, advice: Advice, today: Date) -> List<Text> {
+  proved require is_advice_for(advice, item, today)
+  claim is_row_for(result, item, advice, today)
+
+  Column.all.map(column => cell(column, item, advice, today))
 }
 
 fn cell(column: Column, item: Item, advice: Advice, today: Date) -> Text {
@@ -60,8 +95,54 @@ fn first_date(shortages: [Shortage]) -> Text {
   if shortages.first() is some(first) { "{first.date}" } else { "-" }
 }
 
+// Whether the line has the warning's figures.
+spec fn states(line: Str, warning: Warning) -> Bool {
+  Warning { units, short_days, first, last, .. } = warning
+  if short_days == 1 { return line.starts_with("SHORT by {units} on {first}. ") }
+  line.starts_with("SHORT by {units} on {short_days} days from {first} to {last}. ")
+}
+
+spec fn tells_of_change(lines: [Text], advice: Advice) -> Bool {
+  ordered = advice.choice.quantity
+  ordered == advice.old_quantity or lines.has("Changed from {advice.old_quantity} to {ordered}:")
+}
+
+// Whether each short day of the plan is within the dates of a SHORT line whose figures are true.
+spec fn tells_of_shortages(lines: [Text], item: Item, advice: Advice, today: Date) -> Bool {
+  every day in 0..advice.outlook.planned_days {
+    shortage_on(advice.outlook, advice.choice.quantity, day) == 0 or any warning: Warning {
+      spans(warning, today, day)
+        and is_accurate(warning, advice, item.terms, today)
+        and any line in lines { states(line, warning) }
+    }
+  }
+}
+
+spec fn tells_of_overdue(lines: [Text], item: Item, today: Date) -> Bool {
+  every due, units in item.deliveries {
+    days_between(today, due) >= 0
+      or any line in lines { line.starts_with("OVERDUE: {units} due on {due},") }
+  }
+}
+
+spec fn tells_all(lines: [Text], item: Item, advice: Advice, today: Date) -> Bool {
+  tells_of_change(lines, advice)
+    and tells_of_shortages(lines, item, advice, today)
+    and tells_of_overdue(lines, item, today)
+}
+
+fn lines_for(item: Item, advice: Advice, today: Date) -> List<Text> {
+  proved require is_advice_for(advice, item, today)
+  claim tells_all(result, item, advice, today)
+
+  change_lines(item, advice, today)
+    + shortage_lines(item, advice, today)
+    + overdue_lines(item, today)
+}
+
 fn change_lines(item: Item, advice: Advice, today: Date) -> List<Text> {
   proved require is_advice_for(advice, item, today)
+  claim tells_of_change(result, advice)
 
   steps = explain(item, advice, today)
   if steps.is_empty() { return [] }
@@ -94,11 +175,14 @@ fn describe_reason(reason: Reason, item: Item, advice: Advice, today: Date) -> T
 
 fn shortage_lines(item: Item, advice: Advice, today: Date) -> List<Text> {
   proved require is_advice_for(advice, item, today)
+  claim tells_of_shortages(result, item, advice, today)
 
   shortage_warnings(item, advice, today).map(warning => shortage_line(warning, item, today))
 }
 
 fn shortage_line(warning: Warning, item: Item, today: Date) -> Text {
+  claim states(result, warning)
+
   dates = if warning.short_days == 1 {
     "{warning.first}"
   } else {
@@ -114,6 +198,8 @@ fn shortage_line(warning: Warning, item: Item, today: Date) -> Text {
 }
 
 fn overdue_lines(item: Item, today: Date) -> List<Text> {
+  claim tells_of_overdue(result, item, today)
+
   overdue_deliveries(item, today).map(
     due => "OVERDUE: {item.deliveries[due]} due on {due}, not counted until it has a new date."
   )
