@@ -55,12 +55,26 @@ fn read_stockroom(options: Options) -> Items {
   items
 }
 
-// Nothing is printed until every item has its advice, so a report never lacks an item.
-fn run(options: Options) {
-  today = options.today else local_date()
+fn report_on(items: Items, today: PythonDate, review_days: ReviewDays) -> Report {
+  // Every item has its entry, in order, with the advice that was worked out for it.
+  claim if succeeds {
+    result.today == today
+      and identical(result.entries.map(entry => entry.item), items.values())
+      and every entry in result.entries {
+        any advise(item, date, days) returned advice {
+          identical(item, entry.item)
+            and date == today
+            and days == review_days
+            and advice == entry.advice
+        }
+      }
+  }
+
+  claim fails == advise failed _
+
   var report = Report.new(today)
-  for sku, item in read_stockroom(options) {
-    item_advice = advise(item, today, options.review_days) catch e {
+  for sku, item in items {
+    item_advice = advise(item, today, review_days) catch e {
       fail match e {
         PastEndOfCalendar(_) => Failure { message: "{sku}: the plan would run past 9999-12-31" }
         glue.LibraryError(error) => Failure { message: "{sku}: the old module failed: {error}" }
@@ -70,6 +84,25 @@ fn run(options: Options) {
     report.add(item, item_advice)
   }
 
+  report
+}
+
+// Nothing is printed until every item has its advice, so a report never lacks an item.
+fn run(options: Options) {
+  // All that's printed is the report on the items that were read.
+  claim if succeeds {
+    any report_on(items, today, review_days) returned report {
+      any read_stockroom(_) returned stockroom { identical(stockroom, items) }
+        and today == (options.today else today)
+        and review_days == options.review_days
+        and any Report.text(printed) returned text {
+          identical(printed, report) and io.printed() == text.bytes
+        }
+    }
+  }
+
+  today = options.today else local_date()
+  report = report_on(read_stockroom(options), today, options.review_days)
   io.write_stdout(report.text()) catch e {
     fail Failure { message: "the report is incomplete: {e}" }
   }

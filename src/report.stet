@@ -19,7 +19,28 @@ table Column  | heading: Str  | align: Align {
   still_short | "Still short" | :left
 }
 
-pub type Report { today: Date, rows: List<List<Text>>, notes: Text = "" }
+// What was added to a report for one item. Only proofs keep these.
+pub data Entry { item: Item, advice: Advice, row: List<Text>, lines: List<Text> }
+
+spec fn notes_text(sku: Str, lines: [Text]) -> [u8] {
+  if lines.is_empty() { return [] }
+  "\n{printf.replace_control_chars(sku)}\n".bytes + lines.flat_map(line => "  {line}\n".bytes)
+}
+
+pub type Report {
+  pub readonly today: Date,
+  rows: List<List<Text>>,
+  notes: Text = "",
+  pub readonly entries: ProofOnly<List<Entry>> = proof_only([]),
+}
+  // Below the headings, the table has just the entries' rows, and the notes are just theirs.
+  claim @rows.size > 0 and @rows[1..] == @entries.map(entry => entry.row)
+  claim @notes.bytes == @entries.flat_map(entry => notes_text(entry.item.sku, entry.lines))
+  claim every entry in @entries {
+    is_advice_for(entry.advice, entry.item, @today)
+      and is_row_for(entry.row, entry.item, entry.advice, @today)
+      and tells_all(entry.lines, entry.item, entry.advice, @today)
+  }
 
 pub fn Report.new(today: Date) -> Report {
   Report { today, rows: [Column.all.map(column => "{column.heading}")] }
@@ -27,15 +48,33 @@ pub fn Report.new(today: Date) -> Report {
 
 pub fn Report.add(edit self, item: Item, advice: Advice) {
   proved require is_advice_for(advice, item, @today)
+  claim @today == old @today
+  claim @entries.last() is some(added)
+    and identical(@entries, old @entries + [added])
+    and identical(added.item, item)
+    and added.advice == advice
 
-  @rows.push(row_for(item, advice, @today))
+  row = row_for(item, advice, @today)
   lines = lines_for(item, advice, @today)
-  if lines.is_empty() { return }
-  @notes.add("\n{printf.replace_control_chars(item.sku)}\n")
-  for line in lines { @notes.add("  {line}\n") }
+  @entries = proof_only(@entries + [Entry { item, advice, row, lines }])
+  @rows.push(row)
+  @notes.add(format_notes(item.sku, lines))
+}
+
+fn format_notes(sku: Str, lines: [Text]) -> Text {
+  claim result.bytes == notes_text(sku, lines)
+
+  if lines.is_empty() { return "" }
+  var notes = "\n{printf.replace_control_chars(sku)}\n"
+  for line in lines { notes.add("  {line}\n") }
+  notes
 }
 
 pub fn Report.text(self) -> Text {
+  claim any unicode.format_table(rows, _) returned summary {
+    rows == @rows and result == "Orders for {@today}\n\n{summary}{@notes}"
+  }
+
   summary = unicode.format_table(@rows, Column.all.map(column => column.align))
   "Orders for {@today}\n\n{summary}{@notes}"
 }
