@@ -172,6 +172,7 @@ fn shortages(outlook: Outlook, ordered: Units, today: Date) -> List<Shortage> {
   outcomes = project(outlook, ordered)
   var found = List<Shortage>()
   for day in 0..outlook.planned_days {
+    // All that's been found is on earlier days, which keeps the list in order.
     invariant every shortage in found {
       past = days_between(today, shortage.date)
       0 <= past < day and 0 < shortage.units == shortage_on(outlook, ordered, past)

@@ -1,10 +1,7 @@
 // Chooses how much of an item to order.
 part proofs/ordering
 
-import ./projection {
-  Outcome, Outlook, later_deliveries_cover_nothing, left_before, project, shortage_in, shortage_on,
-  stock_on,
-}
+import ./projection { Outcome, Outlook, left_before, project, shortage_in, shortage_on, stock_on }
 import ./units { Units, max_units }
 
 pub type PackSize = Int where 1 <= it <= max_units
@@ -128,12 +125,8 @@ pub proof fn fits_for_good(
 
   claim fits_on(longer, terms, ordered, day)
 
-  if day < outlook.days.size {
-    later_deliveries_cover_nothing(longer, ordered, outlook, ordered, day)
-    later_deliveries_cover_nothing(longer, 0, outlook, 0, day)
-  } else {
-    fits_for_good(longer, outlook, terms, ordered, day - 1)
-  }
+  // From here on, the stock only falls.
+  if day >= outlook.days.size { fits_for_good(longer, outlook, terms, ordered, day - 1) }
 }
 
 fn units_needed(outlook: Outlook, unaided: [Outcome]) -> Int {

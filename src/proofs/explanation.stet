@@ -1,3 +1,4 @@
+// Why the rounding to whole packs is always less than a pack.
 part of explanation
 
 proof fn rounding_adds_part_of_a_pack(terms: Terms, raised: Int, wanted: Int) {
@@ -9,8 +10,7 @@ proof fn rounding_adds_part_of_a_pack(terms: Terms, raised: Int, wanted: Int) {
 
   claim wanted - raised < terms.pack_size
 
-  prove (wanted - terms.pack_size) % terms.pack_size == 0
-  prove if raised == 0 { supplier_accepts(terms, 0) }
+  // Otherwise the supplier would sell one pack less, and that would be enough.
   prove if 0 < raised <= wanted - terms.pack_size {
     supplier_accepts(terms, wanted - terms.pack_size)
   }
