@@ -74,3 +74,39 @@ test "an empty file, or the wrong one, is refused" {
   expect add_sales(edit items, "") fails BadRow.missing_column("sku")
   expect add_sales(edit items, "sku,due,quantity\n") fails BadRow.missing_column("date")
 }
+
+// The proofs start from what's read, so a row that's lost or altered here would get past them all.
+test "any item is read as it's written" (on_hand: Units, lead_days: Size, terms: Terms) {
+  row = "{on_hand},{lead_days},{terms.pack_size},{terms.minimum},{terms.shelf_space}"
+  expect read_items("{header}tape,{row}\nglue,{row}").values()
+    == ["tape", "glue"].map(sku => Item { sku, on_hand, lead_days, terms })
+}
+
+test "any sale and any delivery are kept" (date: PythonDate, due: Date, units: Units) {
+  var items = only_tape()
+  add_sales(edit items, "sku,date,sold\ntape,{date},{units}")
+  add_deliveries(edit items, "sku,due,quantity\ntape,{due},{units}")
+  expect items["tape"].sales.entry_list().map(sale => (sale.key, sale.value)) == [(date, units)]
+  expect items["tape"].deliveries.get(due) == if units == 0 { none } else { units }
+}
+
+test "a delivery is kept however long before or after today it's due" {
+  var items = only_tape(), rows = "sku,due,quantity\n", expected = Map<Date, Units>()
+  for day in -1000..1000 {
+    rows.add("tape,{on_day(day)},{day + 1001}\n")
+    expected[on_day(day)] = day + 1001
+  }
+
+  add_deliveries(edit items, rows)
+  expect items["tape"].deliveries == expected
+}
+
+test "a row that doesn't line up with its header is refused, and not cut short" {
+  var items = only_tape()
+  text = each(
+    "sku,due,quantity\ntape,2027-01-09,1,000",
+    "sku,due,quantity,note\ntape,2027-01-09,1,\"unclosed\ntape,2027-01-10,2,",
+    "sku,due,quantity,Quantity\ntape,2027-01-09,1,2",
+  )
+  expect add_deliveries(edit items, text) fails csv.ParseError { .. }
+}
