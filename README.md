@@ -62,24 +62,54 @@ Every quantity is a whole number of units, including the minimum and the shelf s
 the finer rules, and the questions that the spec leaves open.
 
 ## What's proved
-These hold for any item and any forecast, on every run that gives an answer. An order is *permitted*
-if it meets the first two.
+These hold for any items that were read and any answers from the old module, on every run that prints
+a report. They take demand to be as forecast, and leave out overdue deliveries unless they say
+otherwise. The *plan* is the days from today to **Through**. An order is *permitted* if it meets the
+first two.
+
+The order:
 - The new quantity is a whole number of packs, and is zero or at least the supplier's minimum.
-- If demand is as forecast, the order adds nothing to a shelf beyond its space, on any day up to the
-  last outstanding delivery or the end of the plan, whichever is later.
+- It adds nothing to a shelf beyond its space, on any day, even after the plan.
 - A delivery counts from the date that it's due. It never covers earlier demand, and nor does the
   new order.
 - No permitted order leaves less shortage on any day of the plan, and each smaller one leaves more.
-- The list of shortages has just the days of the plan that are short, with the right amounts. So it
-  has every shortage that no permitted order can prevent.
-- An order has reasons just when it changes, and their amounts add up to the change.
+- The forecast and the old order are the old module's answers, unchanged. It's asked about the item's
+  own sales, stock and deliveries, overdue ones too, and its formula is given just the plan's days.
+- Once the files are read, an item is refused only if the old module fails or the plan would run past
+  the year 9999.
+
+What's printed:
+- The report is all that goes to standard output. Its table is made from one row for each item, in
+  order, with the right figure or date in each column.
+- Each day of the plan that's still short is within the dates of a SHORT line under the item's name.
+  That line has the right total, number of days, and first and last dates. So every shortage in the
+  plan that no permitted order can prevent is reported.
+- Each overdue delivery has its OVERDUE line, and each order that changes has its "Changed from" line.
+
+The reasons, before they're put into words:
+- An order has reasons just when it changes, and their amounts add up to the change. Each is given
+  once at most, with its own share. The minimum, the packs and the shelf are named only if they apply.
+- The shelf's room is the largest order that fits. A shortage is put down to the shelf only if no
+  larger order is permitted, and to the lead time only if it's before an order could arrive.
+- If an item would run short, the deliveries that are called late are just those that are overdue or
+  due after its last short day.
+
+### Where the proofs stop
+- **After the plan,** only the rule about the shelf is proved. A later shortage isn't reported or
+  ordered for until a run whose plan has that day.
+- **If an overdue delivery turns up,** it's proved that no day is shorter than was reported, and that
+  the shelf is fuller by at most that delivery. The shelf may then be overfull, and the order may be
+  more than was needed.
 
 ## What's only tested
-- The Python module, and that it's asked about the right days and its answers are used as they are.
-  The length and range of each answer are checked on every call.
-- Reading the files, and printing the report, including its summary of the list of shortages.
-- That each reason has the right label and share of the change, and names the right deliveries.
+- The Python module, and passing values to it and back. The length and range of each answer are
+  checked on every call.
+- Reading the files and the options, including that no row is lost, and the exit codes.
+- Printing the reasons, with the figures and deliveries that they name, and each shortage's cause.
+- That the notes have no other lines, and the table's headings and layout.
+- That late deliveries are blamed only when there are some, which depends on the old formula.
 - That no sum overflows, which is also checked as the program runs.
 
-One test compares the whole command with a model that tries every order. By hand, 50,000 items with
-a year of daily sales (18 million rows) took 19 seconds and 1.7 GB.
+A model that tries every order writes whole reports, for up to 100 items, and the command's have to
+match them word for word. By hand, 50,000 items with a year of daily sales (18 million rows) took 19
+seconds and 1.7 GB.
