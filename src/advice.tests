@@ -41,6 +41,15 @@ test "a delivery after the plan takes shelf space, but days after the plan aren'
   expect advice.old_quantity == 0
 }
 
+fn days_forecast() -> Int { OldModule.forecast.calls.sum(call => call.args.days) }
+
+test "a delivery with a placeholder date isn't followed to the year 9999" {
+  var item = steady_item(10)
+  item.deliveries[last_date] = 50
+  expect advice_for(item).choice.quantity == 20
+  expect days_forecast() <= 31
+}
+
 test "a shortage just after the plan is reported on the day of the next order" {
   item = steady_item(30, terms: Terms { pack_size: 1, minimum: 50, shelf_space: 40 })
   expect advice_for(item).shortages_with_order == []
