@@ -50,6 +50,28 @@ test "a delivery with a placeholder date isn't followed to the year 9999" {
   expect days_forecast() <= 31
 }
 
+type Small = Int where 0 <= it <= 40
+type Few<T> = List<T> where it.size <= 4
+
+// The work for an item grows with the days that are forecast. Once all its stock could have been
+// sold, no later day can matter, and for an item that doesn't sell, none after the plan can.
+test "the work depends on how long the stock lasts, and not on when deliveries are due" (
+  sold_a_day: Small,
+  on_hand: Small,
+  deliveries: Few<(Date, Small)>,
+  minimum: Small,
+  shelf_space: Units,
+) {
+  var item = steady_item(on_hand, terms: Terms { pack_size: 1, minimum, shelf_space })
+  for day in -28..0 { item.sales[on_day(day)] = sold_a_day }
+  for (due, units) in deliveries { item.deliveries[due] = units }
+
+  advice = advice_for(item)
+  stock = on_hand + item.deliveries.values().sum() + advice.choice.wanted
+  days_to_sell = if sold_a_day == 0 { 0 } else { stock.ceil_div(sold_a_day) }
+  expect days_forecast() <= 4 * (advice.outlook.planned_days + days_to_sell)
+}
+
 test "a shortage just after the plan is reported on the day of the next order" {
   item = steady_item(30, terms: Terms { pack_size: 1, minimum: 50, shelf_space: 40 })
   expect advice_for(item).shortages_with_order == []

@@ -16,7 +16,7 @@ def table_rows(today, items, sales, deliveries):
     ]:
         Path(name).write_text("\n".join([header, *rows]))
     command = [os.environ["PROGRAM"], "items", "sales", "deliveries", "--today", str(today)]
-    report = subprocess.run(command, check=True, stdout=subprocess.PIPE, text=True).stdout
+    report = subprocess.check_output(command, text=True, timeout=60)
     return [line.split() for line in report.split("\n\n")[1].splitlines()[1:]]
 
 
@@ -31,6 +31,24 @@ def many_items():
         [f"{sku},2027-01-14,50" for sku in skus],
     )
     assert rows == [[sku, "2027-01-15", "50", "0", "20", "2", "2027-01-10", "-"] for sku in skus]
+
+
+def placeholder_dates():
+    """Fast, slow and dead items, each with a delivery that's due on the calendar's last day."""
+    today = date(2027, 1, 6)
+    kinds = [
+        (range(1, 29), ["10", "0", "24", "2", "2027-01-06", "2027-01-06"]),
+        ([1], ["1", "0", "24", "2", "2027-01-12", "-"]),
+        ([], ["0", "0", "0", "0", "-", "-"]),
+    ]
+    items = {f"item{n}": kinds[n % 3] for n in range(10_000)}
+    rows = table_rows(
+        today,
+        [f"{sku},0,3,12,24,100" for sku in items],
+        [f"{sku},{today - timedelta(back)},1" for sku in items for back in items[sku][0]],
+        [f"{sku},{date.max},100" for sku in items],
+    )
+    assert rows == [[sku, "2027-01-15", *cells] for sku, (_, cells) in items.items()]
 
 
 def largest_numbers():
@@ -49,4 +67,5 @@ def largest_numbers():
 
 
 many_items()
+placeholder_dates()
 largest_numbers()
