@@ -109,6 +109,8 @@ The reasons, before they're put into words:
 - That the notes have no other lines, and the table's headings and layout.
 - That late deliveries are blamed only when there are some, which depends on the old formula.
 - That no sum overflows, which is also checked as the program runs.
+- That a far-off due date costs no time. An item is followed past the plan only while its order may
+  still be on the shelf, so an order that would take centuries to sell can take a second or two.
 
 A model that tries every order writes whole reports, for up to 100 items, and the command's have to
 match them word for word. By hand, 50,000 items with a year of daily sales (18 million rows) took 19

@@ -2,8 +2,11 @@
 import time { Date, days_between }
 import ./items { Item }
 import ./old_module { OldModule, PythonDate }
-import ./ordering { Choice, choose, has_true_figures, is_cut_only_to_fit, is_permitted }
-import ./projection { Day, Outlook, project, shortage_in, shortage_on }
+import ./ordering {
+  Choice, choose, fits, fits_for_good, has_true_figures, is_cut_only_to_fit, is_permitted,
+  is_settled, sells_by_end,
+}
+import ./projection { Day, Outlook, extends, project, shortage_in, shortage_on }
 import ./units { Units }
 
 // The days from today's order to the next one.
@@ -27,10 +30,13 @@ const last_date = Date { year: 9999, month: 12, day: 31 }
 spec fn describes(outlook: Outlook, item: Item, today: Date) -> Bool {
   outlook.on_hand == item.on_hand
     and outlook.lead_days == item.lead_days
-    and every date, _ in item.deliveries { days_between(today, date) < outlook.days.size }
     and every day, expected in outlook.days {
       today.plus_days(day) is some(date) and expected.due == (item.deliveries.get(date) else 0)
     }
+}
+
+spec fn has_every_delivery(outlook: Outlook, item: Item, today: Date) -> Bool {
+  every date, _ in item.deliveries { days_between(today, date) < outlook.days.size }
 }
 
 spec fn is_listed(shortages: [Shortage], today: Date, day: Int) -> Bool {
@@ -76,11 +82,38 @@ spec fn lists_shortages(
 pub spec fn is_advice_for(advice: Advice, item: Item, today: Date) -> Bool {
   Advice { outlook, choice, .. } = advice
   describes(outlook, item, today)
+    and (has_every_delivery(outlook, item, today) or is_settled(choice, outlook))
     and is_permitted(outlook, item.terms, choice.quantity)
     and has_true_figures(choice, outlook, item.terms)
     and is_cut_only_to_fit(choice, item.terms)
     and lists_shortages(advice.shortages_without_order, outlook, 0, today)
     and lists_shortages(advice.shortages_with_order, outlook, choice.quantity, today)
+}
+
+// Where the outlook stops makes no difference. However much further the item is followed, with all
+// its deliveries and whatever is sold then, the same orders fit, up to the one that's wanted.
+pub proof fn later_days_change_nothing(advice: Advice, item: Item, today: Date, longer: Outlook) {
+  require is_advice_for(advice, item, today)
+  require describes(longer, item, today) and extends(longer, advice.outlook)
+
+  claim fits(longer, item.terms, advice.choice.quantity)
+  claim every ordered: Units {
+    if fits(longer, item.terms, ordered) { fits(advice.outlook, item.terms, ordered) }
+  }
+
+  claim every ordered: Units {
+    if ordered <= min(advice.choice.wanted, advice.choice.room) {
+      fits(longer, item.terms, ordered)
+    }
+  }
+
+  prove every ordered: Units {
+    if ordered <= min(advice.choice.wanted, advice.choice.room) {
+      fits(longer, item.terms, ordered)
+    }
+  } by {
+    fits_for_good(longer, advice.outlook, item.terms, ordered)
+  }
 }
 
 pub fn advise(item: Item, today: PythonDate, review_days: ReviewDays) -> Advice {
@@ -127,20 +160,35 @@ pub fn advise(item: Item, today: PythonDate, review_days: ReviewDays) -> Advice 
   planned_days = item.lead_days.checked_add(review_days) else fail PastEndOfCalendar {}
   if today.plus_days(planned_days - 1) is none { fail PastEndOfCalendar {} }
 
-  demand = OldModule.forecast(item.sales, today, days_to_project(item, today, planned_days))
-  outstanding = item.deliveries.values()
-  old_quantity = OldModule.suggest_order(demand[..planned_days], item.on_hand, outstanding)
+  outlook = look_ahead(item, today, planned_days)
+  demand = outlook.days[..planned_days].map(day => day.demand)
+  old_quantity = OldModule.suggest_order(demand, item.on_hand, item.deliveries.values())
 
-  days = expected_days(item, today, demand)
-  outlook = Outlook { on_hand: item.on_hand, days, lead_days: item.lead_days, planned_days }
   choice = choose(outlook, item.terms)
   shortages_without_order = shortages(outlook, 0, today)
   shortages_with_order = shortages(outlook, choice.quantity, today)
   Advice { outlook, old_quantity, choice, shortages_without_order, shortages_with_order }
 }
 
-// The projection goes on to the last delivery, since the order has to leave room for it.
-fn days_to_project(item: Item, today: Date, planned_days: Size) -> Size {
+// The order has to leave room for the deliveries that are due after the plan, but only until it has
+// been sold. One may be dated centuries away, so this looks twice as far each time, until then.
+fn look_ahead(item: Item, today: PythonDate, planned_days: Size) -> Outlook {
+  require item.lead_days < planned_days
+
+  most_days = days_with_every_delivery(item, today, planned_days)
+  var days_ahead = planned_days
+  loop {
+    days_ahead = min(2 * days_ahead, most_days)
+    days = expected_days(item, today, OldModule.forecast(item.sales, today, days_ahead))
+    outlook = Outlook { on_hand: item.on_hand, days, lead_days: item.lead_days, planned_days }
+    if days_ahead == most_days { return outlook }
+
+    choice = choose(outlook, item.terms)
+    if sells_by_end(outlook, min(choice.wanted, choice.room)) { return outlook }
+  }
+}
+
+fn days_with_every_delivery(item: Item, today: Date, planned_days: Size) -> Size {
   claim result >= planned_days
   claim every date, _ in item.deliveries { days_between(today, date) < result }
   claim result == planned_days

@@ -43,6 +43,13 @@ test "a delivery after the plan takes shelf space, but days after the plan aren'
 
 fn days_forecast() -> Int { OldModule.forecast.calls.sum(call => call.args.days) }
 
+test "a far-off delivery takes shelf space for as long as any of the order is left" {
+  // The order comes on day 2, and its last five units are sold on day 201.
+  terms = Terms { pack_size: 1000, minimum: 0, shelf_space: 1000 }
+  expect advice_for(steady_item(10, [(201, 1000), (9000, 1)], terms)).choice.room == 995
+  expect advice_for(steady_item(10, [(202, 1000), (9000, 1)], terms)).choice.quantity == 1000
+}
+
 test "a delivery with a placeholder date isn't followed to the year 9999" {
   var item = steady_item(10)
   item.deliveries[last_date] = 50

@@ -1,7 +1,9 @@
 // Chooses how much of an item to order.
 part proofs/ordering
 
-import ./projection { Outcome, Outlook, left_before, project, shortage_in, shortage_on, stock_on }
+import ./projection {
+  Outcome, Outlook, extends, left_before, project, shortage_in, shortage_on, stock_on,
+}
 import ./units { Units, max_units }
 
 pub type PackSize = Int where 1 <= it <= max_units
@@ -80,7 +82,7 @@ pub fn choose(outlook: Outlook, terms: Terms) -> Choice {
   claim has_true_figures(result, outlook, terms) and is_cut_only_to_fit(result, terms)
 
   unaided = project(outlook, 0)
-  needed = units_needed(outlook, unaided)
+  needed = units_needed(outlook, unaided, outlook.planned_days)
   room = shelf_room(outlook, terms, unaided)
   wanted = least_sold(terms, needed)
   quantity = if wanted <= room { wanted } else { most_sold(terms, room) }
@@ -105,36 +107,55 @@ pub spec fn is_no_worse(outlook: Outlook, one: Int, other: Int) -> Bool {
   }
 }
 
-// Whether `longer` goes on past the outlook's last day, with any demand and no more deliveries.
-spec fn continues(longer: Outlook, outlook: Outlook) -> Bool {
-  longer.on_hand == outlook.on_hand
-    and longer.lead_days == outlook.lead_days
-    and outlook.days.is_prefix_of(longer.days)
-    and every day in outlook.days.size..longer.days.size { longer.days[day].due == 0 }
+// Whether all of an order is sold within the outlook, on days that would otherwise be short.
+pub spec fn is_sold(outlook: Outlook, ordered: Int) -> Bool {
+  ordered <= shortage_in(outlook, 0, outlook.lead_days, outlook.days.size)
 }
 
-// An order that fits on the outlook's days fits on every later day too, whatever is sold then.
-pub proof fn fits_for_good(
-  longer: Outlook,
-  outlook: Outlook,
-  terms: Terms,
-  ordered: Units,
-  day: Size,
-) {
-  require continues(longer, outlook) and fits(outlook, terms, ordered) and day < longer.days.size
-
-  claim fits_on(longer, terms, ordered, day)
-
-  // From here on, the stock only falls.
-  if day >= outlook.days.size { fits_for_good(longer, outlook, terms, ordered, day - 1) }
+// Whether each order that might be chosen is sold before any later delivery needs its space.
+pub spec fn is_settled(choice: Choice, outlook: Outlook) -> Bool {
+  is_sold(outlook, min(choice.wanted, choice.room))
 }
 
-fn units_needed(outlook: Outlook, unaided: [Outcome]) -> Int {
-  proved require is_unaided(outlook, unaided)
-  claim result == usable_before(outlook, outlook.planned_days)
+pub fn sells_by_end(outlook: Outlook, ordered: Int) -> Bool {
+  claim result == is_sold(outlook, ordered)
+
+  ordered <= units_needed(outlook, project(outlook, 0), outlook.days.size)
+}
+
+// An order that fits on the outlook's days fits on every later day too, whatever is sold then, if
+// it's gone by then or nothing more is due.
+pub proof fn fits_for_good(longer: Outlook, outlook: Outlook, terms: Terms, ordered: Units) {
+  require extends(longer, outlook)
+
+  claim if fits(longer, terms, ordered) { fits(outlook, terms, ordered) }
+  claim if fits(outlook, terms, ordered) and stays_fitting(longer, outlook, ordered) {
+    fits(longer, terms, ordered)
+  }
+
+  prove every day in 0..outlook.days.size {
+    fits_on(longer, terms, ordered, day) == fits_on(outlook, terms, ordered, day)
+  } by {
+    same_so_far(longer, outlook, ordered, day)
+    same_so_far(longer, outlook, 0, day)
+  }
+
+  if fits(outlook, terms, ordered) and stays_fitting(longer, outlook, ordered) {
+    prove every day in outlook.days.size..longer.days.size {
+      fits_on(longer, terms, ordered, day)
+    } by {
+      fits_later(longer, outlook, terms, ordered, day)
+    }
+  }
+}
+
+// Returns what would be short with no order, from an order's arrival to the day before `until`.
+fn units_needed(outlook: Outlook, unaided: [Outcome], until: Size) -> Int {
+  proved require is_unaided(outlook, unaided) and outlook.lead_days <= until <= outlook.days.size
+  claim result == usable_before(outlook, until)
 
   var needed = 0
-  for day in outlook.lead_days..outlook.planned_days { needed += unaided[day].shortage }
+  for day in outlook.lead_days..until { needed += unaided[day].shortage }
 
   needed
 }

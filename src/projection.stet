@@ -7,12 +7,19 @@ pub data Day { due: Units, demand: Units }
 
 // What's expected of an item. A new order would come on the day `lead_days`, and has to last until
 // the next one could come, on the day `planned_days`. Any days from then on are there because a
-// delivery is due that will need shelf space.
+// later delivery may need shelf space.
 pub data Outlook { on_hand: Units, days: List<Day>, lead_days: Size, planned_days: Size }
   where lead_days < planned_days <= days.size
 
 // How a day goes: the stock after the morning's deliveries, and the demand that it can't meet.
 pub data Outcome { stock: Int, shortage: Units }
+
+// Whether `longer` is the outlook with any more days after its last.
+pub spec fn extends(longer: Outlook, outlook: Outlook) -> Bool {
+  longer.on_hand == outlook.on_hand
+    and longer.lead_days == outlook.lead_days
+    and outlook.days.is_prefix_of(longer.days)
+}
 
 pub spec fn arriving_on(outlook: Outlook, ordered: Int, day: Int) -> Int {
   if not 0 <= day < outlook.days.size { return 0 }
