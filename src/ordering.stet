@@ -135,9 +135,6 @@ pub proof fn fits_for_good(longer: Outlook, outlook: Outlook, terms: Terms, orde
 
   prove every day in 0..outlook.days.size {
     fits_on(longer, terms, ordered, day) == fits_on(outlook, terms, ordered, day)
-  } by {
-    same_so_far(longer, outlook, ordered, day)
-    same_so_far(longer, outlook, 0, day)
   }
 
   if fits(outlook, terms, ordered) and stays_fitting(longer, outlook, ordered) {

@@ -70,13 +70,6 @@ pub spec fn stays_fitting(longer: Outlook, outlook: Outlook, ordered: Int) -> Bo
     or every day in outlook.days.size..longer.days.size { longer.days[day].due == 0 }
 }
 
-proof fn same_so_far(longer: Outlook, outlook: Outlook, ordered: Units, day: Size) {
-  require extends(longer, outlook) and day <= outlook.days.size
-  claim left_before(longer, ordered, day) == left_before(outlook, ordered, day)
-
-  if day > 0 { same_so_far(longer, outlook, ordered, day - 1) }
-}
-
 proof fn fits_later(longer: Outlook, outlook: Outlook, terms: Terms, ordered: Units, day: Size) {
   require extends(longer, outlook) and outlook.days.size <= day < longer.days.size
   require fits(outlook, terms, ordered) and stays_fitting(longer, outlook, ordered)
@@ -86,9 +79,6 @@ proof fn fits_later(longer: Outlook, outlook: Outlook, terms: Terms, ordered: Un
   if day > outlook.days.size {
     fits_later(longer, outlook, terms, ordered, day - 1)
   } else {
-    same_so_far(longer, outlook, ordered, day)
-    same_so_far(longer, outlook, 0, day)
     unused_part_is_added(outlook, ordered, day - 1)
-    prove fits_on(outlook, terms, ordered, day - 1)
   }
 }
