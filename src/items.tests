@@ -12,6 +12,13 @@ test "columns are found by name, in a file as a spreadsheet saves it" {
   expect items.values() == [Item { sku: "tape", on_hand: 1, lead_days: 2, terms }]
 }
 
+test "extra columns are ignored even if two have the same heading" {
+  var items = only_tape()
+  other = each("Name", "name")
+  add_deliveries(edit items, "sku,Name,due,quantity,{other}\ntape,Red tape,2027-01-09,6,Acme")
+  expect items["tape"].deliveries == Map.of_pairs([(on_day(3), 6)])
+}
+
 test "rows for one date are added up, in any order" {
   var items = only_tape()
   add_sales(edit items, "sku,date,sold\ntape,2027-01-05,2\ntape,2027-01-01,7\ntape,2027-01-05,3")
