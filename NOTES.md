@@ -42,8 +42,8 @@ Rules 3 to 5 take demand to be as forecast, and depend on two of the answers abo
   to have sold nothing on the other days.
 - The old formula is given the same days to cover as the new one.
 - Rows for the same item and date are added up. A delivery of 0 is ignored.
-- Columns may come in any order and letter case, and extra ones are ignored. Spaces around a cell are
-  dropped. SKUs have to match exactly.
+- Columns may come in any order and letter case, and extra ones are ignored. Those that are used
+  can't be repeated. Spaces around a cell are dropped. SKUs have to match exactly.
 - Any bad row stops the run, with no report. That includes a repeated item, a negative quantity, and
   a sale or a delivery of an item that isn't listed. A file with no rows still needs its header.
 - A quantity, or an item's total for one date, is at most a trillion, so that sums fit in 64 bits.

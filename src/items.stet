@@ -54,49 +54,67 @@ pub BadRow is Shown {
 }
 
 pub fn read_items(text: Str) -> Items {
-  var items = Items(), rows = open_rows<ItemRow>(text)
-  while rows.next() {
-    row = decode_row<ItemRow>(rows)
-    if items.has(row.sku) { fail BadRow.repeated_item(rows.line, row.sku) }
+  var items = Items()
+  for_each_row<ItemRow>(text, (row, line) => {
+    if items.has(row.sku) { fail BadRow.repeated_item(line, row.sku) }
     terms = Terms { pack_size: row.pack_size, minimum: row.minimum, shelf_space: row.shelf_space }
     items[row.sku] = Item { sku: row.sku, on_hand: row.on_hand, lead_days: row.lead_days, terms }
-  }
+  })
 
   items
 }
 
 pub fn add_sales(edit items: Items, text: Str) {
-  var rows = open_rows<SaleRow>(text)
-  while rows.next() {
-    row = decode_row<SaleRow>(rows)
-    edit item = items.get(row.sku) else fail BadRow.unknown_item(rows.line, row.sku)
+  for_each_row<SaleRow>(text, (row, line) => {
+    edit item = items.get(row.sku) else fail BadRow.unknown_item(line, row.sku)
     edit total = item.sales.get_or_insert(row.date, 0)
-    total = Units.of(total + row.sold) else fail BadRow.too_many_units(rows.line)
-  }
+    total = Units.of(total + row.sold) else fail BadRow.too_many_units(line)
+  })
 }
 
 pub fn add_deliveries(edit items: Items, text: Str) {
-  var rows = open_rows<DeliveryRow>(text)
-  while rows.next() {
-    row = decode_row<DeliveryRow>(rows)
-    edit item = items.get(row.sku) else fail BadRow.unknown_item(rows.line, row.sku)
-    if row.quantity == 0 { continue }  // Nothing is outstanding, so nothing can be late.
+  for_each_row<DeliveryRow>(text, (row, line) => {
+    edit item = items.get(row.sku) else fail BadRow.unknown_item(line, row.sku)
+    if row.quantity == 0 { return }  // Nothing is outstanding, so nothing can be late.
     edit total = item.deliveries.get_or_insert(row.due, 0)
-    total = Units.of(total + row.quantity) else fail BadRow.too_many_units(rows.line)
-  }
+    total = Units.of(total + row.quantity) else fail BadRow.too_many_units(line)
+  })
 }
 
-// The header is checked even if no row follows, or an export that failed would pass for no sales.
-fn open_rows<Row: csv.Csv>(text: Str) -> csv.Reader {
-  var rows = csv.named_reader(text, ',')
-  rows.rename_columns(name => name.trim().lower_ascii())
-  for name in csv.column_names<Row>() {
+// Passes on each row with its line's number.
+fn for_each_row<Row: csv.Csv + Owned>(text: Str, handle: fn(Row, Size) fails BadRow) {
+  columns = csv.column_names<Row>()
+  renamed = with_extra_columns_distinct(text, columns)
+  var rows = csv.named_reader(if renamed is some(distinct) { distinct[..] } else { text }, ',')
+  rows.rename_columns(column_name)
+
+  // The header is checked even if no row follows, or an export that failed would pass for no sales.
+  for name in columns {
     if not rows.names.has(name) { fail BadRow.missing_column(name) }
   }
 
-  rows
+  while rows.next() {
+    handle(rows.decode<Row>(csv.RecordOptions { trim_cells: true }), rows.line)
+  }
 }
 
-fn decode_row<Row: csv.Csv + Owned>(rows: csv.Reader) -> Row {
-  rows.decode<Row>(csv.RecordOptions { trim_cells: true })
+fn column_name(heading: Str) -> Text { heading.trim().lower_ascii() }
+
+// The reader refuses any repeated heading, though only those in `columns` would be ambiguous. This
+// puts its number before each of the others, or returns none if no heading is repeated.
+fn with_extra_columns_distinct(text: Str, columns: [Text]) -> Text? {
+  var header = csv.reader(text, ',')
+  _ = header.next()
+  if Set.of(header.row.map(column_name)).size == header.row.size { return none }
+
+  var changes = List<csv.Change>()
+  for at, heading in header.row {
+    if not columns.has(column_name(heading)) {
+      changes.push(:set(header.row_number, at, "{at} {heading}"))
+    }
+  }
+
+  csv.with_changes(text, csv.Writer.for_programs(','), changes) catch csv.MissingRow(_) {
+    panic("the header was just read")
+  }
 }
