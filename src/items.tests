@@ -12,6 +12,14 @@ test "columns are found by name, in a file as a spreadsheet saves it" {
   expect items.values() == [Item { sku: "tape", on_hand: 1, lead_days: 2, terms }]
 }
 
+test "spaces around a quoted cell are dropped too" {
+  space = each(" ", "\t", "  ")
+  var items = read_items("{header}{space}\"tape, red\"{space},1,2,3,4,{space}\"5\"{space}\r\n")
+  add_deliveries(edit items, "due,{space}\"sku\",quantity\n2027-01-09,{space}\"tape, red\",6")
+  expect items["tape, red"].terms.shelf_space == 5
+  expect items["tape, red"].deliveries == Map.of_pairs([(on_day(3), 6)])
+}
+
 test "extra columns are ignored even if two have the same heading" {
   var items = only_tape()
   other = each("Name", "name")
