@@ -113,5 +113,5 @@ The reasons, before they're put into words:
   still be on the shelf, so an order that would take centuries to sell can take a second or two.
 
 A model that tries every order writes whole reports, for up to 100 items, and the command's have to
-match them word for word. By hand, 50,000 items with a year of daily sales (18 million rows) took 19
-seconds and 1.7 GB.
+match them word for word. By hand, 50,000 items with a year of daily sales (18 million rows) took about 25
+seconds and 2.1 GB.

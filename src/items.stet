@@ -84,8 +84,9 @@ pub fn add_deliveries(edit items: Items, text: Str) {
 // Passes on each row with its line's number.
 fn for_each_row<Row: csv.Csv + Owned>(text: Str, handle: fn(Row, Size) fails BadRow) {
   columns = csv.column_names<Row>()
-  renamed = with_extra_columns_distinct(text, columns)
-  var rows = csv.named_reader(if renamed is some(distinct) { distinct[..] } else { text }, ',')
+  strict = csv.repair(text, ',', csv.Leniency { trim_around_quotes: true })
+  readable = with_extra_columns_distinct(strict, columns)
+  var rows = csv.named_reader(readable, ',')
   rows.rename_columns(column_name)
 
   // The header is checked even if no row follows, or an export that failed would pass for no sales.
@@ -101,11 +102,11 @@ fn for_each_row<Row: csv.Csv + Owned>(text: Str, handle: fn(Row, Size) fails Bad
 fn column_name(heading: Str) -> Text { heading.trim().lower_ascii() }
 
 // The reader refuses any repeated heading, though only those in `columns` would be ambiguous. This
-// puts its number before each of the others, or returns none if no heading is repeated.
-fn with_extra_columns_distinct(text: Str, columns: [Text]) -> Text? {
+// puts its number before each of the others, if there's a repeat.
+fn with_extra_columns_distinct(take text: Text, columns: [Text]) -> Text {
   var header = csv.reader(text, ',')
   _ = header.next()
-  if Set.of(header.row.map(column_name)).size == header.row.size { return none }
+  if Set.of(header.row.map(column_name)).size == header.row.size { return text }
 
   var changes = List<csv.Change>()
   for at, heading in header.row {

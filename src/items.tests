@@ -147,6 +147,7 @@ test "a row that doesn't line up with its header is refused, and not cut short" 
   text = each(
     "sku,due,quantity\ntape,2027-01-09,1,000",
     "sku,due,quantity,note\ntape,2027-01-09,1,\"unclosed\ntape,2027-01-10,2,",
+    "sku,due,quantity,note\ntape,2027-01-09,1, \"unclosed\ntape,2027-01-10,2,",
     "sku,due,quantity,Quantity\ntape,2027-01-09,1,2",
     "sku,due,quantity,quantity,note,note\ntape,2027-01-09,1,2,,",
   )
