@@ -109,6 +109,10 @@ fn run(options: Options) {
 }
 
 fn main() -> u8 {
+  // Nothing but the report, or the help, goes to standard output.
+  claim never uses Stdout except [run, cli.read, cli.report]
+  claim run.calls.size <= 1
+
   options = cli.read<Options>("reorder") catch e { return cli.report(e) }
   run(options) catch failure { return io.report(1, "reorder: {failure.message}") }
   0
