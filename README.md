@@ -96,7 +96,8 @@ The reasons, before they're put into words:
 
 ### Where the proofs stop
 - **After the plan,** only the rule about the shelf is proved. A later shortage isn't reported or
-  ordered for until a run whose plan has that day.
+  ordered for until a run whose plan has that day. By then it may be too late to prevent, even if a
+  larger order today would have.
 - **If an overdue delivery turns up,** it's proved that no day is shorter than was reported, and that
   the shelf is fuller by at most that delivery. The shelf may then be overfull, and the order may be
   more than was needed.
@@ -104,7 +105,8 @@ The reasons, before they're put into words:
 ## What's only tested
 - The Python module, and passing values to it and back. The length and range of each answer are
   checked on every call.
-- Reading the files and the options, including that no row is lost, and the exit codes.
+- Reading the files, the options and the machine's date, including that no row is lost.
+- The exit codes.
 - Printing the reasons, with the figures and deliveries that they name, and each shortage's cause.
 - That the notes have no other lines, and the table's headings and layout.
 - That late deliveries are blamed only when there are some, which depends on the old formula.
