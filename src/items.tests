@@ -20,6 +20,13 @@ test "spaces around a quoted cell are dropped too" {
   expect items["tape, red"].deliveries == Map.of_pairs([(on_day(3), 6)])
 }
 
+test "stray quotes after spaces never swallow a row" {
+  var items = only_tape(), text = "sku, due, quantity, note\n"
+  notes = [each(`"`, `"a`, `"a""`), each("", `""`, `"`), each(`"`, `a"`)]
+  for note in notes { text.add("tape, 2027-01-09, 1, {note}\n") }
+  expect add_deliveries(edit items, text) fails csv.ParseError { line: 2, .. }
+}
+
 test "extra columns are ignored even if two have the same heading" {
   var items = only_tape()
   other = each("Name", "name")
