@@ -84,8 +84,7 @@ pub fn add_deliveries(edit items: Items, text: Str) {
 // Passes on each row with its line's number.
 fn for_each_row<Row: csv.Csv + Owned>(text: Str, handle: fn(Row, Size) fails BadRow) {
   columns = csv.column_names<Row>()
-  strict = csv.repair(text, ',', csv.Leniency { trim_around_quotes: true })
-  readable = with_extra_columns_distinct(strict, columns)
+  readable = with_extra_columns_distinct(without_spaces_around_quotes(text), columns)
   var rows = csv.named_reader(readable, ',')
   rows.rename_columns(column_name)
 
@@ -97,6 +96,16 @@ fn for_each_row<Row: csv.Csv + Owned>(text: Str, handle: fn(Row, Size) fails Bad
   while rows.next() {
     handle(rows.decode<Row>(csv.RecordOptions { trim_cells: true }), rows.line)
   }
+}
+
+// A quote that isn't closed on its line may be a ditto mark, which would swallow the next rows if
+// it were taken to open a cell. So such a text is left for the reader to judge strictly.
+fn without_spaces_around_quotes(text: Str) -> Text {
+  for line in text.split('\n') {
+    if line.count(`"`) % 2 == 1 { return text }
+  }
+
+  csv.repair(text, ',', csv.Leniency { trim_around_quotes: true })
 }
 
 fn column_name(heading: Str) -> Text { heading.trim().lower_ascii() }
