@@ -102,3 +102,23 @@ test "an item's name can't forge a line of the report" with scenarios {
     expect run_command(command).stdout.count("\na\u{fffd}b\u{fffd}") == 2
   })
 }
+
+test "ditto marks in two rows running stop the run, at the first of them" with scenarios {
+  (file, text, line) = each(
+    (
+      "deliveries",
+      "sku,due,quantity,supplier\ntape,2027-01-06,5,Acme\ntape,2027-01-07,5,\"\ntape,2027-01-08,25,\"\n",
+      3,
+    ),
+    (
+      "items",
+      "{items_header.trim()},supplier\ntape,0,0,1,0,100,Acme\nglue,0,0,1,0,100,\"\npens,0,0,1,0,100,\"\n",
+      3,
+    ),
+    ("sales", "sku,date,sold,till\ntape,2027-01-04,20,\"\ntape,2027-01-05,20,\"\n", 2),
+  )
+  with_sample(() => {
+    write_file(file, text)
+    expect run_command(command) == refusal("{file}: a quote isn't closed, on line {line}")
+  })
+}
