@@ -160,3 +160,75 @@ test "a row that doesn't line up with its header is refused, and not cut short" 
   )
   expect add_deliveries(edit items, text) fails csv.ParseError { .. }
 }
+
+// The line and the quantity of each row that's passed on, and the line that stops the reading.
+data Reading { rows: List<(Int, Int)> = [], stopped_at: Int? = none }
+
+fn read_lines(lines: [Text]) -> Reading {
+  var reading = Reading {}
+  text = "sku,due,quantity,note\n{lines.join("")}"
+  for_each_row<DeliveryRow>(text, (row, line) => reading.rows.push((line, row.quantity))) catch e {
+    reading.stopped_at = match e {
+      csv.ParseError(error) => error.line
+      csv.RecordError(error) => error.line
+      BadRow(_) => panic("the header has every column")
+    }
+  }
+
+  reading
+}
+
+table Piece | written: Str {
+  quote     | `"`
+  in_quotes | `"a"`
+  comma     | ","
+  space     | " "
+  letter    | "a"
+}
+
+// A line is some pieces, which may be the note of a row.
+data Line { has_row: Bool, pieces: List<Piece>, has_cr: Bool }
+
+fn expect_a_row_to_a_line(drawn: [Line]) {
+  var lines = List<Text>(), expected = Reading {}
+  for at, line in drawn {
+    row = if line.has_row { "tape,2027-01-09,{at}," } else { "" }
+    content = row + line.pieces.map(piece => piece.written).join("")
+    text = content + if line.has_cr { "\r\n" } else { "\n" }
+    lines.push(text)
+    if expected.stopped_at is not none or content.is_empty() { continue }
+
+    if read_lines([text]).stopped_at is none {
+      expected.rows.push((at + 2, at))
+    } else {
+      expected.stopped_at = at + 2
+    }
+  }
+
+  expect read_lines(lines) == expected
+}
+
+test "each line is one row, or is empty, or stops the run, just as it would by itself" (
+  lines: List<Line>,
+) {
+  expect_a_row_to_a_line(lines)
+}
+
+// Drawn lines are seldom all good, so this tries each short note in two rows running.
+test "no note changes how another row is read" {
+  var notes: List<List<Piece>> = [[]]
+  for first in Piece.all {
+    notes.push([first])
+    for second in Piece.all { notes.push([first, second]) }
+  }
+
+  for one in notes {
+    for other in notes {
+      expect_a_row_to_a_line([one, other, []].map(pieces => Line {
+        has_row: true,
+        pieces,
+        has_cr: false,
+      }))
+    }
+  }
+}
