@@ -37,6 +37,7 @@ SPEC.md leaves these open. Each has the answer that the program takes today.
 6. Every order that changes is explained, and the reasons add up to the change.
 7. The forecast and the old suggestion are the old module's own.
 8. A report has a row for every item in the items file.
+9. Each line of a file after its header is read as one row, or is empty of data, or stops the run.
 
 Rules 3 to 5 take demand to be as forecast, and depend on two of the answers above:
 - Rules 3 and 5 are about the days that today's order has to cover. A later day is left to the run
@@ -57,8 +58,6 @@ Rules 3 to 5 take demand to be as forecast, and depend on two of the answers abo
 - Rows for the same item and date are added up. A delivery of 0 is ignored.
 - Columns may come in any order and letter case, and extra ones are ignored. Those that are used
   can't be repeated. Spaces around a cell are dropped. SKUs have to match exactly.
-- A cell in quotes may run over several lines. In a file that has one, a quoted cell can't have
-  spaces around it.
 - Any bad row stops the run, with no report. That includes a repeated item, a negative quantity, a
   row of only commas, and a sale or a delivery of an item that isn't listed. Files have to be UTF-8,
   and one with no rows still needs its header.

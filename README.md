@@ -58,6 +58,9 @@ for bad input, and with 2 for a bad option.
 | Sales | sku, date, sold | a past sale, or a day's total |
 | Deliveries | sku, due, quantity | a delivery that hasn't come yet |
 
+A row is one line. In any of the three files, a quoted cell that isn't closed on its own line stops
+the run, and the message names the file and that line. So a lone `"` can't be used as a ditto mark.
+
 Every quantity is a whole number of units, including the minimum and the shelf space. NOTES.md has
 the finer rules, and the questions that the spec leaves open.
 

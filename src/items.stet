@@ -84,7 +84,8 @@ pub fn add_deliveries(edit items: Items, text: Str) {
 // Passes on each row with its line's number.
 fn for_each_row<Row: csv.Csv + Owned>(text: Str, handle: fn(Row, Size) fails BadRow) {
   columns = csv.column_names<Row>()
-  readable = with_extra_columns_distinct(without_spaces_around_quotes(text), columns)
+  trimmed = csv.repair(lines_to_read(text), ',', csv.Leniency { trim_around_quotes: true })
+  readable = with_extra_columns_distinct(trimmed, columns)
   var rows = csv.named_reader(readable, ',')
   rows.rename_columns(column_name)
 
@@ -98,14 +99,18 @@ fn for_each_row<Row: csv.Csv + Owned>(text: Str, handle: fn(Row, Size) fails Bad
   }
 }
 
-// A quote that isn't closed on its line may be a ditto mark, which would swallow the next rows if
-// it were taken to open a cell. So such a text is left for the reader to judge strictly.
-fn without_spaces_around_quotes(text: Str) -> Text {
+// A row is one line, but the reader would let a ditto mark open a cell that swallows the next rows.
+// So the text ends at the first line with an unpaired quote, which the reader then has to refuse.
+fn lines_to_read(text: Str) -> Text {
+  var kept = ""
   for line in text.split('\n') {
-    if line.count(`"`) % 2 == 1 { return text }
+    kept.add(line)
+    kept.push('\n')
+    if line.count(`"`) % 2 == 1 { break }
   }
 
-  csv.repair(text, ',', csv.Leniency { trim_around_quotes: true })
+  _ = kept.pop()  // The last part had no line break after it.
+  kept
 }
 
 fn column_name(heading: Str) -> Text { heading.trim().lower_ascii() }

@@ -37,13 +37,13 @@ test "extra columns are ignored even if two have the same heading" {
 fn quoted(cell: Str) -> Text { "\"{cell.replace(`"`, `""`)}\"" }
 
 // Each extra column has a position, a heading and a cell. The common headings often repeat.
-test "no extra columns change what's read, or the line that's blamed" (
+test "no extra columns change what's read or the line that's blamed, unless they break a line" (
   extras: List<(Size, Bool, Text, Text)>,
 ) {
   var headings: List<Text> = ["sku", "due", "quantity"]
   var cells: List<Text> = ["tape", "2027-01-09", "6"]
   for (position, is_common, drawn, cell) in extras {
-    heading = if is_common { ["note", " Note", "", "a\nb"][drawn.size % 4] } else { drawn[..] }
+    heading = if is_common { ["note", " Note", "", "a,b"][drawn.size % 4] } else { drawn[..] }
     if ["sku", "due", "quantity"].has(heading.trim().lower_ascii()) { continue }
     at = position % (headings.size + 1)
     headings.insert(at, quoted(heading))
@@ -52,12 +52,18 @@ test "no extra columns change what's read, or the line that's blamed" (
 
   var items = only_tape()
   text = "\n{headings.join(",")}\n{cells.join(",")}\n"
+  for (line, parts) in [(2, headings), (3, cells)] {
+    if parts.any(part => part.has('\n')) {
+      expect add_deliveries(edit items, text) fails csv.ParseError { line, kind: :unclosed_quote }
+      return
+    }
+  }
+
   add_deliveries(edit items, text)
   expect items["tape"].deliveries == Map.of_pairs([(on_day(3), 6)])
 
-  row_line = 3 + headings.sum(heading => heading.count("\n"))
   items = Items()
-  expect add_deliveries(edit items, text) fails BadRow.unknown_item(row_line, "tape")
+  expect add_deliveries(edit items, text) fails BadRow.unknown_item(3, "tape")
 }
 
 test "rows for one date are added up, in any order" {

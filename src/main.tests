@@ -96,8 +96,8 @@ test "a bad option exits with 2" with scenarios {
 
 test "an item's name can't forge a line of the report" with scenarios {
   with_sample(() => {
-    write_file("items", "{items_header}\"a\nb\u{1b}\",0,2,1,0,9")
-    write_file("sales", "sku,date,sold\n\"a\nb\u{1b}\",2026-12-30,4")
+    write_file("items", "{items_header}\"a\rb\u{1b}\",0,2,1,0,9")
+    write_file("sales", "sku,date,sold\n\"a\rb\u{1b}\",2026-12-30,4")
     write_file("deliveries", "sku,due,quantity")
     expect run_command(command).stdout.count("\na\u{fffd}b\u{fffd}") == 2
   })
