@@ -122,3 +122,20 @@ test "ditto marks in two rows running stop the run, at the first of them" with s
     expect run_command(command) == refusal("{file}: a quote isn't closed, on line {line}")
   })
 }
+
+test "a spreadsheet's empty rows are skipped in each file" with scenarios {
+  with_sample(() => {
+    write_file("items", "{sample_items.utf8_lossy()},,,,,\n,,,,,\n")
+    write_file("sales", "{sample_sales.utf8_lossy()} , ,\r\n")
+    write_file("deliveries", sample_deliveries.utf8_lossy().replace("\n", "\n,,\n  \n"))
+    expect run_command(command) == CommandResult { stdout: sample_report.utf8_lossy() }
+  })
+}
+
+test "an empty row counts in line numbers" with scenarios {
+  with_sample(() => {
+    rows = "tape,0,0,1,0,100,Acme\n,,,,,,\nglue,0,0,1,0,100,\"\npens,0,0,1,0,100,\"\n"
+    write_file("items", "{items_header.trim()},supplier\n{rows}")
+    expect run_command(command) == refusal("items: a quote isn't closed, on line 4")
+  })
+}
