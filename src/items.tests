@@ -202,7 +202,8 @@ fn expect_a_row_to_a_line(drawn: [Line]) {
     content = row + line.pieces.map(piece => piece.written).join("")
     text = content + if line.has_cr { "\r\n" } else { "\n" }
     lines.push(text)
-    if expected.stopped_at is not none or content.is_empty() { continue }
+    has_data = line.has_row or line.pieces.any(piece => piece is not :comma | :space)
+    if expected.stopped_at is not none or not has_data { continue }
 
     if read_lines([text]).stopped_at is none {
       expected.rows.push((at + 2, at))
@@ -237,4 +238,21 @@ test "no note changes how another row is read" {
       }))
     }
   }
+}
+
+test "a line with no data is skipped wherever it is after the header, however wide" (
+  parts: List<Bool>,
+) {
+  empty = parts.map(is_comma => if is_comma { "," } else { " " }).join("")
+  for ending in ["\n", "\r\n", "\t\n"] {
+    lines = [empty, "tape,2027-01-09,6,", empty, empty, "tape,2027-01-09,7,"]
+    expect read_lines(lines.map(line => line + ending) + [empty])
+      == Reading { rows: [(3, 6), (6, 7)] }
+  }
+}
+
+test "only a blank line is skipped before the header" {
+  var items = only_tape()
+  start = each("", "\n", "\u{feff}", "\u{feff}\r\n\r\n")
+  expect add_sales(edit items, "{start},,\nsku,date,sold") fails BadRow.missing_column("sku")
 }
