@@ -58,8 +58,11 @@ Rules 3 to 5 take demand to be as forecast, and depend on two of the answers abo
 - Rows for the same item and date are added up. A delivery of 0 is ignored.
 - Columns may come in any order and letter case, and extra ones are ignored. Those that are used
   can't be repeated. Spaces around a cell are dropped. SKUs have to match exactly.
-- Any bad row stops the run, with no report. That includes a repeated item, a negative quantity, a
-  row of only commas, and a sale or a delivery of an item that isn't listed. Files have to be UTF-8,
-  and one with no rows still needs its header.
+- Any bad row stops the run, with no report. That includes a repeated item, a negative quantity, and
+  a sale or a delivery of an item that isn't listed. Files have to be UTF-8, and one with no rows
+  still needs its header.
+- A line after the header that has only commas and spaces is skipped, and still counts in line
+  numbers. A tab counts as a space, here and around a cell. Before the header, only a blank line is
+  skipped.
 - A quantity, or an item's total for one date, is at most a trillion, so that sums fit in 64 bits.
   Today and the dates of sales are in Python's years, 1 to 9999, and a plan has to end by then.

@@ -99,14 +99,20 @@ fn for_each_row<Row: csv.Csv + Owned>(text: Str, handle: fn(Row, Size) fails Bad
   }
 }
 
+const no_data = ascii_set(", \t")
+
+// Blanks each line after the header that has no data, since the reader skips and counts blank ones.
+//
 // A row is one line, but the reader would let a ditto mark open a cell that swallows the next rows.
 // So the text ends at the first line with an unpaired quote, which the reader then has to refuse.
 fn lines_to_read(text: Str) -> Text {
-  var kept = ""
+  var kept = "", is_past_header = false
   for line in text.split('\n') {
-    kept.add(line)
+    content = line.trim_suffix("\r")
+    if not is_past_header or not content.trim_chars(no_data).is_empty() { kept.add(line) }
     kept.push('\n')
     if line.count(`"`) % 2 == 1 { break }
+    is_past_header = is_past_header or not content.trim_prefix("\u{feff}").is_empty()
   }
 
   _ = kept.pop()  // The last part had no line break after it.
