@@ -1,6 +1,7 @@
 // These run the real main, and the real Python module, on a simulated machine.
 import time
 import server/scenarios { CommandResult, run_command, write_file }
+import ./examples { on_day }
 
 const sample_items: [u8] = embed "../sample/items.csv"
 const sample_sales: [u8] = embed "../sample/sales.csv"
@@ -138,4 +139,44 @@ test "an empty row counts in line numbers" with scenarios {
     write_file("items", "{items_header.trim()},supplier\n{rows}")
     expect run_command(command) == refusal("items: a quote isn't closed, on line 4")
   })
+}
+
+// Sales of 20 on each of the last seven days, which make a forecast of five a day.
+fn steady_sales(skus: [Str]) -> Text {
+  var text = "sku,date,sold\n"
+  for sku in skus {
+    for day in -7..0 { text.add("{sku},{on_day(day)},20\n") }
+  }
+
+  text
+}
+
+fn expect_report(items: Str, sales: Str, deliveries: Str, report: Str) {
+  with_sample(() => {
+    write_file("items", "{items_header}{items}")
+    write_file("sales", sales)
+    write_file("deliveries", "sku,due,quantity\n{deliveries}")
+    expect run_command(command) == CommandResult { stdout: report }
+  })
+}
+
+test "a name with a direction mark is the same in the table and the notes" with scenarios {
+  sku = "a\u{200e}1"
+  items = "{sku},0,0,10,0,100\n,,,,,\n,,,,,\n"
+  expect_report(
+    items,
+    "{steady_sales([sku])} , ,\n",
+    ",,\n  \n{sku},2027-01-08,10\n",
+    """
+      Orders for 2027-01-06
+
+      Item  Through     Forecast  Old  New  Packs  Runs short  Still short
+      a1    2027-01-12        35   25   30      3  2027-01-06  -
+
+      a1
+        Changed from 25 to 30:
+            +5 to make whole packs of 10
+
+      """,
+  )
 }
