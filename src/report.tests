@@ -58,3 +58,13 @@ test "a shortage is blamed on the shelf from the day that an order could arrive"
     "SHORT by 16 on 4 days from 2027-01-08 to 2027-01-11. The shelf has no room for a larger order.",
   ]
 }
+
+test "any name is shown in the notes as the table shows it" (start: Text, end: Text) {
+  middle = each("a", "\u{200e}", "\u{200f}", "\u{61c}", "\u{202e}", "\u{2028}", "\n", "\u{10ff80}")
+  item = Item { ..steady_item(50, [(-1, 7)]), sku: "{start}{middle}{end}" }
+  var report = Report.new(on_day(0))
+  report.add(item, advise(item, on_day(0), review_days: 4))
+  text = report.text()
+  [_, _, _, row, _, name, _] = text.lines() else panic("the name broke a line")
+  expect row.strip_prefix(name) is some(rest) and rest.trim_start().starts_with("2027-01-11  ")
+}
