@@ -58,6 +58,8 @@ Rules 3 to 5 take demand to be as forecast, and depend on two of the answers abo
 - Rows for the same item and date are added up. A delivery of 0 is ignored.
 - Columns may come in any order and letter case, and extra ones are ignored. Those that are used
   can't be repeated. Spaces around a cell are dropped. SKUs have to match exactly.
+- A SKU is shown in the notes as it is in the table: without invisible direction marks, and with
+  U+FFFD for a control character. So two SKUs that differ only in those look alike.
 - Any bad row stops the run, with no report. That includes a repeated item, a negative quantity, and
   a sale or a delivery of an item that isn't listed. Files have to be UTF-8, and one with no rows
   still needs its header.

@@ -1,5 +1,4 @@
 // Lays out the advice: a table with a row for each item, and then notes on those that need them.
-import printf
 import time { Date, days_between }
 import unicode { Align }
 import ./advice { Advice, Shortage, date_of, is_advice_for }
@@ -22,9 +21,12 @@ table Column  | heading: Str  | align: Align {
 // What was added to a report for one item. Only proofs keep these.
 pub data Entry { item: Item, advice: Advice, row: List<Text>, lines: List<Text> }
 
+// A table of one cell, so that a name is made safe to print just as it is in the report's table.
+fn name_line(sku: Str) -> Text { unicode.format_table([[sku]], []) }
+
 spec fn notes_text(sku: Str, lines: [Text]) -> [u8] {
   if lines.is_empty() { return [] }
-  "\n{printf.replace_control_chars(sku)}\n".bytes + lines.flat_map(line => "  {line}\n".bytes)
+  "\n{name_line(sku)}".bytes + lines.flat_map(line => "  {line}\n".bytes)
 }
 
 pub type Report {
@@ -65,7 +67,7 @@ fn format_notes(sku: Str, lines: [Text]) -> Text {
   claim result.bytes == notes_text(sku, lines)
 
   if lines.is_empty() { return "" }
-  var notes = "\n{printf.replace_control_chars(sku)}\n"
+  var notes = "\n{name_line(sku)}"
   for line in lines { notes.add("  {line}\n") }
   notes
 }
