@@ -1,51 +1,46 @@
 # Notes
 
 ## Open questions for the owner
-SPEC.md leaves these open. Each has the answer that the program takes today.
-
-- **Is demand that can't be met lost, or does it wait?** It's lost. Filling it from a later delivery
-  would let that delivery cover demand dated before it arrives.
-- **When does an overdue delivery arrive?** Nobody knows, so it covers no demand and takes no shelf
-  space, and the report points it out. If it does turn up, it comes on top of the new order, so the
-  shelf can be overfilled by up to its quantity, and the order may not have been needed. Keeping
-  space for it would mean running short if it never comes. To have it counted, give it a new date.
-  For example, 50 units that are one day late can leave 85 on a shelf for 50.
-- **How far ahead does an order look?** To the day before the next order could arrive, which is the
-  item's lead time plus the days between orders. Later shortages are the next order's business,
-  and **Runs short** doesn't show them. So a larger order today could sometimes prevent one that the
-  next order can't. With a shelf for 100, a minimum of 80, no lead time and 7 sold a day, it orders
-  80. A week later 31 are left, another 80 won't fit, and it reports 18 short. Ordering 100 would
-  have avoided that. The alternative is to plan two orders at once, and hold more stock.
-- **Should an item run short now, to keep space for a later delivery?** It does. With 10 on hand, 5
-  sold a day, two days' lead, packs of 50 and a shelf for 100, a delivery of 100 in ten days means
-  no order, and 35 short. The report says that the shelf has no room, though it's empty on those
-  days, and doesn't name the delivery. The alternative is to order, and overfill the shelf by 10.
-- **Should the report warn of a shelf that a delivery overfills by itself?** It doesn't, even for
-  500 units that are due on a shelf for 50.
-- **Should it warn when the sales file is out of date?** It doesn't. With no sales in the last four
-  weeks, every forecast is 0, and the report has no orders and no shortages.
-- **What if the shelf and the supplier's minimum conflict?** The shelf wins. Nothing is ordered, and
-  the shortage is reported.
+None.
 
 ## Rules that must always hold
 1. Every suggested quantity is a whole number of packs, and is either zero or at least the
    supplier's minimum.
 2. A delivery never covers demand dated before it arrives.
-3. A shortage that no permitted order can prevent is always reported.
+3. A shortage that no permitted order can prevent is always reported, with a true cause.
 4. A suggested order never overfills the shelf, or crowds out a delivery that's on its way.
 5. We never run short when a permitted order would have helped, and never buy more than that takes.
 6. Every order that changes is explained, and the reasons add up to the change.
 7. The forecast and the old suggestion are the old module's own.
 8. A report has a row for every item in the items file.
 9. Each line of a file after its header is read as one row, or is empty of data, or stops the run.
+10. No listed delivery overfills the shelf during the plan without the report saying so.
 
-Rules 3 to 5 take demand to be as forecast, and depend on two of the answers above:
+Rules 3 to 5 and 10 take demand to be as forecast.
 - Rules 3 and 5 are about the days that today's order has to cover. A later day is left to the run
   that covers it. Rule 4 is about every day.
-- Rules 4 and 5 count the deliveries that are due today or later, and not overdue ones. Rule 3 holds
-  whether or not those turn up.
+- Rules 4 and 5 count the deliveries that are due today or later, and not overdue ones. Rules 3 and 10
+  hold whether or not those turn up.
 
 ## Other rules
+- Demand that can't be met is lost. It doesn't wait for a later delivery.
+- An overdue delivery isn't counted: it covers no demand and takes no shelf space until it has a new
+  date. If it does turn up, it comes on top of the new order.
+- An order looks ahead by the item's lead time plus the review days, which is the *plan*. A later
+  shortage is the next order's business, even if a larger order today would have prevented it.
+- A later delivery keeps its space, even if the item then runs short with an empty shelf.
+- The shelf wins over the supplier's minimum. Nothing is ordered, and the shortage is reported.
+- A SHORT line that blames the shelf goes by the next larger order that the supplier would sell, and
+  the first morning on which that wouldn't fit. If that's after the order's arrival, even after the
+  plan, the line names the delivery that's due then.
+- Each day of the plan on which a delivery is due and the morning's stock is above the shelf space
+  has an OVERFULL line, with the excess. Stock that's on hand gets none by itself.
+- If all of an item's overdue deliveries wouldn't fit on the plan's fullest morning with the new
+  order, a line gives the excess and that date, the earliest on a tie.
+- An item's notes are in this order: the change, SHORT lines, OVERFULL lines by date, OVERDUE lines
+  by date, and what the overdue deliveries could do.
+- The sales file is old if its latest row before today, of any item and even with 0 sold, is more
+  than 7 days before today. That, or having no such row, puts a WARNING under the report's title.
 - Lead times are calendar days. Deliveries come in the morning, before that day's demand, so one
   that's due today counts today, and so does an order with a lead time of 0.
 - Shelf space is measured each morning after the deliveries, even those due after the plan ends.
