@@ -180,3 +180,36 @@ test "a name with a direction mark is the same in the table and the notes" with 
       """,
   )
 }
+
+test "a shortage names the delivery that takes the room" with scenarios {
+  items = "later,10,2,50,0,100\nsmall,10,2,10,0,25\nsome,10,2,10,0,60\n"
+  sales = steady_sales(["later", "small", "some"])
+  deliveries = "later,2027-01-16,100\nsmall,2027-01-16,25\nsome,2027-01-13,5\nsome,2027-01-14,60\n"
+  report = """
+    Orders for 2027-01-06
+
+    Item   Through     Forecast  Old  New  Packs  Runs short  Still short
+    later  2027-01-14        45    0    0      0  2027-01-08  2027-01-08
+    small  2027-01-14        45   10   20      2  2027-01-08  2027-01-12
+    some   2027-01-14        45    0   20      2  2027-01-08  2027-01-12
+
+    later
+      SHORT by 35 on 7 days from 2027-01-08 to 2027-01-14. A larger order would leave no room for the 100 due on 2027-01-16.
+
+    small
+      Changed from 10 to 20:
+         +25 for demand that comes before these deliveries: 25 due on 2027-01-16
+          +5 to make whole packs of 10
+         -20 to fit the shelf, which has room for 25
+      SHORT by 15 on 3 days from 2027-01-12 to 2027-01-14. The shelf has no room for a larger order.
+
+    some
+      Changed from 0 to 20:
+         +25 for demand that comes before these deliveries: 5 due on 2027-01-13, 60 due on 2027-01-14
+          +5 to make whole packs of 10
+         -10 to fit the shelf, which has room for 25
+      SHORT by 5 on 2027-01-12. A larger order would leave no room for the 60 due on 2027-01-14.
+
+    """
+  expect_report(items, sales, deliveries, report)
+}

@@ -93,13 +93,15 @@ fn Trial.is_sold(self, ordered: Int) -> Bool {
   ordered % @product.pack_size == 0 and not 0 < ordered < @product.minimum
 }
 
-fn Trial.fits(self, ordered: Int) -> Bool {
+fn Trial.first_misfit(self, ordered: Int) -> Int? {
   for day, tally in @plays[ordered] {
-    if tally.stock > @product.shelf_space and tally.stock > @plays[0][day].stock { return false }
+    if tally.stock > @product.shelf_space and tally.stock > @plays[0][day].stock { return day }
   }
 
-  true
+  none
 }
+
+fn Trial.fits(self, ordered: Int) -> Bool { @first_misfit(ordered) is none }
 
 fn Trial.missed(self, ordered: Int, from: Int, to: Int) -> Int {
   @plays[ordered][from..to].sum(tally => tally.missed)
@@ -185,11 +187,21 @@ fn Trial.shortage(self, from: Int, to: Int, cause: Str) -> Text {
   }
 }
 
+fn Trial.shelf_cause(self) -> Text {
+  best = @best_order()
+  larger = orders_where(n => n > best and @is_sold(n))[0]
+  if @first_misfit(larger) is some(day) and day > @product.lead_days {
+    "A larger order would leave no room for the {@product.due_on(day)} due on {on_day(day)}."
+  } else {
+    "The shelf has no room for a larger order."
+  }
+}
+
 fn Trial.notes(self, sku: Str) -> Text {
   arrival = @product.lead_days
   var notes = @reasons()
     + @shortage(0, arrival, "No order can arrive before {on_day(arrival)}.")
-    + @shortage(arrival, @planned_days, "The shelf has no room for a larger order.")
+    + @shortage(arrival, @planned_days, @shelf_cause())
   for delivery in @deliveries_where(day => day < 0) {
     notes.add("OVERDUE: {delivery}, not counted until it has a new date.\n")
   }

@@ -188,6 +188,18 @@ fn shelf_room(outlook: Outlook, terms: Terms, unaided: [Outcome]) -> Units {
   room
 }
 
+// Returns the first day on which the next larger order that the supplier accepts wouldn't fit.
+pub fn first_day_without_room(outlook: Outlook, terms: Terms, ordered: Units) -> Size? {
+  // An order that's too large to be Units is too large for any shelf.
+  larger = Units.of(least_sold(terms, ordered + 1)) else return outlook.lead_days
+  unaided = project(outlook, 0)
+  for day, outcome in project(outlook, larger) {
+    if outcome.stock > max(terms.shelf_space, unaided[day].stock) { return day }
+  }
+
+  none
+}
+
 // Returns the smallest order that the supplier accepts and that has at least `needed` units.
 fn least_sold(terms: Terms, needed: Int) -> Int {
   require needed >= 0

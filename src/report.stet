@@ -233,6 +233,8 @@ fn shortage_line(warning: Warning, item: Item, today: Date) -> Text {
   cause = match warning.cause {
     :before_arrival => "No order can arrive before {date_of(today, item.lead_days)}."
     :shelf_space => "The shelf has no room for a larger order."
+    :later_delivery(units, due) =>
+      "A larger order would leave no room for the {units} due on {due}."
   }
 
   "SHORT by {warning.units} on {dates}. {cause}"

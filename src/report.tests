@@ -1,6 +1,7 @@
 import ./advice { advise }
 import ./examples { on_day, steady_item }
 import ./ordering { Terms }
+import ./units { max_units }
 
 // Returns the printed lines below the item's name. With two days' lead, the plan is for days 0 to
 // 5, which are 2027-01-06 to 2027-01-11.
@@ -67,4 +68,23 @@ test "any name is shown in the notes as the table shows it" (start: Text, end: T
   text = report.text()
   [_, _, _, row, _, name, _] = text.lines() else panic("the name broke a line")
   expect row.strip_prefix(name) is some(rest) and rest.trim_start().starts_with("2027-01-11  ")
+}
+
+test "a delivery long after the plan is named if it takes the room" {
+  terms = Terms { pack_size: 1000, minimum: 0, shelf_space: 1000 }
+  expect printed_notes(steady_item(10, [(150, 1), (201, 1000), (9000, 1)], terms)).last()
+    == "SHORT by 20 on 4 days from 2027-01-08 to 2027-01-11. "
+      + "A larger order would leave no room for the 1000 due on 2027-07-26."
+}
+
+test "a delivery that's due on the day that the order comes isn't named" {
+  item = steady_item(10, [(2, 15)], Terms { pack_size: 10, minimum: 0, shelf_space: 20 })
+  expect printed_notes(item).last()
+    == "SHORT by 5 on 2027-01-11. The shelf has no room for a larger order."
+}
+
+test "the shelf is blamed if the supplier's smallest order is over a trillion" {
+  terms = Terms { pack_size: max_units - 1, minimum: max_units, shelf_space: max_units }
+  expect printed_notes(steady_item(25, [(7, 1)], terms)).last()
+    == "SHORT by 5 on 2027-01-11. The shelf has no room for a larger order."
 }

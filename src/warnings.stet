@@ -2,13 +2,16 @@
 part proofs/warnings
 
 import time { Date, days_between }
-import ./advice { Advice, Shortage, is_advice_for, lists_shortages_in }
+import ./advice { Advice, Shortage, date_of, is_advice_for, lists_shortages_in }
 import ./items { Item }
-import ./ordering { Terms, fits, is_permitted, lasts }
+import ./ordering { Terms, first_day_without_room, fits, is_permitted, lasts }
 import ./projection { Outlook, shortage_in, shortage_on, shortage_splits }
 import ./units { Units }
 
-pub type Cause = before_arrival | shelf_space
+pub type Cause =
+  | before_arrival
+  | shelf_space                              // A larger order wouldn't fit when it arrives.
+  | later_delivery(units: Units, due: Date)  // It would, but would then crowd this out.
 
 // The short days that have one cause. Some of the days between the first and last may not be short.
 pub data Warning { cause: Cause, units: Int, short_days: Size, first: Date, last: Date }
@@ -38,12 +41,12 @@ spec fn sums_up(warning: Warning, advice: Advice, today: Date, from: Int, to: In
 // for any larger order that the supplier would accept.
 pub spec fn is_accurate(warning: Warning, advice: Advice, terms: Terms, today: Date) -> Bool {
   outlook = advice.outlook
-  match warning.cause {
-    :before_arrival => sums_up(warning, advice, today, 0, outlook.lead_days)
-    :shelf_space => sums_up(warning, advice, today, outlook.lead_days, outlook.planned_days)
-      and every larger: Units {
-        if larger > advice.choice.quantity { not is_permitted(outlook, terms, larger) }
-      }
+  if warning.cause is :before_arrival {
+    return sums_up(warning, advice, today, 0, outlook.lead_days)
+  }
+
+  sums_up(warning, advice, today, outlook.lead_days, outlook.planned_days) and every larger: Units {
+    if larger > advice.choice.quantity { not is_permitted(outlook, terms, larger) }
   }
 }
 
@@ -71,10 +74,18 @@ pub fn shortage_warnings(item: Item, advice: Advice, today: Date) -> List<Warnin
 
   if summarize(advice, today, outlook.lead_days, outlook.planned_days, :shelf_space)
       is some(warning) {
-    warnings.push(warning)
+    warnings.push(Warning { ..warning, cause: what_takes_the_room(item, advice, today) })
   }
 
   warnings
+}
+
+fn what_takes_the_room(item: Item, advice: Advice, today: Date) -> Cause {
+  outlook = advice.outlook
+  day = first_day_without_room(outlook, item.terms, advice.choice.quantity)
+    else panic("an order is only too small if no larger one fits")
+  if day == outlook.lead_days { return :shelf_space }
+  :later_delivery(outlook.days[day].due, date_of(today, day))
 }
 
 // Sums up the shortages on the days in `from..to`, if there are any.
