@@ -213,3 +213,28 @@ test "a shortage names the delivery that takes the room" with scenarios {
     """
   expect_report(items, sales, deliveries, report)
 }
+
+test "a delivery that overfills the shelf during the plan is pointed out" with scenarios {
+  items = "flood,0,0,1,0,50\nexact,20,2,1,0,50\nheap,80,2,1,0,50\n"
+  sales = steady_sales(["flood", "exact", "heap"])
+  deliveries = """
+    flood,2027-01-06,500
+    flood,2027-01-09,10
+    flood,2027-01-13,10
+    exact,2027-01-08,40
+    """
+  report = """
+    Orders for 2027-01-06
+
+    Item   Through     Forecast  Old  New  Packs  Runs short  Still short
+    flood  2027-01-12        35    0    0      0  -           -
+    exact  2027-01-14        45    0    0      0  -           -
+    heap   2027-01-14        45    0    0      0  -           -
+
+    flood
+      OVERFULL by 450 on 2027-01-06, with the 500 due that day.
+      OVERFULL by 445 on 2027-01-09, with the 10 due that day.
+
+    """
+  expect_report(items, sales, deliveries, report)
+}

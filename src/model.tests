@@ -197,11 +197,24 @@ fn Trial.shelf_cause(self) -> Text {
   }
 }
 
+fn Trial.overfull_days(self) -> Text {
+  var text = ""
+  for day, tally in @plays[@best_order()][..@planned_days] {
+    if @product.due_on(day) > 0 and tally.stock > @product.shelf_space {
+      text.add("OVERFULL by {tally.stock - @product.shelf_space} on {on_day(day)}, ")
+      text.add("with the {@product.due_on(day)} due that day.\n")
+    }
+  }
+
+  text
+}
+
 fn Trial.notes(self, sku: Str) -> Text {
   arrival = @product.lead_days
   var notes = @reasons()
     + @shortage(0, arrival, "No order can arrive before {on_day(arrival)}.")
     + @shortage(arrival, @planned_days, @shelf_cause())
+    + @overfull_days()
   for delivery in @deliveries_where(day => day < 0) {
     notes.add("OVERDUE: {delivery}, not counted until it has a new date.\n")
   }

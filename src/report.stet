@@ -5,7 +5,7 @@ import ./advice { Advice, Shortage, date_of, is_advice_for }
 import ./explanation { Reason, explain, late_deliveries }
 import ./items { Item }
 import ./projection { Outlook, shortage_on }
-import ./warnings { Warning, is_accurate, overdue_deliveries, shortage_warnings, spans }
+import ./warnings { Warning, is_accurate, overdue_deliveries, overfills, shortage_warnings, spans }
 
 table Column  | heading: Str  | align: Align {
   item        | "Item"        | :left
@@ -178,6 +178,7 @@ fn lines_for(item: Item, advice: Advice, today: Date) -> List<Text> {
 
   change_lines(item, advice, today)
     + shortage_lines(item, advice, today)
+    + overfull_lines(item, advice, today)
     + overdue_lines(item, today)
 }
 
@@ -238,6 +239,11 @@ fn shortage_line(warning: Warning, item: Item, today: Date) -> Text {
   }
 
   "SHORT by {warning.units} on {dates}. {cause}"
+}
+
+fn overfull_lines(item: Item, advice: Advice, today: Date) -> List<Text> {
+  overfills(item, advice, today)
+    .map(full => "OVERFULL by {full.excess} on {full.date}, with the {full.units} due that day.")
 }
 
 fn overdue_lines(item: Item, today: Date) -> List<Text> {

@@ -88,3 +88,13 @@ test "the shelf is blamed if the supplier's smallest order is over a trillion" {
   expect printed_notes(steady_item(25, [(7, 1)], terms)).last()
     == "SHORT by 5 on 2027-01-11. The shelf has no room for a larger order."
 }
+
+test "overfull days come between the shortages and the overdue deliveries, to the plan's last day" {
+  item = steady_item(5, [(6, 9), (5, 11), (-1, 7), (2, 105)])
+  expect printed_notes(item).first_items(4) == [
+    "SHORT by 5 on 2027-01-07. No order can arrive before 2027-01-08.",
+    "OVERFULL by 5 on 2027-01-08, with the 105 due that day.",
+    "OVERFULL by 1 on 2027-01-11, with the 11 due that day.",
+    "OVERDUE: 7 due on 2027-01-05, not counted until it has a new date.",
+  ]
+}

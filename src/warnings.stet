@@ -1,11 +1,12 @@
-// Sums up what the buyer has to be warned of: the shortages that are left, and overdue deliveries.
+// Sums up what the buyer has to be warned of: the shortages that are left, overdue deliveries, and
+// shelves that are too full.
 part proofs/warnings
 
 import time { Date, days_between }
 import ./advice { Advice, Shortage, date_of, is_advice_for, lists_shortages_in }
 import ./items { Item }
 import ./ordering { Terms, first_day_without_room, fits, is_permitted, lasts }
-import ./projection { Outlook, shortage_in, shortage_on, shortage_splits }
+import ./projection { Outlook, project, shortage_in, shortage_on, shortage_splits }
 import ./units { Units }
 
 pub type Cause =
@@ -115,4 +116,23 @@ pub fn overdue_deliveries(item: Item, today: Date) -> List<Date> {
   }
 
   item.deliveries.keys().filter(due => due < today).sorted()
+}
+
+// A morning's stock is `excess` above the shelf space, with the `units` that come then.
+pub data Overfill { date: Date, excess: Int, units: Int }
+
+// Returns the plan's mornings on which a delivery is due and the shelf is overfull, in order.
+pub fn overfills(item: Item, advice: Advice, today: Date) -> List<Overfill> {
+  outlook = advice.outlook
+  outcomes = project(outlook, advice.choice.quantity)
+  var found = List<Overfill>()
+  for day in 0..outlook.planned_days {
+    units = outlook.days[day].due
+    excess = outcomes[day].stock - item.terms.shelf_space
+    if units > 0 and excess > 0 {
+      found.push(Overfill { date: date_of(today, day), excess, units })
+    }
+  }
+
+  found
 }
