@@ -88,7 +88,7 @@ test "a shortage just after the plan is reported on the day of the next order" {
   expect advise(later, on_day(4), review_days: 4).shortages_with_order.first() == short(6, 5)
 }
 
-// This is an open question in NOTES.md. If the delivery turns up now, the shelf is overfilled.
+// If the delivery turns up now, the shelf is overfilled, as the report warns.
 test "an overdue delivery takes no shelf space until it has a new date" {
   terms = Terms { pack_size: 1, minimum: 0, shelf_space: 30 }
   expect advice_for(steady_item(10, [(-1, 30)], terms)).choice.quantity == 20

@@ -238,3 +238,42 @@ test "a delivery that overfills the shelf during the plan is pointed out" with s
     """
   expect_report(items, sales, deliveries, report)
 }
+
+test "overdue deliveries that wouldn't fit are pointed out" with scenarios {
+  items = "late,0,0,1,0,50\nfits,0,0,1,0,50\ntwo,30,3,1,0,50\n"
+  sales = steady_sales(["late", "fits", "two"])
+  deliveries = """
+    late,2027-01-05,50
+    fits,2027-01-05,15
+    two,2027-01-03,10
+    two,2027-01-04,15
+    """
+  report = """
+    Orders for 2027-01-06
+
+    Item  Through     Forecast  Old  New  Packs  Runs short  Still short
+    late  2027-01-12        35    0   35     35  2027-01-06  -
+    fits  2027-01-12        35   20   35     35  2027-01-06  -
+    two   2027-01-15        50    0   20     20  2027-01-12  -
+
+    late
+      Changed from 0 to 35:
+         +35 for demand that comes before these deliveries: 50 due on 2027-01-05
+      OVERDUE: 50 due on 2027-01-05, not counted until it has a new date.
+      If what's overdue comes, the shelf could be overfull by 35 on 2027-01-06.
+
+    fits
+      Changed from 20 to 35:
+         +15 for demand that comes before these deliveries: 15 due on 2027-01-05
+      OVERDUE: 15 due on 2027-01-05, not counted until it has a new date.
+
+    two
+      Changed from 0 to 20:
+         +20 for demand that comes before these deliveries: 10 due on 2027-01-03, 15 due on 2027-01-04
+      OVERDUE: 10 due on 2027-01-03, not counted until it has a new date.
+      OVERDUE: 15 due on 2027-01-04, not counted until it has a new date.
+      If what's overdue comes, the shelf could be overfull by 10 on 2027-01-09.
+
+    """
+  expect_report(items, sales, deliveries, report)
+}

@@ -209,6 +209,15 @@ fn Trial.overfull_days(self) -> Text {
   text
 }
 
+fn Trial.if_overdue_comes(self) -> Text {
+  overdue = @product.due_on(-2) + @product.due_on(-1)
+  mornings = @plays[@best_order()][..@planned_days].map(tally => tally.stock)
+  fullest = numbers_where(0, @planned_days, day => mornings.all(stock => stock <= mornings[day]))[0]
+  excess = mornings[fullest] + overdue - @product.shelf_space
+  if overdue == 0 or excess <= 0 { return "" }
+  "If what's overdue comes, the shelf could be overfull by {excess} on {on_day(fullest)}.\n"
+}
+
 fn Trial.notes(self, sku: Str) -> Text {
   arrival = @product.lead_days
   var notes = @reasons()
@@ -219,6 +228,7 @@ fn Trial.notes(self, sku: Str) -> Text {
     notes.add("OVERDUE: {delivery}, not counted until it has a new date.\n")
   }
 
+  notes.add(@if_overdue_comes())
   if notes.is_empty() { "" } else { "\n{sku}\n{notes}" }
 }
 

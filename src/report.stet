@@ -5,7 +5,9 @@ import ./advice { Advice, Shortage, date_of, is_advice_for }
 import ./explanation { Reason, explain, late_deliveries }
 import ./items { Item }
 import ./projection { Outlook, shortage_on }
-import ./warnings { Warning, is_accurate, overdue_deliveries, overfills, shortage_warnings, spans }
+import ./warnings {
+  Warning, is_accurate, overdue_deliveries, overdue_overfill, overfills, shortage_warnings, spans,
+}
 
 table Column  | heading: Str  | align: Align {
   item        | "Item"        | :left
@@ -180,6 +182,7 @@ fn lines_for(item: Item, advice: Advice, today: Date) -> List<Text> {
     + shortage_lines(item, advice, today)
     + overfull_lines(item, advice, today)
     + overdue_lines(item, today)
+    + overdue_overfill_lines(item, advice, today)
 }
 
 fn change_lines(item: Item, advice: Advice, today: Date) -> List<Text> {
@@ -252,4 +255,9 @@ fn overdue_lines(item: Item, today: Date) -> List<Text> {
   overdue_deliveries(item, today).map(
     due => "OVERDUE: {item.deliveries[due]} due on {due}, not counted until it has a new date."
   )
+}
+
+fn overdue_overfill_lines(item: Item, advice: Advice, today: Date) -> List<Text> {
+  full = overdue_overfill(item, advice, today) else return []
+  ["If what's overdue comes, the shelf could be overfull by {full.excess} on {full.date}."]
 }

@@ -91,10 +91,17 @@ test "the shelf is blamed if the supplier's smallest order is over a trillion" {
 
 test "overfull days come between the shortages and the overdue deliveries, to the plan's last day" {
   item = steady_item(5, [(6, 9), (5, 11), (-1, 7), (2, 105)])
-  expect printed_notes(item).first_items(4) == [
+  expect printed_notes(item) == [
     "SHORT by 5 on 2027-01-07. No order can arrive before 2027-01-08.",
     "OVERFULL by 5 on 2027-01-08, with the 105 due that day.",
     "OVERFULL by 1 on 2027-01-11, with the 11 due that day.",
     "OVERDUE: 7 due on 2027-01-05, not counted until it has a new date.",
+    "If what's overdue comes, the shelf could be overfull by 12 on 2027-01-08.",
   ]
+}
+
+test "what's overdue is added to the earliest of the plan's fullest mornings" {
+  // There are 95 on days 1 and 4, and more on day 6, which is after the plan.
+  expect printed_notes(steady_item(50, [(-9, 6), (1, 50), (4, 15), (6, 15)])).last()
+    == "If what's overdue comes, the shelf could be overfull by 1 on 2027-01-07."
 }

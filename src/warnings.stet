@@ -136,3 +136,18 @@ pub fn overfills(item: Item, advice: Advice, today: Date) -> List<Overfill> {
 
   found
 }
+
+// Returns what the overdue deliveries would do to the plan's fullest morning, if they wouldn't fit.
+pub fn overdue_overfill(item: Item, advice: Advice, today: Date) -> Overfill? {
+  units = item.deliveries.entry_list().sum(entry => if entry.key < today { entry.value } else { 0 })
+  if units == 0 { return none }
+
+  outcomes = project(advice.outlook, advice.choice.quantity)
+  var fullest = 0
+  for day in 1..advice.outlook.planned_days {
+    if outcomes[day].stock > outcomes[fullest].stock { fullest = day }
+  }
+
+  excess = outcomes[fullest].stock + units - item.terms.shelf_space
+  if excess > 0 { Overfill { date: date_of(today, fullest), excess, units } } else { none }
+}
