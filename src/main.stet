@@ -10,6 +10,7 @@ import ./advice { PastEndOfCalendar, ReviewDays, advise }
 import ./items { Items, add_deliveries, add_sales, read_items }
 import ./old_module { PythonDate }
 import ./report { Report }
+import ./warnings { latest_sale }
 
 // Suggests today's purchase orders, beside those of the old formula.
 data Options {
@@ -72,7 +73,7 @@ fn report_on(items: Items, today: PythonDate, review_days: ReviewDays) -> Report
 
   claim fails == advise failed _
 
-  var report = Report.new(today)
+  var report = Report.new(today, latest_sale(items, today))
   for sku, item in items {
     item_advice = advise(item, today, review_days) catch e {
       fail match e {

@@ -31,6 +31,7 @@ test "an item that has never sold still gets its row and its notes" with scenari
     write_file("sales", "sku,date,sold")
     expect run_command(command).stdout == """
       Orders for 2027-01-06
+      WARNING: no sales are dated before today, so every forecast is 0.
 
       Item    Through     Forecast  Old  New  Packs  Runs short  Still short
       tape    2027-01-15         0    0    0      0  -           -
@@ -276,4 +277,48 @@ test "overdue deliveries that wouldn't fit are pointed out" with scenarios {
 
     """
   expect_report(items, sales, deliveries, report)
+}
+
+test "an old sales file is pointed out, by its latest row before today" with scenarios {
+  items = "tape,10,0,1,0,50\n"
+  sales = "sku,date,sold\ntape,2026-12-23,28\ntape,2026-12-29,0\ntape,2027-01-06,9\n"
+  deliveries = ""
+  report = """
+    Orders for 2027-01-06
+    WARNING: the sales stop at 2026-12-29, so forecasts may be too low.
+
+    Item  Through     Forecast  Old  New  Packs  Runs short  Still short
+    tape  2027-01-12         7    0    0      0  -           -
+
+    """
+  expect_report(items, sales, deliveries, report)
+}
+
+test "a sales file with no row before today is pointed out" with scenarios {
+  items = "tape,10,0,1,0,50\n"
+  sales = "sku,date,sold\ntape,2027-01-06,9\n"
+  deliveries = ""
+  report = """
+    Orders for 2027-01-06
+    WARNING: no sales are dated before today, so every forecast is 0.
+
+    Item  Through     Forecast  Old  New  Packs  Runs short  Still short
+    tape  2027-01-12         0    0    0      0  -           -
+
+    """
+  expect_report(items, sales, deliveries, report)
+}
+
+test "sales are old after seven days, and any item's row counts" with scenarios {
+  (day, line) = each(
+    (-1, ""),
+    (-7, ""),
+    (-8, "WARNING: the sales stop at 2026-12-29, so forecasts may be too low."),
+    (1, "WARNING: the sales stop at 2025-12-02, so forecasts may be too low."),
+  )
+  with_sample(() => {
+    rows = "tape,{on_day(-400)},1\nboxes,{on_day(day)},0\nboxes,0001-01-01,1\nlabels,9999-12-31,1"
+    write_file("sales", "sku,date,sold\n{rows}")
+    expect run_command(command).stdout.starts_with("Orders for 2027-01-06\n{line}\n")
+  })
 }

@@ -235,6 +235,15 @@ fn Trial.notes(self, sku: Str) -> Text {
 // The names run backward, so that a report that's sorted by name won't match.
 fn sku_at(at: Int) -> Text { "item{999 - at}" }
 
+fn expected_warning(products: [Product]) -> Text {
+  days = products.flat_map(product => product.sales()).map(sale => sale.0).filter(day => day < 0)
+  if days.any(day => day >= -7) { return "" }
+  match days.max() {
+    some(day) => "WARNING: the sales stop at {on_day(day)}, so forecasts may be too low.\n"
+    none => "WARNING: no sales are dated before today, so every forecast is 0.\n"
+  }
+}
+
 fn expected_report(products: [Product], review_days: Int) -> Text {
   var rows = "Item Through Forecast Old New Packs Runs short Still short\n", notes = ""
   for at, product in products {
@@ -243,7 +252,7 @@ fn expected_report(products: [Product], review_days: Int) -> Text {
     notes.add(trial.notes(sku_at(at)))
   }
 
-  "Orders for {on_day(0)}\n\n{rows}{notes}"
+  "Orders for {on_day(0)}\n{expected_warning(products)}\n{rows}{notes}"
 }
 
 // The sales and deliveries of different items are mixed together, in no order.

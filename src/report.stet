@@ -33,6 +33,7 @@ spec fn notes_text(sku: Str, lines: [Text]) -> [u8] {
 
 pub type Report {
   pub readonly today: Date,
+  pub readonly latest_sale: Date?,
   rows: List<List<Text>>,
   notes: Text = "",
   pub readonly entries: ProofOnly<List<Entry>> = proof_only([]),
@@ -46,13 +47,13 @@ pub type Report {
       and tells_all(entry.lines, entry.item, entry.advice, @today)
   }
 
-pub fn Report.new(today: Date) -> Report {
-  Report { today, rows: [Column.all.map(column => "{column.heading}")] }
+pub fn Report.new(today: Date, latest_sale: Date?) -> Report {
+  Report { today, latest_sale, rows: [Column.all.map(column => "{column.heading}")] }
 }
 
 pub fn Report.add(edit self, item: Item, advice: Advice) {
   proved require is_advice_for(advice, item, @today)
-  claim @today == old @today
+  claim @today == old @today and @latest_sale == old @latest_sale
   claim @entries.last() is some(added)
     and identical(@entries, old @entries + [added])
     and identical(added.item, item)
@@ -76,11 +77,22 @@ fn format_notes(sku: Str, lines: [Text]) -> Text {
 
 pub fn Report.text(self) -> Text {
   claim any unicode.format_table(rows, _) returned summary {
-    rows == @rows and result == "Orders for {@today}\n\n{summary}{@notes}"
+    rows == @rows
+      and result == "Orders for {@today}\n{sales_warning(@latest_sale, @today)}\n{summary}{@notes}"
   }
 
   summary = unicode.format_table(@rows, Column.all.map(column => column.align))
-  "Orders for {@today}\n\n{summary}{@notes}"
+  "Orders for {@today}\n{sales_warning(@latest_sale, @today)}\n{summary}{@notes}"
+}
+
+const max_days_without_sales = 7
+
+// Returns the line that goes under the title, or nothing if the sales are recent.
+fn sales_warning(latest_sale: Date?, today: Date) -> Text {
+  latest =
+    latest_sale else return "WARNING: no sales are dated before today, so every forecast is 0.\n"
+  if days_between(latest, today) <= max_days_without_sales { return "" }
+  "WARNING: the sales stop at {latest}, so forecasts may be too low.\n"
 }
 
 // Whether `text` is the first planned day that an order of `ordered` leaves short, or a dash.

@@ -1,10 +1,10 @@
-// Sums up what the buyer has to be warned of: the shortages that are left, overdue deliveries, and
-// shelves that are too full.
+// Sums up what the buyer has to be warned of: the shortages that are left, overdue deliveries,
+// shelves that are too full, and old sales.
 part proofs/warnings
 
 import time { Date, days_between }
 import ./advice { Advice, Shortage, date_of, is_advice_for, lists_shortages_in }
-import ./items { Item }
+import ./items { Item, Items }
 import ./ordering { Terms, first_day_without_room, fits, is_permitted, lasts }
 import ./projection { Outlook, project, shortage_in, shortage_on, shortage_splits }
 import ./units { Units }
@@ -150,4 +150,16 @@ pub fn overdue_overfill(item: Item, advice: Advice, today: Date) -> Overfill? {
 
   excess = outcomes[fullest].stock + units - item.terms.shelf_space
   if excess > 0 { Overfill { date: date_of(today, fullest), excess, units } } else { none }
+}
+
+// Returns the date of the latest row of sales before today, even if it has 0 sold.
+pub fn latest_sale(items: Items, today: Date) -> Date? {
+  var latest: Date? = none
+  for _, item in items {
+    for date, _ in item.sales {
+      if date < today and (latest is not some(so_far) or date > so_far) { latest = date }
+    }
+  }
+
+  latest
 }
