@@ -188,8 +188,35 @@ fn shelf_room(outlook: Outlook, terms: Terms, unaided: [Outcome]) -> Units {
   room
 }
 
-// Returns the first day on which the next larger order that the supplier accepts wouldn't fit.
+spec fn is_next_sold(terms: Terms, ordered: Int, larger: Int) -> Bool {
+  larger > ordered and supplier_accepts(terms, larger) and every other: Int {
+    if ordered < other < larger { not supplier_accepts(terms, other) }
+  }
+}
+
+spec fn first_misfits_on(outlook: Outlook, terms: Terms, ordered: Int, day: Int) -> Bool {
+  not fits_on(outlook, terms, ordered, day)
+    and every past in 0..day { fits_on(outlook, terms, ordered, past) }
+}
+
+// Whether `day` is the first on which the next larger order that the supplier accepts wouldn't fit.
+pub spec fn runs_out_of_room_on(outlook: Outlook, terms: Terms, ordered: Int, day: Int) -> Bool {
+  any larger: Int {
+    is_next_sold(terms, ordered, larger) and first_misfits_on(outlook, terms, larger, day)
+  }
+}
+
 pub fn first_day_without_room(outlook: Outlook, terms: Terms, ordered: Units) -> Size? {
+  claim if result is some(day) {
+    outlook.lead_days <= day < outlook.days.size
+      and runs_out_of_room_on(outlook, terms, ordered, day)
+  } else {
+    any larger: Units { larger > ordered and is_permitted(outlook, terms, larger) }
+  }
+
+  // Once an order is on the shelf, only a delivery can leave it without room.
+  claim if result is some(day) { day == outlook.lead_days or outlook.days[day].due > 0 }
+
   // An order that's too large to be Units is too large for any shelf.
   larger = Units.of(least_sold(terms, ordered + 1)) else return outlook.lead_days
   unaided = project(outlook, 0)

@@ -6,7 +6,8 @@ import ./explanation { Reason, explain, late_deliveries }
 import ./items { Item }
 import ./projection { Outlook, shortage_on }
 import ./warnings {
-  Warning, is_accurate, overdue_deliveries, overdue_overfill, overfills, shortage_warnings, spans,
+  Cause, Warning, is_accurate, overdue_deliveries, overdue_overfill, overfills, shortage_warnings,
+  spans,
 }
 
 table Column  | heading: Str  | align: Align {
@@ -157,18 +158,31 @@ spec fn states(line: Str, warning: Warning) -> Bool {
   line.starts_with("SHORT by {units} on {short_days} days from {first} to {last}. ")
 }
 
+spec fn gives_cause(line: Str, cause: Cause, item: Item, today: Date) -> Bool {
+  match cause {
+    :before_arrival => today.plus_days(item.lead_days) is some(arrival)
+      and line.ends_with("No order can arrive before {arrival}.")
+    :shelf_space => line.ends_with("The shelf has no room for a larger order.")
+    :later_delivery(units, due) =>
+      line.ends_with("A larger order would leave no room for the {units} due on {due}.")
+  }
+}
+
 spec fn tells_of_change(lines: [Text], advice: Advice) -> Bool {
   ordered = advice.choice.quantity
   ordered == advice.old_quantity or lines.has("Changed from {advice.old_quantity} to {ordered}:")
 }
 
-// Whether each short day of the plan is within the dates of a SHORT line whose figures are true.
+// Whether each short day of the plan is within the dates of a SHORT line whose figures and cause
+// are true.
 spec fn tells_of_shortages(lines: [Text], item: Item, advice: Advice, today: Date) -> Bool {
   every day in 0..advice.outlook.planned_days {
     shortage_on(advice.outlook, advice.choice.quantity, day) == 0 or any warning: Warning {
       spans(warning, today, day)
         and is_accurate(warning, advice, item.terms, today)
-        and any line in lines { states(line, warning) }
+        and any line in lines {
+          states(line, warning) and gives_cause(line, warning.cause, item, today)
+        }
     }
   }
 }
@@ -238,7 +252,7 @@ fn shortage_lines(item: Item, advice: Advice, today: Date) -> List<Text> {
 }
 
 fn shortage_line(warning: Warning, item: Item, today: Date) -> Text {
-  claim states(result, warning)
+  claim states(result, warning) and gives_cause(result, warning.cause, item, today)
 
   dates = if warning.short_days == 1 {
     "{warning.first}"

@@ -5,7 +5,7 @@ part proofs/warnings
 import time { Date, days_between }
 import ./advice { Advice, Shortage, date_of, is_advice_for, lists_shortages_in }
 import ./items { Item, Items }
-import ./ordering { Terms, first_day_without_room, fits, is_permitted, lasts }
+import ./ordering { Terms, first_day_without_room, fits, is_permitted, lasts, runs_out_of_room_on }
 import ./projection { Outlook, project, shortage_in, shortage_on, shortage_splits }
 import ./units { Units }
 
@@ -38,17 +38,39 @@ spec fn sums_up(warning: Warning, advice: Advice, today: Date, from: Int, to: In
       == range_list(from, to).count(day => shortage_on(outlook, ordered, day) > 0)
 }
 
-// Whether a warning's figures and its cause are true. The shelf is only blamed if there's no room
-// for any larger order that the supplier would accept.
+// Whether the cause says where the next larger order runs out of room: at its own arrival, or at a
+// later delivery's.
+spec fn takes_the_room(cause: Cause, advice: Advice, terms: Terms, today: Date) -> Bool {
+  Advice { outlook, choice, .. } = advice
+  match cause {
+    :before_arrival => false
+    :shelf_space => runs_out_of_room_on(outlook, terms, choice.quantity, outlook.lead_days)
+    :later_delivery(units, due) => {
+      day = days_between(today, due)
+      outlook.lead_days < day < outlook.days.size
+        and 0 < units == outlook.days[day].due
+        and runs_out_of_room_on(outlook, terms, choice.quantity, day)
+    }
+  }
+}
+
+spec fn is_largest_permitted(advice: Advice, terms: Terms) -> Bool {
+  every larger: Units {
+    if larger > advice.choice.quantity { not is_permitted(advice.outlook, terms, larger) }
+  }
+}
+
+// Whether a warning's figures and its cause are true. The shelf or a delivery is only blamed if
+// there's no room for any larger order that the supplier would accept.
 pub spec fn is_accurate(warning: Warning, advice: Advice, terms: Terms, today: Date) -> Bool {
   outlook = advice.outlook
   if warning.cause is :before_arrival {
     return sums_up(warning, advice, today, 0, outlook.lead_days)
   }
 
-  sums_up(warning, advice, today, outlook.lead_days, outlook.planned_days) and every larger: Units {
-    if larger > advice.choice.quantity { not is_permitted(outlook, terms, larger) }
-  }
+  sums_up(warning, advice, today, outlook.lead_days, outlook.planned_days)
+    and is_largest_permitted(advice, terms)
+    and takes_the_room(warning.cause, advice, terms, today)
 }
 
 pub fn shortage_warnings(item: Item, advice: Advice, today: Date) -> List<Warning> {
@@ -82,6 +104,9 @@ pub fn shortage_warnings(item: Item, advice: Advice, today: Date) -> List<Warnin
 }
 
 fn what_takes_the_room(item: Item, advice: Advice, today: Date) -> Cause {
+  proved require is_largest_permitted(advice, item.terms)
+  claim takes_the_room(result, advice, item.terms, today)
+
   outlook = advice.outlook
   day = first_day_without_room(outlook, item.terms, advice.choice.quantity)
     else panic("an order is only too small if no larger one fits")

@@ -7,9 +7,7 @@ spec fn lists(shortages: [Shortage], advice: Advice, today: Date, from: Int, to:
 
 proof fn short_after_arrival_means_full(advice: Advice, item: Item, today: Date) {
   require is_advice_for(advice, item, today)
-  claim lasts(advice.outlook, advice.choice.quantity) or every larger: Units {
-    if larger > advice.choice.quantity { not is_permitted(advice.outlook, item.terms, larger) }
-  }
+  claim lasts(advice.outlook, advice.choice.quantity) or is_largest_permitted(advice, item.terms)
 }
 
 proof fn summary_is_true(shortages: [Shortage], advice: Advice, today: Date, from: Int, to: Int) {
