@@ -112,13 +112,18 @@ pub proof fn only_what_arrived_is_sold(outlook: Outlook, ordered: Units, days: S
 }
 
 // Whether `actual` is the outlook with more deliveries, as when overdue ones turn up on any days.
-spec fn has_extra_deliveries(actual: Outlook, outlook: Outlook) -> Bool {
+pub spec fn has_extra_deliveries(actual: Outlook, outlook: Outlook) -> Bool {
   actual.on_hand == outlook.on_hand
     and actual.lead_days == outlook.lead_days
     and actual.days.size == outlook.days.size
     and every day, expected in outlook.days {
       actual.days[day].demand == expected.demand and actual.days[day].due >= expected.due
     }
+}
+
+// How much more has come in `actual`, up to and including `day`.
+pub spec fn extra_units(actual: Outlook, outlook: Outlook, day: Int) -> Int {
+  range_list(0, day + 1).sum(past => arriving_on(actual, 0, past) - arriving_on(outlook, 0, past))
 }
 
 // Leaving an overdue delivery out never hides a shortage. If it turns up, no day is any shorter,
@@ -134,7 +139,7 @@ pub proof fn overdue_deliveries_hide_no_shortage(
   claim shortage_on(actual, ordered, day) <= shortage_on(outlook, ordered, day)
   claim 0
     <= stock_on(actual, ordered, day) - stock_on(outlook, ordered, day)
-    <= range_list(0, day + 1).sum(past => actual.days[past].due - outlook.days[past].due)
+    <= extra_units(actual, outlook, day)
 
   if day > 0 {
     overdue_deliveries_hide_no_shortage(actual, outlook, ordered, day - 1)

@@ -4,9 +4,13 @@ import unicode { Align }
 import ./advice { Advice, Shortage, date_of, is_advice_for }
 import ./explanation { Reason, explain, late_deliveries }
 import ./items { Item }
-import ./projection { Outlook, shortage_on }
+import ./projection {
+  Outlook, arriving_on, extra_units, has_extra_deliveries, overdue_deliveries_hide_no_shortage,
+  shortage_on, stock_on,
+}
 import ./warnings {
-  Cause, Warning, is_accurate, overdue_deliveries, overdue_overfill, overfills, shortage_warnings,
+  Cause, Overfill, Warning, excess_on, is_accurate, is_overfill, is_worst_overfill,
+  overdue_deliveries, overdue_fits, overdue_overfill, overdue_units, overfills, shortage_warnings,
   spans,
 }
 
@@ -194,10 +198,63 @@ spec fn tells_of_overdue(lines: [Text], item: Item, today: Date) -> Bool {
   }
 }
 
+// Whether each planned day that a delivery leaves overfull has its line, with true figures.
+spec fn tells_of_overfills(lines: [Text], item: Item, advice: Advice, today: Date) -> Bool {
+  every day in 0..advice.outlook.planned_days {
+    advice.outlook.days[day].due == 0 or excess_on(item, advice, day) <= 0 or any full: Overfill {
+      days_between(today, full.date) == day
+        and is_overfill(full, item, advice, today)
+        and lines.has(
+          "OVERFULL by {full.excess} on {full.date}, with the {full.units} due that day."
+        )
+    }
+  }
+}
+
+spec fn tells_of_overdue_overfill(lines: [Text], item: Item, advice: Advice, today: Date) -> Bool {
+  overdue_fits(item, advice, today) or any full: Overfill {
+    is_worst_overfill(full, item, advice, today)
+      and lines.has(
+        "If what's overdue comes, the shelf could be overfull by {full.excess} on {full.date}."
+      )
+  }
+}
+
 spec fn tells_all(lines: [Text], item: Item, advice: Advice, today: Date) -> Bool {
   tells_of_change(lines, advice)
     and tells_of_shortages(lines, item, advice, today)
+    and tells_of_overfills(lines, item, advice, today)
     and tells_of_overdue(lines, item, today)
+    and tells_of_overdue_overfill(lines, item, advice, today)
+}
+
+// The buyer is never surprised by a full shelf. However much of what's overdue turns up, and on
+// whichever days, if anything comes on a planned day and the shelf can't hold it, the notes warn.
+pub proof fn no_overfill_is_silent(entry: Entry, today: Date, actual: Outlook, day: Size) {
+  require is_advice_for(entry.advice, entry.item, today)
+  require tells_all(entry.lines, entry.item, entry.advice, today)
+  require day < entry.advice.outlook.planned_days
+  require has_extra_deliveries(actual, entry.advice.outlook)
+  require extra_units(actual, entry.advice.outlook, day) <= overdue_units(entry.item, today)
+  require arriving_on(actual, entry.advice.choice.quantity, day) > 0
+  require stock_on(actual, entry.advice.choice.quantity, day) > entry.item.terms.shelf_space
+
+  claim any line in entry.lines {
+    line.starts_with("OVERFULL by ") or line.starts_with("If what's overdue comes, ")
+  }
+
+  Entry { item, advice, .. } = entry
+  overdue_deliveries_hide_no_shortage(actual, advice.outlook, advice.choice.quantity, day)
+  if overdue_units(item, today) == 0 {
+    // Nothing turns up, and the order fits, so a delivery that's due that day is to blame.
+    prove excess_on(item, advice, day) > 0
+    prove actual.days[day].due == advice.outlook.days[day].due
+    prove advice.outlook.days[day].due > 0
+    prove any line in entry.lines { line.starts_with("OVERFULL by ") }
+  } else {
+    prove not overdue_fits(item, advice, today)
+    prove any line in entry.lines { line.starts_with("If what's overdue comes, ") }
+  }
 }
 
 fn lines_for(item: Item, advice: Advice, today: Date) -> List<Text> {
@@ -271,6 +328,8 @@ fn shortage_line(warning: Warning, item: Item, today: Date) -> Text {
 }
 
 fn overfull_lines(item: Item, advice: Advice, today: Date) -> List<Text> {
+  claim tells_of_overfills(result, item, advice, today)
+
   overfills(item, advice, today)
     .map(full => "OVERFULL by {full.excess} on {full.date}, with the {full.units} due that day.")
 }
@@ -284,6 +343,8 @@ fn overdue_lines(item: Item, today: Date) -> List<Text> {
 }
 
 fn overdue_overfill_lines(item: Item, advice: Advice, today: Date) -> List<Text> {
+  claim tells_of_overdue_overfill(result, item, advice, today)
+
   full = overdue_overfill(item, advice, today) else return []
   ["If what's overdue comes, the shelf could be overfull by {full.excess} on {full.date}."]
 }

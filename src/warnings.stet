@@ -6,7 +6,7 @@ import time { Date, days_between }
 import ./advice { Advice, Shortage, date_of, is_advice_for, lists_shortages_in }
 import ./items { Item, Items }
 import ./ordering { Terms, first_day_without_room, fits, is_permitted, lasts, runs_out_of_room_on }
-import ./projection { Outlook, project, shortage_in, shortage_on, shortage_splits }
+import ./projection { Outlook, project, shortage_in, shortage_on, shortage_splits, stock_on }
 import ./units { Units }
 
 pub type Cause =
@@ -146,8 +146,27 @@ pub fn overdue_deliveries(item: Item, today: Date) -> List<Date> {
 // A morning's stock is `excess` above the shelf space, with the `units` that come then.
 pub data Overfill { date: Date, excess: Int, units: Int }
 
-// Returns the plan's mornings on which a delivery is due and the shelf is overfull, in order.
+// How far a morning's stock is above the shelf space, with the new order.
+pub spec fn excess_on(item: Item, advice: Advice, day: Int) -> Int {
+  stock_on(advice.outlook, advice.choice.quantity, day) - item.terms.shelf_space
+}
+
+// Whether these are the date and the figures of a planned day that a delivery leaves overfull.
+pub spec fn is_overfill(full: Overfill, item: Item, advice: Advice, today: Date) -> Bool {
+  day = days_between(today, full.date)
+  0 <= day < advice.outlook.planned_days
+    and 0 < full.units == advice.outlook.days[day].due
+    and 0 < full.excess == excess_on(item, advice, day)
+}
+
 pub fn overfills(item: Item, advice: Advice, today: Date) -> List<Overfill> {
+  claim every full in result { is_overfill(full, item, advice, today) }
+  claim every day in 0..advice.outlook.planned_days {
+    if advice.outlook.days[day].due > 0 and excess_on(item, advice, day) > 0 {
+      any full in result { days_between(today, full.date) == day }
+    }
+  }
+
   outlook = advice.outlook
   outcomes = project(outlook, advice.choice.quantity)
   var found = List<Overfill>()
@@ -162,8 +181,36 @@ pub fn overfills(item: Item, advice: Advice, today: Date) -> List<Overfill> {
   found
 }
 
-// Returns what the overdue deliveries would do to the plan's fullest morning, if they wouldn't fit.
+pub spec fn overdue_units(item: Item, today: Date) -> Int {
+  item.deliveries.entry_list()
+    .sum(entry => if days_between(today, entry.key) < 0 { entry.value } else { 0 })
+}
+
+// Whether nothing is overdue, or all of it would fit on any morning of the plan.
+pub spec fn overdue_fits(item: Item, advice: Advice, today: Date) -> Bool {
+  overdue_units(item, today) == 0 or every day in 0..advice.outlook.planned_days {
+    excess_on(item, advice, day) + overdue_units(item, today) <= 0
+  }
+}
+
+// Whether this is all that's overdue, added to the earliest of the plan's fullest mornings.
+pub spec fn is_worst_overfill(full: Overfill, item: Item, advice: Advice, today: Date) -> Bool {
+  fullest = days_between(today, full.date)
+  0 <= fullest < advice.outlook.planned_days
+    and full.units == overdue_units(item, today)
+    and full.excess == excess_on(item, advice, fullest) + full.units
+    and every day in 0..fullest {
+      excess_on(item, advice, day) < excess_on(item, advice, fullest)
+    }
+    and every day in fullest..advice.outlook.planned_days {
+      excess_on(item, advice, day) <= excess_on(item, advice, fullest)
+    }
+}
+
 pub fn overdue_overfill(item: Item, advice: Advice, today: Date) -> Overfill? {
+  claim (result is none) == overdue_fits(item, advice, today)
+  claim if result is some(full) { is_worst_overfill(full, item, advice, today) }
+
   units = item.deliveries.entry_list().sum(entry => if entry.key < today { entry.value } else { 0 })
   if units == 0 { return none }
 
