@@ -10,7 +10,7 @@ import ./advice { PastEndOfCalendar, ReviewDays, advise }
 import ./items { Items, add_deliveries, add_sales, read_items }
 import ./old_module { PythonDate }
 import ./report { Report }
-import ./warnings { latest_sale }
+import ./warnings { is_latest_sale, latest_sale }
 
 // Suggests today's purchase orders, beside those of the old formula.
 data Options {
@@ -71,6 +71,7 @@ fn report_on(items: Items, today: PythonDate, review_days: ReviewDays) -> Report
       }
   }
 
+  claim if succeeds { is_latest_sale(result.latest_sale, items, today) }
   claim fails == advise failed _
 
   var report = Report.new(today, latest_sale(items, today))

@@ -94,6 +94,13 @@ const max_days_without_sales = 7
 
 // Returns the line that goes under the title, or nothing if the sales are recent.
 fn sales_warning(latest_sale: Date?, today: Date) -> Text {
+  claim result.is_empty() == (latest_sale is some(date) and days_between(date, today) <= 7)
+  claim if latest_sale is some(date) {
+    result.is_empty() or result.starts_with("WARNING: the sales stop at {date},")
+  } else {
+    result.starts_with("WARNING: no sales ")
+  }
+
   latest =
     latest_sale else return "WARNING: no sales are dated before today, so every forecast is 0.\n"
   if days_between(latest, today) <= max_days_without_sales { return "" }

@@ -224,8 +224,21 @@ pub fn overdue_overfill(item: Item, advice: Advice, today: Date) -> Overfill? {
   if excess > 0 { Overfill { date: date_of(today, fullest), excess, units } } else { none }
 }
 
-// Returns the date of the latest row of sales before today, even if it has 0 sold.
+// Whether `latest` is the date of the latest row of sales before today, even if it has 0 sold, or
+// is none if there's no such row.
+pub spec fn is_latest_sale(latest: Date?, items: Items, today: Date) -> Bool {
+  (latest is not some(date)
+      or date < today and any _, item in items { item.sales.keys().has(date) })
+    and every _, item in items {
+      every sold_on, _ in item.sales {
+        sold_on >= today or latest is some(last) and sold_on <= last
+      }
+    }
+}
+
 pub fn latest_sale(items: Items, today: Date) -> Date? {
+  claim is_latest_sale(result, items, today)
+
   var latest: Date? = none
   for _, item in items {
     for date, _ in item.sales {
