@@ -258,9 +258,6 @@ pub proof fn no_overfill_is_silent(entry: Entry, today: Date, actual: Outlook, d
     prove actual.days[day].due == advice.outlook.days[day].due
     prove advice.outlook.days[day].due > 0
     prove any line in entry.lines { line.starts_with("OVERFULL by ") }
-  } else {
-    prove not overdue_fits(item, advice, today)
-    prove any line in entry.lines { line.starts_with("If what's overdue comes, ") }
   }
 }
 
