@@ -8,7 +8,7 @@ from pathlib import Path
 TRILLION = 10**12
 
 
-def table_rows(today, items, sales, deliveries):
+def report_on(today, items, sales, deliveries):
     for name, header, rows in [
         ("items", "sku,on_hand,lead_days,pack_size,minimum,shelf_space", items),
         ("sales", "sku,date,sold", sales),
@@ -16,7 +16,11 @@ def table_rows(today, items, sales, deliveries):
     ]:
         Path(name).write_text("\n".join([header, *rows]))
     command = [os.environ["PROGRAM"], "items", "sales", "deliveries", "--today", str(today)]
-    report = subprocess.check_output(command, text=True, timeout=60)
+    return subprocess.check_output(command, text=True, timeout=60)
+
+
+def table_rows(today, items, sales, deliveries):
+    report = report_on(today, items, sales, deliveries)
     return [line.split() for line in report.split("\n\n")[1].splitlines()[1:]]
 
 
@@ -66,6 +70,23 @@ def largest_numbers():
     assert rows == [["x", "9999-12-31", *quantities, "0001-01-30", "0001-01-30"]], rows
 
 
+def fullest_shelf():
+    """A trillion units are due on every day of the calendar. Half are overdue, and none sell."""
+    today = date(5000, 1, 1)
+    planned_days = (date.max - today).days + 1
+    all_days = date.max.toordinal()
+    report = report_on(
+        today,
+        [f"x,{TRILLION},{planned_days - 7},1,0,{TRILLION}"],
+        [],
+        [f"x,{date.fromordinal(day)},{TRILLION}" for day in range(1, all_days + 1)],
+    )
+    assert report.count("OVERFULL") == planned_days
+    assert report.count("OVERDUE") == all_days - planned_days
+    assert report.endswith(f"could be overfull by {all_days * TRILLION} on 9999-12-31.\n")
+
+
 many_items()
 placeholder_dates()
 largest_numbers()
+fullest_shelf()
