@@ -48,9 +48,22 @@ That prints:
 then. **Runs short** is the first day that's short if nothing is ordered, and **Still short** is the
 first with the new order. A dash means none up to that last day.
 
+The report also warns of what the buyer may want to ring a supplier about. A SHORT line names the
+delivery that takes the room, if a larger order would fit when it came, and two other lines tell of
+a shelf that's too full:
+
+    SHORT by 5 on 2027-01-12. A larger order would leave no room for the 60 due on 2027-01-14.
+    OVERFULL by 450 on 2027-01-06, with the 500 due that day.
+    If what's overdue comes, the shelf could be overfull by 35 on 2027-01-06.
+
+If no row of sales is dated in the seven days before today, one of these goes under the title:
+
+    WARNING: the sales stop at 2026-12-29, so forecasts may be too low.
+    WARNING: no sales are dated before today, so every forecast is 0.
+
 `--today` is the machine's date unless you give it. `--review-days` is the number of days until the
-next order, 7 by default. The command exits with 0 after a report, even one with shortages, with 1
-for bad input, and with 2 for a bad option.
+next order, 7 by default. The command exits with 0 after a report, even one with shortages or
+warnings, with 1 for bad input, and with 2 for a bad option.
 
 | CSV file | Columns | A row is |
 |-|-|-|
@@ -60,9 +73,10 @@ for bad input, and with 2 for a bad option.
 
 A row is one line. In any of the three files, a quoted cell that isn't closed on its own line stops
 the run, and the message names the file and that line. So a lone `"` can't be used as a ditto mark.
+A line after the header that has only commas and spaces is skipped.
 
 Every quantity is a whole number of units, including the minimum and the shelf space. NOTES.md has
-the finer rules, and the questions that the spec leaves open.
+the finer rules.
 
 ## What's proved
 These hold for any items that were read and any answers from the old module, on every run that prints
@@ -87,36 +101,48 @@ What's printed:
 - Each day of the plan that's still short is within the dates of a SHORT line under the item's name.
   That line has the right total, number of days, and first and last dates. So every shortage in the
   plan that no permitted order can prevent is reported.
+- That line ends with a true cause. It blames the lead time only for days before an order could
+  arrive, and the shelf or a delivery only if no larger order is permitted. It blames the shelf if
+  the next larger order wouldn't fit on arrival, and otherwise names the delivery that's due on the
+  first morning when it wouldn't.
+- Each day of the plan on which a delivery is due and the shelf is overfull has its OVERFULL line,
+  with the right figures.
+- If an item's overdue deliveries wouldn't all fit on the plan's fullest morning, a line says so,
+  with the right excess and the earliest such date. So whichever of them turn up, and whenever, no
+  delivery overfills the shelf during the plan unless the item has one of these two warnings.
+- The title has a WARNING under it just when no row of sales is dated in the seven days before today.
+  Its date is that of the latest row before today, if there is one.
 - Each overdue delivery has its OVERDUE line, and each order that changes has its "Changed from" line.
 
 The reasons, before they're put into words:
 - An order has reasons just when it changes, and their amounts add up to the change. Each is given
   once at most, with its own share. The minimum, the packs and the shelf are named only if they apply.
-- The shelf's room is the largest order that fits. A shortage is put down to the shelf only if no
-  larger order is permitted, and to the lead time only if it's before an order could arrive.
+- The shelf's room is the largest order that fits.
 - If an item would run short, the deliveries that are called late are just those that are overdue or
   due after its last short day.
 
 ### Where the proofs stop
-- **After the plan,** only the rule about the shelf is proved. A later shortage isn't reported or
-  ordered for until a run whose plan has that day. By then it may be too late to prevent, even if a
-  larger order today would have.
+- **After the plan,** it's only proved that the order fits, and which delivery a larger one would
+  crowd out. A later shortage or overfull shelf isn't reported until a run whose plan has that day.
+  By then a shortage may be too late to prevent, even if a larger order today would have.
 - **If an overdue delivery turns up,** it's proved that no day is shorter than was reported, and that
-  the shelf is fuller by at most that delivery. The shelf may then be overfull, and the order may be
-  more than was needed.
+  the shelf is fuller by at most that delivery. The shelf may then be overfull, as the report
+  warns for the days of the plan, and the order may be more than was needed.
 
 ## What's only tested
 - The Python module, and passing values to it and back. The length and range of each answer are
   checked on every call.
-- Reading the files, the options and the machine's date, including that no row is lost.
+- Reading the files, the options and the machine's date, including that each line after a header is
+  one row, or has no data, or stops the run.
 - The exit codes.
-- Printing the reasons, with the figures and deliveries that they name, and each shortage's cause.
-- That the notes have no other lines, and the table's headings and layout.
+- Printing the reasons, with the figures and deliveries that they name.
+- That the notes have no other lines, the order of their lines, and the table's headings and layout.
+- That a name looks the same in the notes as in the table.
 - That late deliveries are blamed only when there are some, which depends on the old formula.
 - That no sum overflows, which is also checked as the program runs.
 - That a far-off due date costs no time. An item is followed past the plan only while its order may
   still be on the shelf, so an order that would take centuries to sell can take a second or two.
 
 A model that tries every order writes whole reports, for up to 100 items, and the command's have to
-match them word for word. By hand, 50,000 items with a year of daily sales (18 million rows) took about 25
+match them word for word. By hand, 50,000 items with a year of daily sales (18 million rows) took about 33
 seconds and 2.1 GB.
