@@ -10,6 +10,7 @@ import ./projection { Outlook, shortage_in, shortage_on, shortage_splits }
 pub type Reason =
   | late_deliveries  // The old formula counts deliveries that come after the demand.
   | before_arrival   // It also buys for days that the order is too late for.
+  | safety_stock
   | minimum
   | whole_packs
   | shelf_space
@@ -24,9 +25,10 @@ spec fn is_justified(step: Step, advice: Advice, terms: Terms) -> Bool {
     :late_deliveries =>
       advice.old_quantity + step.change == shortage_in(outlook, 0, 0, outlook.planned_days)
     :before_arrival => step.change == -shortage_in(outlook, 0, 0, outlook.lead_days)
-    :minimum => 0 < choice.needed < terms.minimum == choice.needed + step.change
+    :safety_stock => outlook.safety_stock > 0 and choice.needed + step.change == choice.target
+    :minimum => 0 < choice.target < terms.minimum == choice.target + step.change
     :whole_packs => 0 < step.change < terms.pack_size
-      and max(choice.needed, terms.minimum) + step.change == choice.wanted
+      and max(choice.target, terms.minimum) + step.change == choice.wanted
     :shelf_space => choice.wanted + step.change == choice.quantity
       and 0 < choice.quantity <= choice.room < choice.wanted
     :nothing_fits => choice.wanted + step.change == choice.quantity == 0 and every other: Int {
@@ -47,14 +49,15 @@ pub fn explain(item: Item, advice: Advice, today: Date) -> List<Step> {
   if choice.quantity == advice.old_quantity { return [] }
 
   short = advice.shortages_without_order.sum(shortage => shortage.units)
-  raised = if choice.needed == 0 { 0 } else { max(choice.needed, item.terms.minimum) }
+  raised = if choice.target == 0 { 0 } else { max(choice.target, item.terms.minimum) }
   shelf_reason: Reason = if choice.quantity == 0 { :nothing_fits } else { :shelf_space }
   proof shortage_splits(advice.outlook, 0, advice.outlook.lead_days, advice.outlook.planned_days)
   proof rounding_adds_part_of_a_pack(item.terms, raised, choice.wanted)
   steps = [
     Step { reason: :late_deliveries, change: short - advice.old_quantity },
     Step { reason: :before_arrival, change: choice.needed - short },
-    Step { reason: :minimum, change: raised - choice.needed },
+    Step { reason: :safety_stock, change: choice.target - choice.needed },
+    Step { reason: :minimum, change: raised - choice.target },
     Step { reason: :whole_packs, change: choice.wanted - raised },
     Step { reason: shelf_reason, change: choice.quantity - choice.wanted },
   ]

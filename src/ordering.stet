@@ -2,7 +2,7 @@
 part proofs/ordering
 
 import ./projection {
-  Outcome, Outlook, extends, left_before, project, shortage_in, shortage_on, stock_on,
+  Outcome, Outlook, close_on, extends, left_before, project, shortage_in, shortage_on, stock_on,
 }
 import ./units { Units, max_units }
 
@@ -14,6 +14,7 @@ pub data Terms { pack_size: PackSize, minimum: Units, shelf_space: Units }
 // The quantity to order, and the figures that led to it.
 pub data Choice {
   needed: Int,  // what would be short from the order's arrival to the end of the plan
+  target: Int,  // that, and what it takes to keep the safety stock
   wanted: Int,  // the least that the supplier sells which covers that
   room: Units,  // the most that the shelf can take
   quantity: Units,
@@ -41,15 +42,37 @@ pub spec fn lasts(outlook: Outlook, ordered: Int) -> Bool {
   every day in outlook.lead_days..outlook.planned_days { shortage_on(outlook, ordered, day) == 0 }
 }
 
+// Whether it also leaves none of those days closing under the safety stock.
+pub spec fn keeps_safety_stock(outlook: Outlook, ordered: Int) -> Bool {
+  lasts(outlook, ordered) and every day in outlook.lead_days..outlook.planned_days {
+    close_on(outlook, ordered, day) >= outlook.safety_stock
+  }
+}
+
+// Whether, with no order, no watched day is short and any dip under the safety stock has passed by
+// the last one's close.
+pub spec fn needs_no_order(outlook: Outlook) -> Bool {
+  lasts(outlook, 0) and close_on(outlook, 0, outlook.planned_days - 1) >= outlook.safety_stock
+}
+
+// Whether `target` is the fewest units that keep the safety stock, or is 0 for a passing dip.
+spec fn is_target(outlook: Outlook, target: Int) -> Bool {
+  if needs_no_order(outlook) { return target == 0 }
+  every ordered: Int {
+    if ordered >= 0 { (ordered >= target) == keeps_safety_stock(outlook, ordered) }
+  }
+}
+
 // Whether a choice's figures mean what the reasons for an order say that they do.
 pub spec fn has_true_figures(choice: Choice, outlook: Outlook, terms: Terms) -> Bool {
   choice.needed == shortage_in(outlook, 0, outlook.lead_days, outlook.planned_days)
     and every ordered: Units { (ordered >= choice.needed) == lasts(outlook, ordered) }
     and every ordered: Units { (ordered <= choice.room) == fits(outlook, terms, ordered) }
-    and 0 <= choice.needed <= choice.wanted
+    and is_target(outlook, choice.target)
+    and 0 <= choice.needed <= choice.target <= choice.wanted
     and supplier_accepts(terms, choice.wanted)
     and every other: Int {
-      if choice.needed <= other < choice.wanted { not supplier_accepts(terms, other) }
+      if choice.target <= other < choice.wanted { not supplier_accepts(terms, other) }
     }
 }
 
@@ -61,7 +84,8 @@ pub spec fn is_cut_only_to_fit(choice: Choice, terms: Terms) -> Bool {
     }
 }
 
-// Returns the smallest permitted order that leaves the least shortage in the planned days.
+// Returns the smallest permitted order that keeps the safety stock, or else the largest, unless no
+// order is needed.
 pub fn choose(outlook: Outlook, terms: Terms) -> Choice {
   claim result.quantity % terms.pack_size == 0
   claim result.quantity == 0 or result.quantity >= terms.minimum
@@ -72,10 +96,22 @@ pub fn choose(outlook: Outlook, terms: Terms) -> Choice {
     if is_permitted(outlook, terms, other) { is_no_worse(outlook, result.quantity, other) }
   }
 
-  // Nothing is bought in vain: each smaller order that's permitted does worse on some day.
+  // Nothing is bought in vain: each smaller order that's permitted does worse on some watched day.
   claim every other: Units {
     if other < result.quantity and is_permitted(outlook, terms, other) {
-      not is_no_worse(outlook, other, result.quantity)
+      any day in outlook.lead_days..outlook.planned_days {
+        lack_on(outlook, other, day) > lack_on(outlook, result.quantity, day)
+      }
+    }
+  }
+
+  claim if needs_no_order(outlook) {
+    result.quantity == 0
+  } else {
+    every other: Units {
+      if other > result.quantity and is_permitted(outlook, terms, other) {
+        keeps_safety_stock(outlook, result.quantity)
+      }
     }
   }
 
@@ -84,7 +120,8 @@ pub fn choose(outlook: Outlook, terms: Terms) -> Choice {
   unaided = project(outlook, 0)
   needed = units_needed(outlook, unaided, outlook.planned_days)
   room = shelf_room(outlook, terms, unaided)
-  wanted = least_sold(terms, needed)
+  target = units_for_safety(outlook, unaided, needed)
+  wanted = least_sold(terms, target)
   quantity = if wanted <= room { wanted } else { most_sold(terms, room) }
 
   prove every other: Units {
@@ -97,7 +134,7 @@ pub fn choose(outlook: Outlook, terms: Terms) -> Choice {
     lasts_if_it_covers_the_shortage(outlook, ordered, outlook.planned_days)
   }
 
-  Choice { needed, wanted, room, quantity }
+  Choice { needed, target, wanted, room, quantity }
 }
 
 // Whether ordering `one` leaves no more shortage than ordering `other`, on each planned day.
@@ -105,6 +142,12 @@ pub spec fn is_no_worse(outlook: Outlook, one: Int, other: Int) -> Bool {
   every day in 0..outlook.planned_days {
     shortage_on(outlook, one, day) <= shortage_on(outlook, other, day)
   }
+}
+
+// How far a day is from meeting its demand and closing with the safety stock.
+spec fn lack_on(outlook: Outlook, ordered: Int, day: Int) -> Int {
+  shortage_on(outlook, ordered, day)
+    + max(outlook.safety_stock - close_on(outlook, ordered, day), 0)
 }
 
 // Whether all of an order is sold within the outlook, on days that would otherwise be short.
@@ -155,6 +198,20 @@ fn units_needed(outlook: Outlook, unaided: [Outcome], until: Size) -> Int {
   for day in outlook.lead_days..until { needed += unaided[day].shortage }
 
   needed
+}
+
+// An order has to make up what each watched day lacks, after what it has lost to the days before
+// that would otherwise have been short.
+fn units_for_safety(outlook: Outlook, unaided: [Outcome], needed: Int) -> Int {
+  var target = 0, sold = 0, lack = 0
+  for day in outlook.lead_days..outlook.planned_days {
+    lack = outlook.days[day].demand + outlook.safety_stock - unaided[day].stock
+    if lack > 0 { target = max(target, sold + lack) }
+    sold += unaided[day].shortage
+  }
+
+  // If no day is short and the last lacks nothing, any dip is a passing one.
+  if needed == 0 and lack <= 0 { 0 } else { target }
 }
 
 // On each day from its arrival, the shelf has to hold what's left of an order. That's all of it

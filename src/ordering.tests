@@ -48,3 +48,29 @@ test "a delivery that's too large doesn't forbid an order that's gone before it 
   expect choose(outlook, terms(pack_size: 5)).quantity == 10
   expect choose(outlook, terms(pack_size: 6)).quantity == 6
 }
+
+fn keeping(safety_stock: Size, outlook: Outlook) -> Outlook { Outlook { ..outlook, safety_stock } }
+
+test "an order keeps the safety stock to the last day's close, and no more" {
+  expect choose(keeping(7, five_a_day(0)), terms()).quantity == 27
+  expect choose(keeping(7, five_a_day(36)), terms()).quantity == 1
+  expect choose(keeping(7, five_a_day(37)), terms(minimum: 50)).quantity == 0
+}
+
+test "an order keeps the safety stock until a late delivery" {
+  expect choose(keeping(7, five_a_day(19, [0, 0, 0, 0, 50, 0])), terms()).quantity == 8
+}
+
+test "nothing is ordered for a passing dip, unless the last day closes too low" {
+  expect choose(keeping(7, five_a_day(20, [0, 0, 0, 0, 17, 0])), terms()).quantity == 0
+  expect choose(keeping(7, five_a_day(20, [0, 0, 0, 0, 16, 0])), terms()).quantity == 7
+}
+
+test "a shortage before the order could come doesn't stop a dip from being a passing one" {
+  expect choose(keeping(7, five_a_day(0, [0, 0, 5, 50, 0, 0])), terms()).quantity == 0
+}
+
+test "the shelf and later deliveries win over the safety stock" {
+  expect choose(keeping(7, five_a_day(10)), terms(pack_size: 3, shelf_space: 26)).quantity == 24
+  expect choose(keeping(20, five_a_day(10, [0, 0, 0, 0, 0, 0, 0, 90])), terms()).quantity == 35
+}

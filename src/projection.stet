@@ -6,10 +6,16 @@ import ./units { Units }
 pub data Day { due: Units, demand: Units }
 
 // What's expected of an item. A new order would come on the day `lead_days`, and has to last until
-// the next one could come, on the day `planned_days`. Any days from then on are there because a
-// later delivery may need shelf space.
-pub data Outlook { on_hand: Units, days: List<Day>, lead_days: Size, planned_days: Size }
-  where lead_days < planned_days <= days.size
+// the next one could come, on the day `planned_days`. The days in between are the watched days, and
+// each should close with the safety stock. Any days after those are there because a later delivery
+// may need shelf space.
+pub data Outlook {
+  on_hand: Units,
+  days: List<Day>,
+  lead_days: Size,
+  planned_days: Size,
+  safety_stock: Size = 0,
+} where lead_days < planned_days <= days.size
 
 // How a day goes: the stock after the morning's deliveries, and the demand that it can't meet.
 pub data Outcome { stock: Int, shortage: Units }
@@ -42,6 +48,11 @@ pub spec fn stock_on(outlook: Outlook, ordered: Int, day: Int) -> Int {
 pub spec fn shortage_on(outlook: Outlook, ordered: Int, day: Int) -> Int {
   if not 0 <= day < outlook.days.size { return 0 }
   max(outlook.days[day].demand - stock_on(outlook, ordered, day), 0)
+}
+
+// What's left after a day's demand.
+pub spec fn close_on(outlook: Outlook, ordered: Int, day: Int) -> Int {
+  left_before(outlook, ordered, day + 1)
 }
 
 // The total shortage from the day `from` up to the day before `to`.

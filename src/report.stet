@@ -297,6 +297,7 @@ fn describe_reason(reason: Reason, item: Item, advice: Advice, today: Date) -> T
       "for demand that comes before these deliveries: {late.join(", ")}"
     }
     :before_arrival => "for demand that comes before this order could arrive"
+    :safety_stock => "to keep a safety stock of {advice.outlook.safety_stock}"
     :minimum => "to reach the supplier's minimum of {item.terms.minimum}"
     :whole_packs => "to make whole packs of {item.terms.pack_size}"
     :shelf_space => "to fit the shelf, which has room for {advice.choice.room}"
