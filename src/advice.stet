@@ -7,6 +7,7 @@ import ./ordering {
   is_settled, sells_by_end,
 }
 import ./projection { Day, Outlook, extends, project, shortage_in, shortage_on }
+import ./safety_stock { SafetyStock }
 import ./units { Units }
 
 // The days from today's order to the next one.
@@ -116,7 +117,12 @@ pub proof fn later_days_change_nothing(advice: Advice, item: Item, today: Date, 
   }
 }
 
-pub fn advise(item: Item, today: PythonDate, review_days: ReviewDays) -> Advice {
+pub fn advise(
+  item: Item,
+  today: PythonDate,
+  review_days: ReviewDays,
+  default_safety_stock: SafetyStock? = none,
+) -> Advice {
   claim if succeeds {
     is_advice_for(result, item, today)
       and result.outlook.planned_days == item.lead_days + review_days
@@ -160,7 +166,8 @@ pub fn advise(item: Item, today: PythonDate, review_days: ReviewDays) -> Advice 
   planned_days = item.lead_days.checked_add(review_days) else fail PastEndOfCalendar {}
   if today.plus_days(planned_days - 1) is none { fail PastEndOfCalendar {} }
 
-  outlook = look_ahead(item, today, planned_days)
+  given = item.safety_stock else default_safety_stock else :units(0)
+  outlook = look_ahead(item, today, planned_days, given.in_units(item.sales, today, planned_days))
   demand = outlook.days[..planned_days].map(day => day.demand)
   old_quantity = OldModule.suggest_order(demand, item.on_hand, item.deliveries.values())
 
@@ -172,7 +179,7 @@ pub fn advise(item: Item, today: PythonDate, review_days: ReviewDays) -> Advice 
 
 // The order has to leave room for the deliveries that are due after the plan, but only until it has
 // been sold. One may be dated centuries away, so this looks twice as far each time, until then.
-fn look_ahead(item: Item, today: PythonDate, planned_days: Size) -> Outlook {
+fn look_ahead(item: Item, today: PythonDate, planned_days: Size, safety_stock: Size) -> Outlook {
   require item.lead_days < planned_days
 
   most_days = days_with_every_delivery(item, today, planned_days)
@@ -180,7 +187,14 @@ fn look_ahead(item: Item, today: PythonDate, planned_days: Size) -> Outlook {
   loop {
     days_ahead = min(2 * days_ahead, most_days)
     days = expected_days(item, today, OldModule.forecast(item.sales, today, days_ahead))
-    outlook = Outlook { on_hand: item.on_hand, days, lead_days: item.lead_days, planned_days }
+    outlook = Outlook {
+      on_hand: item.on_hand,
+      days,
+      lead_days: item.lead_days,
+      planned_days,
+      safety_stock,
+    }
+
     if days_ahead == most_days { return outlook }
 
     choice = choose(outlook, item.terms)

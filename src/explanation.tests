@@ -17,6 +17,16 @@ test "every reason can apply to one order" {
     (:whole_packs, 3),
     (:nothing_fits, -24),
   ]
+
+  terms = Terms { pack_size: 4, minimum: 25, shelf_space: 27 }
+  expect steps_for(Item { ..item, terms, safety_stock: :units(3) }) == [
+    (:late_deliveries, 4),
+    (:before_arrival, -3),
+    (:safety_stock, 3),
+    (:minimum, 2),
+    (:whole_packs, 3),
+    (:nothing_fits, -28),
+  ]
 }
 
 test "an order that's cut down blames the shelf" {

@@ -3,6 +3,7 @@ import csv
 import time { Date }
 import ./old_module { PythonDate }
 import ./ordering { PackSize, Terms }
+import ./safety_stock { SafetyStock }
 import ./units { Units }
 
 pub type Sku = Text where not it.is_empty(), "can't be blank"
@@ -12,6 +13,7 @@ pub data Item {
   on_hand: Units,
   lead_days: Size,
   terms: Terms,
+  safety_stock: SafetyStock? = none,
   sales: Map<PythonDate, Units> = Map(),  // each date's total
   deliveries: Map<Date, Units> = Map(),   // the outstanding total that's due on each date
 }
@@ -26,7 +28,10 @@ data ItemRow {
   pack_size: PackSize,
   minimum: Units,
   shelf_space: Units,
+  safety_stock: SafetyStock?,
 }
+
+const optional_columns: [Str] = ["safety_stock"]
 
 // These two have different columns so that neither file can be taken for the other.
 data SaleRow { sku: Sku, date: PythonDate, sold: Units }
@@ -58,7 +63,13 @@ pub fn read_items(text: Str) -> Items {
   for_each_row<ItemRow>(text, (row, line) => {
     if items.has(row.sku) { fail BadRow.repeated_item(line, row.sku) }
     terms = Terms { pack_size: row.pack_size, minimum: row.minimum, shelf_space: row.shelf_space }
-    items[row.sku] = Item { sku: row.sku, on_hand: row.on_hand, lead_days: row.lead_days, terms }
+    items[row.sku] = Item {
+      sku: row.sku,
+      on_hand: row.on_hand,
+      lead_days: row.lead_days,
+      terms,
+      safety_stock: row.safety_stock,
+    }
   })
 
   items
@@ -91,12 +102,13 @@ fn for_each_row<Row: csv.Csv + Owned>(text: Str, handle: fn(Row, Size) fails Bad
 
   // The header is checked even if no row follows, or an export that failed would pass for no sales.
   for name in columns {
-    if not rows.names.has(name) { fail BadRow.missing_column(name) }
+    if not rows.names.has(name) and not optional_columns.has(name) {
+      fail BadRow.missing_column(name)
+    }
   }
 
-  while rows.next() {
-    handle(rows.decode<Row>(csv.RecordOptions { trim_cells: true }), rows.line)
-  }
+  options = csv.RecordOptions { allow_missing: optional_columns, trim_cells: true }
+  while rows.next() { handle(rows.decode<Row>(options), rows.line) }
 }
 
 const no_data = ascii_set(", \t")

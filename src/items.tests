@@ -256,3 +256,22 @@ test "only a blank line is skipped before the header" {
   start = each("", "\n", "\u{feff}", "\u{feff}\r\n\r\n")
   expect add_sales(edit items, "{start},,\nsku,date,sold") fails BadRow.missing_column("sku")
 }
+
+test "any safety stock is read as it's written, in any column and letter case" (
+  given: SafetyStock,
+) {
+  cell = " {given} ".upper_ascii()
+  items = read_items(" Safety_Stock,x,x,{header}{cell},,,tape,1,2,3,4,5\n \t,,,glue,1,2,3,4,5")
+  expect items["tape"].safety_stock == given and items["glue"].safety_stock is none
+}
+
+test "the safety stock's column can't be repeated, or left off a row" {
+  (headings, cells) = each(("safety_stock,Safety_Stock", ",1,1"), ("safety_stock", ""))
+  expect read_items("{header.trim()},{headings}\ntape,1,2,3,4,5{cells}") fails csv.ParseError { .. }
+}
+
+test "the other files ignore a safety stock's column" {
+  var items = only_tape()
+  add_sales(edit items, "sku,date,sold,safety_stock,safety_stock\ntape,2027-01-05,2,x,y")
+  expect items["tape"].sales.size == 1 and items["tape"].safety_stock is none
+}

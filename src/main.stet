@@ -1,4 +1,4 @@
-// reorder ITEMS SALES DELIVERIES [--today DATE] [--review-days N]
+// reorder ITEMS SALES DELIVERIES [--today DATE] [--review-days N] [--safety-stock VALUE]
 //
 // Prints each item's suggested order beside the old formula's.
 import cli
@@ -10,6 +10,7 @@ import ./advice { PastEndOfCalendar, ReviewDays, advise }
 import ./items { Items, add_deliveries, add_sales, read_items }
 import ./old_module { PythonDate }
 import ./report { Report }
+import ./safety_stock { SafetyStock }
 import ./warnings { is_latest_sale, latest_sale }
 
 // Suggests today's purchase orders, beside those of the old formula.
@@ -19,10 +20,16 @@ data Options {
   deliveries: cli.File,         // CSV: sku, due, quantity
   today: PythonDate?,           // the day of the order, if it isn't this machine's date
   review_days: ReviewDays = 7,  // days until the next order
+  // units (12), days of sales (3d) or auto, unless ITEMS has the item's safety_stock
+  safety_stock: SafetyStock?,
 }
 
 Options is cli.Cli {
-  items as "ITEMS", sales as "SALES", deliveries as "DELIVERIES", today as "--today DATE"
+  items as "ITEMS",
+  sales as "SALES",
+  deliveries as "DELIVERIES",
+  today as "--today DATE",
+  safety_stock as "--safety-stock VALUE"
 }
 
 type Failure { message: LogLine }
@@ -56,16 +63,22 @@ fn read_stockroom(options: Options) -> Items {
   items
 }
 
-fn report_on(items: Items, today: PythonDate, review_days: ReviewDays) -> Report {
+fn report_on(
+  items: Items,
+  today: PythonDate,
+  review_days: ReviewDays,
+  safety_stock: SafetyStock?,
+) -> Report {
   // Every item has its entry, in order, with the advice that was worked out for it.
   claim if succeeds {
     result.today == today
       and identical(result.entries.map(entry => entry.item), items.values())
       and every entry in result.entries {
-        any advise(item, date, days) returned advice {
+        any advise(item, date, days, default_stock) returned advice {
           identical(item, entry.item)
             and date == today
             and days == review_days
+            and default_stock == safety_stock
             and advice == entry.advice
         }
       }
@@ -74,9 +87,10 @@ fn report_on(items: Items, today: PythonDate, review_days: ReviewDays) -> Report
   claim if succeeds { is_latest_sale(result.latest_sale, items, today) }
   claim fails == advise failed _
 
-  var report = Report.new(today, latest_sale(items, today))
+  shows_safety = safety_stock is not none or items.any((_, item) => item.safety_stock is not none)
+  var report = Report.new(today, latest_sale(items, today), shows_safety)
   for sku, item in items {
-    item_advice = advise(item, today, review_days) catch e {
+    item_advice = advise(item, today, review_days, safety_stock) catch e {
       fail match e {
         PastEndOfCalendar(_) => Failure { message: "{sku}: the plan would run past 9999-12-31" }
         glue.LibraryError(error) => Failure { message: "{sku}: the old module failed: {error}" }
@@ -93,10 +107,11 @@ fn report_on(items: Items, today: PythonDate, review_days: ReviewDays) -> Report
 fn run(options: Options) {
   // All that's printed is the report on the items that were read.
   claim if succeeds {
-    any report_on(items, today, review_days) returned report {
+    any report_on(items, today, review_days, safety_stock) returned report {
       any read_stockroom(_) returned stockroom { identical(stockroom, items) }
         and today == (options.today else today)
         and review_days == options.review_days
+        and safety_stock == options.safety_stock
         and any Report.text(printed) returned text {
           identical(printed, report) and io.printed() == text.bytes
         }
@@ -104,7 +119,7 @@ fn run(options: Options) {
   }
 
   today = options.today else local_date()
-  report = report_on(read_stockroom(options), today, options.review_days)
+  report = report_on(read_stockroom(options), today, options.review_days, options.safety_stock)
   io.write_stdout(report.text()) catch e {
     fail Failure { message: "the report is incomplete: {e}" }
   }

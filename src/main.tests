@@ -90,7 +90,14 @@ test "nothing is printed if a later item has no advice" with scenarios {
 }
 
 test "a bad option exits with 2" with scenarios {
-  options = each("--review-days 0", "--today 2027-02-30", "--today 0000-01-01")
+  options = each(
+    "--review-days 0",
+    "--today 2027-02-30",
+    "--today 0000-01-01",
+    "--safety-stock 366d",
+    "--safety-stock -1",
+    "--safety-stock=",
+  )
   with_sample(() => {
     expect run_command("items sales deliveries {options}").exit_code == 2
   })
@@ -142,11 +149,11 @@ test "an empty row counts in line numbers" with scenarios {
   })
 }
 
-// Sales of 20 on each of the last seven days, which make a forecast of five a day.
-fn steady_sales(skus: [Str]) -> Text {
+// The same sales on each of the last seven days, which make a forecast of `a_day`.
+fn steady_sales(skus: [Str], a_day: Int = 5) -> Text {
   var text = "sku,date,sold\n"
   for sku in skus {
-    for day in -7..0 { text.add("{sku},{on_day(day)},20\n") }
+    for day in -7..0 { text.add("{sku},{on_day(day)},{4 * a_day}\n") }
   }
 
   text
@@ -321,4 +328,173 @@ test "sales are old after seven days, and any item's row counts" with scenarios 
     write_file("sales", "sku,date,sold\n{rows}")
     expect run_command(command).stdout.starts_with("Orders for 2027-01-06\n{line}\n")
   })
+}
+
+fn run_on(items: Str, sales: Str, deliveries: Str, options: Str = "") -> CommandResult {
+  var ran = CommandResult {}
+  with_sample(() => {
+    write_file("items", items)
+    write_file("sales", sales)
+    write_file("deliveries", "sku,due,quantity\n{deliveries}")
+    ran = run_command("{command} {options}")
+  })
+
+  ran
+}
+
+test "an item's cell gives it a safety stock, even if it never sells" with scenarios {
+  items = """
+    sku,on_hand,lead_days,pack_size,minimum,shelf_space,safety_stock
+    tape,50,2,1,0,200,20
+    labels,50,2,1,0,200,
+    fuses,1,2,2,0,20,4
+    twine,110,2,1,0,200,20
+    """
+  sales = steady_sales(["tape", "labels", "twine"], a_day: 10)
+  deliveries = ""
+  report = """
+    Orders for 2027-01-06
+
+    Item    Through     Forecast  Safety  Old  New  Packs  Runs short  Still short
+    tape    2027-01-14        90      20   40   60     60  2027-01-11  -
+    labels  2027-01-14        90       0   40   40     40  2027-01-11  -
+    fuses   2027-01-14         0       4    0    4      2  -           -
+    twine   2027-01-14        90      20    0    0      0  -           -
+
+    tape
+      Changed from 40 to 60:
+         +20 to keep a safety stock of 20
+
+    fuses
+      Changed from 0 to 4:
+          +3 to keep a safety stock of 4
+          +1 to make whole packs of 2
+
+    """
+  expect run_on(items, sales, deliveries) == CommandResult { stdout: report }
+}
+
+test "the option is for items whose cell is blank" with scenarios {
+  items = """
+    sku,on_hand,lead_days,pack_size,minimum,shelf_space,safety_stock
+    tape,50,2,1,0,200,
+    labels,50,2,1,0,200,0
+    ink,4,2,1,0,50,2D
+    """
+  sales = steady_sales(["tape", "labels"], a_day: 10)
+    + "ink,2026-12-08,90\nink,2026-12-09,3\nink,2027-01-05,12\nink,2027-01-06,90\n"
+  deliveries = ""
+  report = """
+    Orders for 2027-01-06
+
+    Item    Through     Forecast  Safety  Old  New  Packs  Runs short  Still short
+    tape    2027-01-14        90      30   40   70     70  2027-01-11  -
+    labels  2027-01-14        90       0   40   40     40  2027-01-11  -
+    ink     2027-01-14         5       2    1    3      3  2027-01-13  -
+
+    tape
+      Changed from 40 to 70:
+         +30 to keep a safety stock of 30
+
+    ink
+      Changed from 1 to 3:
+          +2 to keep a safety stock of 2
+
+    """
+  expect run_on(items, sales, deliveries, "--safety-stock 3d") == CommandResult { stdout: report }
+}
+
+test "auto keeps more of uneven sellers" with scenarios {
+  items = """
+    sku,on_hand,lead_days,pack_size,minimum,shelf_space
+    bread,30,2,1,0,200
+    paint,10,2,1,0,200
+    brushes,10,0,1,0,200
+    """
+  sales = """
+    sku,date,sold
+    bread,2026-12-12,12
+    bread,2026-12-19,12
+    bread,2026-12-26,12
+    bread,2027-01-02,12
+    paint,2027-01-02,20
+    brushes,2027-01-02,6
+    """
+  deliveries = ""
+  report = """
+    Orders for 2027-01-06
+
+    Item     Through     Forecast  Safety  Old  New  Packs  Runs short  Still short
+    bread    2027-01-14        12       0    0    0      0  -           -
+    paint    2027-01-14         5      23    0   18     18  -           -
+    brushes  2027-01-12         2       6    0    0      0  -           -
+
+    paint
+      Changed from 0 to 18:
+         +18 to keep a safety stock of 23
+
+    """
+  expect run_on(items, sales, deliveries, "--safety-stock auto") == CommandResult { stdout: report }
+}
+
+test "the minimum and the packs come after the safety stock" with scenarios {
+  items = """
+    sku,on_hand,lead_days,pack_size,minimum,shelf_space,safety_stock
+    gloves,12,5,12,100,300,10
+    bags,5,2,25,0,300,15
+    """
+  sales = steady_sales(["gloves"], a_day: 4)
+    + steady_sales(["bags"], a_day: 10).trim_prefix("sku,date,sold\n")
+  deliveries = """
+    bags,2027-01-04,30
+    bags,2027-01-18,40
+    """
+  report = """
+    Orders for 2027-01-06
+
+    Item    Through     Forecast  Safety  Old  New  Packs  Runs short  Still short
+    gloves  2027-01-17        48      10   36  108      9  2027-01-09  2027-01-09
+    bags    2027-01-14        90      15   15  100      4  2027-01-06  2027-01-06
+
+    gloves
+      Changed from 36 to 108:
+          -8 for demand that comes before this order could arrive
+         +10 to keep a safety stock of 10
+         +62 to reach the supplier's minimum of 100
+          +8 to make whole packs of 12
+      SHORT by 8 on 2 days from 2027-01-09 to 2027-01-10. No order can arrive before 2027-01-11.
+
+    bags
+      Changed from 15 to 100:
+         +70 for demand that comes before these deliveries: 30 due on 2027-01-04, 40 due on 2027-01-18
+         -15 for demand that comes before this order could arrive
+         +15 to keep a safety stock of 15
+         +15 to make whole packs of 25
+      SHORT by 15 on 2 days from 2027-01-06 to 2027-01-07. No order can arrive before 2027-01-08.
+      OVERDUE: 30 due on 2027-01-04, not counted until it has a new date.
+
+    """
+  expect run_on(items, sales, deliveries) == CommandResult { stdout: report }
+}
+
+const safety_header = "sku,on_hand,lead_days,pack_size,minimum,shelf_space,safety_stock\n"
+
+test "a bad safety stock is named, with its line" with scenarios {
+  items = "{safety_header}tape,50,2,1,0,200,20\nlabels,50,2,1,0,200,366d\n"
+  problem = "must be 0 to 1000000000000 units, 0d to 365d, or auto"
+  expect run_on(items, steady_sales(["tape"], a_day: 10), "")
+    == refusal("items: safety_stock: {problem}, on line 3")
+}
+
+test "the table has a Safety column just when the option is given or a cell is filled"
+    with scenarios {
+  (rows, options, is_shown) = each(
+    ("a,1,2,1,0,9,\nb,1,2,1,0,9, \n", "", false),
+    ("a,1,2,1,0,9,\nb,1,2,1,0,9,0\n", "", true),
+    ("a,1,2,1,0,9,\n", "--safety-stock 0", true),
+    ("", "--safety-stock AUTO", true),
+    ("", "", false),
+  )
+  ran = run_on("{safety_header}{rows}", "sku,date,sold", "", options)
+  expect ran.exit_code == 0 and ran.stdout.contains("Safety") == is_shown
 }

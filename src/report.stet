@@ -18,11 +18,16 @@ table Column  | heading: Str  | align: Align {
   item        | "Item"        | :left
   through     | "Through"     | :left
   forecast    | "Forecast"    | :right
+  safety      | "Safety"      | :right
   old_order   | "Old"         | :right
   new_order   | "New"         | :right
   packs       | "Packs"       | :right
   runs_short  | "Runs short"  | :left
   still_short | "Still short" | :left
+}
+
+fn columns(shows_safety: Bool) -> List<Column> {
+  Column.all.filter(column => shows_safety or column is not :safety)
 }
 
 // What was added to a report for one item. Only proofs keep these.
@@ -39,6 +44,7 @@ spec fn notes_text(sku: Str, lines: [Text]) -> [u8] {
 pub type Report {
   pub readonly today: Date,
   pub readonly latest_sale: Date?,
+  pub readonly shows_safety: Bool,
   rows: List<List<Text>>,
   notes: Text = "",
   pub readonly entries: ProofOnly<List<Entry>> = proof_only([]),
@@ -48,23 +54,26 @@ pub type Report {
   claim @notes.bytes == @entries.flat_map(entry => notes_text(entry.item.sku, entry.lines))
   claim every entry in @entries {
     is_advice_for(entry.advice, entry.item, @today)
-      and is_row_for(entry.row, entry.item, entry.advice, @today)
+      and is_row_for(entry.row, @shows_safety, entry.item, entry.advice, @today)
       and tells_all(entry.lines, entry.item, entry.advice, @today)
   }
 
-pub fn Report.new(today: Date, latest_sale: Date?) -> Report {
-  Report { today, latest_sale, rows: [Column.all.map(column => "{column.heading}")] }
+pub fn Report.new(today: Date, latest_sale: Date?, shows_safety: Bool = false) -> Report {
+  headings = columns(shows_safety).map(column => "{column.heading}")
+  Report { today, latest_sale, shows_safety, rows: [headings] }
 }
 
 pub fn Report.add(edit self, item: Item, advice: Advice) {
   proved require is_advice_for(advice, item, @today)
-  claim @today == old @today and @latest_sale == old @latest_sale
+  claim @today == old @today
+    and @latest_sale == old @latest_sale
+    and @shows_safety == old @shows_safety
   claim @entries.last() is some(added)
     and identical(@entries, old @entries + [added])
     and identical(added.item, item)
     and added.advice == advice
 
-  row = row_for(item, advice, @today)
+  row = row_for(@shows_safety, item, advice, @today)
   lines = lines_for(item, advice, @today)
   @entries = proof_only(@entries + [Entry { item, advice, row, lines }])
   @rows.push(row)
@@ -86,7 +95,7 @@ pub fn Report.text(self) -> Text {
       and result == "Orders for {@today}\n{sales_warning(@latest_sale, @today)}\n{summary}{@notes}"
   }
 
-  summary = unicode.format_table(@rows, Column.all.map(column => column.align))
+  summary = unicode.format_table(@rows, columns(@shows_safety).map(column => column.align))
   "Orders for {@today}\n{sales_warning(@latest_sale, @today)}\n{summary}{@notes}"
 }
 
@@ -122,26 +131,40 @@ spec fn is_first_short(text: Str, outlook: Outlook, ordered: Int, today: Date) -
   }
 }
 
-spec fn is_row_for(row: [Text], item: Item, advice: Advice, today: Date) -> Bool {
+spec fn is_cell_for(text: Str, column: Column, item: Item, advice: Advice, today: Date) -> Bool {
   ordered = advice.choice.quantity
   planned = advice.outlook.days[..advice.outlook.planned_days]
-  row.size == Column.all.size
-    and row[Int(Column.item)] == item.sku
-    and today.plus_days(planned.size - 1) is some(through)
-    and row[Int(Column.through)] == "{through}"
-    and row[Int(Column.forecast)] == "{planned.sum(day => day.demand)}"
-    and row[Int(Column.old_order)] == "{advice.old_quantity}"
-    and row[Int(Column.new_order)] == "{ordered}"
-    and row[Int(Column.packs)] == "{ordered / item.terms.pack_size}"
-    and is_first_short(row[Int(Column.runs_short)], advice.outlook, 0, today)
-    and is_first_short(row[Int(Column.still_short)], advice.outlook, ordered, today)
+  match column {
+    :item => text == item.sku
+    :through => today.plus_days(planned.size - 1) is some(through) and text == "{through}"
+    :forecast => text == "{planned.sum(day => day.demand)}"
+    :safety => text == "{advice.outlook.safety_stock}"
+    :old_order => text == "{advice.old_quantity}"
+    :new_order => text == "{ordered}"
+    :packs => text == "{ordered / item.terms.pack_size}"
+    :runs_short => is_first_short(text, advice.outlook, 0, today)
+    :still_short => is_first_short(text, advice.outlook, ordered, today)
+  }
 }
 
-fn row_for(item: Item, advice: Advice, today: Date) -> List<Text> {
-  proved require is_advice_for(advice, item, today)
-  claim is_row_for(result, item, advice, today)
+spec fn is_row_for(
+  row: [Text],
+  shows_safety: Bool,
+  item: Item,
+  advice: Advice,
+  today: Date,
+) -> Bool {
+  row.size == Column.all.size - (if shows_safety { 0 } else { 1 }) and every at, text in row {
+    position = if shows_safety or at < Int(Column.safety) { at } else { at + 1 }
+    is_cell_for(text, Column.all[position], item, advice, today)
+  }
+}
 
-  Column.all.map(column => cell(column, item, advice, today))
+fn row_for(shows_safety: Bool, item: Item, advice: Advice, today: Date) -> List<Text> {
+  proved require is_advice_for(advice, item, today)
+  claim is_row_for(result, shows_safety, item, advice, today)
+
+  columns(shows_safety).map(column => cell(column, item, advice, today))
 }
 
 fn cell(column: Column, item: Item, advice: Advice, today: Date) -> Text {
@@ -150,6 +173,7 @@ fn cell(column: Column, item: Item, advice: Advice, today: Date) -> Text {
     :item => item.sku
     :through => "{date_of(today, outlook.planned_days - 1)}"
     :forecast => "{outlook.days[..outlook.planned_days].sum(day => day.demand)}"
+    :safety => "{outlook.safety_stock}"
     :old_order => "{advice.old_quantity}"
     :new_order => "{advice.choice.quantity}"
     :packs => "{advice.choice.quantity / item.terms.pack_size}"
