@@ -498,3 +498,113 @@ test "the table has a Safety column just when the option is given or a cell is f
   ran = run_on("{safety_header}{rows}", "sku,date,sold", "", options)
   expect ran.exit_code == 0 and ran.stdout.contains("Safety") == is_shown
 }
+
+test "a shelf that's too small for the safety stock is pointed out" with scenarios {
+  items = """
+    sku,on_hand,lead_days,pack_size,minimum,shelf_space,safety_stock
+    boxes,20,2,1,0,74,20
+    crates,20,2,25,0,60,20
+    drums,95,2,10,100,150,20
+    """
+  sales = steady_sales(["boxes", "crates", "drums"], a_day: 10)
+  deliveries = ""
+  report = """
+    Orders for 2027-01-06
+
+    Item    Through     Forecast  Safety  Old  New  Packs  Runs short  Still short
+    boxes   2027-01-14        90      20   70   74     74  2027-01-08  -
+    crates  2027-01-14        90      20   70   50      2  2027-01-08  2027-01-13
+    drums   2027-01-14        90      20    0    0      0  -           -
+
+    boxes
+      Changed from 70 to 74:
+         +20 to keep a safety stock of 20
+         -16 to fit the shelf, which has room for 74
+      LOW: down to 4 on 2027-01-14, under the safety stock of 20. The shelf has no room for a larger order.
+
+    crates
+      Changed from 70 to 50:
+         +20 to keep a safety stock of 20
+         +10 to make whole packs of 25
+         -50 to fit the shelf, which has room for 60
+      SHORT by 20 on 2 days from 2027-01-13 to 2027-01-14. The shelf has no room for a larger order.
+      LOW: down to 0 on 2027-01-12, under the safety stock of 20. The shelf has no room for a larger order.
+
+    drums
+      LOW: down to 5 on 2027-01-14, under the safety stock of 20. The shelf has no room for a larger order.
+
+    """
+  expect run_on(items, sales, deliveries) == CommandResult { stdout: report }
+}
+
+test "a later delivery wins over the safety stock, even if the item never sells" with scenarios {
+  items = """
+    sku,on_hand,lead_days,pack_size,minimum,shelf_space,safety_stock
+    tape,50,2,10,0,100,30
+    fuses,1,2,1,0,10,5
+    """
+  sales = steady_sales(["tape"], a_day: 10)
+  deliveries = """
+    tape,2027-01-16,100
+    fuses,2027-07-25,7
+    """
+  report = """
+    Orders for 2027-01-06
+
+    Item   Through     Forecast  Safety  Old  New  Packs  Runs short  Still short
+    tape   2027-01-14        90      30    0   50      5  2027-01-11  -
+    fuses  2027-01-14         0       5    0    2      2  -           -
+
+    tape
+      Changed from 0 to 50:
+         +40 for demand that comes before these deliveries: 100 due on 2027-01-16
+         +30 to keep a safety stock of 30
+         -20 to fit the shelf, which has room for 50
+      LOW: down to 10 on 2027-01-14, under the safety stock of 30. A larger order would leave no room for the 100 due on 2027-01-16.
+
+    fuses
+      Changed from 0 to 2:
+          +4 to keep a safety stock of 5
+          -2 to fit the shelf, which has room for 2
+      LOW: down to 3 on 2027-01-08, under the safety stock of 5. A larger order would leave no room for the 7 due on 2027-07-25.
+
+    """
+  expect run_on(items, sales, deliveries) == CommandResult { stdout: report }
+}
+
+test "nothing is ordered just for a passing dip" with scenarios {
+  items = """
+    sku,on_hand,lead_days,pack_size,minimum,shelf_space,safety_stock
+    tape,45,2,10,0,200,20
+    labels,35,2,1,0,200,20
+    twine,45,2,1,0,200,20
+    """
+  sales = steady_sales(["tape", "labels", "twine"], a_day: 10)
+  deliveries = """
+    tape,2027-01-10,70
+    labels,2027-01-10,70
+    twine,2027-01-10,64
+    """
+  report = """
+    Orders for 2027-01-06
+
+    Item    Through     Forecast  Safety  Old  New  Packs  Runs short  Still short
+    tape    2027-01-14        90      20    0    0      0  -           -
+    labels  2027-01-14        90      20    0   25     25  2027-01-09  -
+    twine   2027-01-14        90      20    0   15     15  -           -
+
+    tape
+      LOW: down to 5 on 2027-01-09, under the safety stock of 20. Listed deliveries restore it.
+
+    labels
+      Changed from 0 to 25:
+          +5 for demand that comes before these deliveries: 70 due on 2027-01-10
+         +20 to keep a safety stock of 20
+
+    twine
+      Changed from 0 to 15:
+         +15 to keep a safety stock of 20
+
+    """
+  expect run_on(items, sales, deliveries) == CommandResult { stdout: report }
+}

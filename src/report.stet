@@ -9,9 +9,9 @@ import ./projection {
   shortage_on, stock_on,
 }
 import ./warnings {
-  Cause, Overfill, Warning, excess_on, is_accurate, is_overfill, is_worst_overfill,
-  overdue_deliveries, overdue_fits, overdue_overfill, overdue_units, overfills, shortage_warnings,
-  spans,
+  Cause, Low, Overfill, Warning, excess_on, is_accurate, is_lowest, is_overfill, is_worst_overfill,
+  low_stock, overdue_deliveries, overdue_fits, overdue_overfill, overdue_units, overfills, runs_low,
+  shortage_warnings, spans,
 }
 
 table Column  | heading: Str  | align: Align {
@@ -200,6 +200,7 @@ spec fn gives_cause(line: Str, cause: Cause, item: Item, today: Date) -> Bool {
     :shelf_space => line.ends_with("The shelf has no room for a larger order.")
     :later_delivery(units, due) =>
       line.ends_with("A larger order would leave no room for the {units} due on {due}.")
+    :passing_dip => line.ends_with("Listed deliveries restore it.")
   }
 }
 
@@ -220,6 +221,23 @@ spec fn tells_of_shortages(lines: [Text], item: Item, advice: Advice, today: Dat
         }
     }
   }
+}
+
+// Whether a watched day that closes under the safety stock brings a LOW line, whose figures and
+// cause are true.
+spec fn tells_of_low_stock(lines: [Text], item: Item, advice: Advice, today: Date) -> Bool {
+  not runs_low(advice) or any low: Low {
+    is_lowest(low, advice, item.terms, today) and any line in lines {
+      states_low(line, low, advice.outlook.safety_stock)
+        and gives_cause(line, low.cause, item, today)
+    }
+  }
+}
+
+spec fn states_low(line: Str, low: Low, safety_stock: Int) -> Bool {
+  line.starts_with(
+    "LOW: down to {low.close} on {low.date}, under the safety stock of {safety_stock}. "
+  )
 }
 
 spec fn tells_of_overdue(lines: [Text], item: Item, today: Date) -> Bool {
@@ -254,6 +272,7 @@ spec fn tells_of_overdue_overfill(lines: [Text], item: Item, advice: Advice, tod
 spec fn tells_all(lines: [Text], item: Item, advice: Advice, today: Date) -> Bool {
   tells_of_change(lines, advice)
     and tells_of_shortages(lines, item, advice, today)
+    and tells_of_low_stock(lines, item, advice, today)
     and tells_of_overfills(lines, item, advice, today)
     and tells_of_overdue(lines, item, today)
     and tells_of_overdue_overfill(lines, item, advice, today)
@@ -291,6 +310,7 @@ fn lines_for(item: Item, advice: Advice, today: Date) -> List<Text> {
 
   change_lines(item, advice, today)
     + shortage_lines(item, advice, today)
+    + low_lines(item, advice, today)
     + overfull_lines(item, advice, today)
     + overdue_lines(item, today)
     + overdue_overfill_lines(item, advice, today)
@@ -346,14 +366,33 @@ fn shortage_line(warning: Warning, item: Item, today: Date) -> Text {
     "{warning.short_days} days from {warning.first} to {warning.last}"
   }
 
-  cause = match warning.cause {
+  "SHORT by {warning.units} on {dates}. {describe_cause(warning.cause, item, today)}"
+}
+
+fn describe_cause(cause: Cause, item: Item, today: Date) -> Text {
+  match cause {
     :before_arrival => "No order can arrive before {date_of(today, item.lead_days)}."
     :shelf_space => "The shelf has no room for a larger order."
     :later_delivery(units, due) =>
       "A larger order would leave no room for the {units} due on {due}."
+    :passing_dip => "Listed deliveries restore it."
   }
+}
 
-  "SHORT by {warning.units} on {dates}. {cause}"
+fn low_lines(item: Item, advice: Advice, today: Date) -> List<Text> {
+  proved require is_advice_for(advice, item, today)
+  claim tells_of_low_stock(result, item, advice, today)
+  claim result.size == if runs_low(advice) { 1 } else { 0 }
+
+  low = low_stock(item, advice, today) else return []
+  [low_line(low, advice.outlook.safety_stock, item, today)]
+}
+
+fn low_line(low: Low, safety_stock: Size, item: Item, today: Date) -> Text {
+  claim states_low(result, low, safety_stock) and gives_cause(result, low.cause, item, today)
+
+  cause = describe_cause(low.cause, item, today)
+  "LOW: down to {low.close} on {low.date}, under the safety stock of {safety_stock}. {cause}"
 }
 
 fn overfull_lines(item: Item, advice: Advice, today: Date) -> List<Text> {

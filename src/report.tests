@@ -1,7 +1,7 @@
 import ./advice { advise }
 import ./examples { on_day, steady_item }
 import ./ordering { Terms }
-import ./units { max_units }
+import ./units { Units, max_units }
 
 // Returns the printed lines below the item's name. With two days' lead, the plan is for days 0 to
 // 5, which are 2027-01-06 to 2027-01-11.
@@ -104,4 +104,31 @@ test "what's overdue is added to the earliest of the plan's fullest mornings" {
   // There are 95 on days 1 and 4, and more on day 6, which is after the plan.
   expect printed_notes(steady_item(50, [(-9, 6), (1, 50), (4, 15), (6, 15)])).last()
     == "If what's overdue comes, the shelf could be overfull by 1 on 2027-01-07."
+}
+
+fn keeping(units: Units, item: Item) -> Item { Item { ..item, safety_stock: :units(units) } }
+
+test "a close that's just the safety stock isn't low, and nor is one before the order could come" {
+  expect printed_notes(keeping(7, steady_item(10, [(2, 27)]))) == []
+}
+
+test "a LOW line gives the earliest of the lowest closes" {
+  expect printed_notes(keeping(7, steady_item(17, [(3, 10), (5, 10)])))
+    == ["LOW: down to 2 on 2027-01-08, under the safety stock of 7. Listed deliveries restore it."]
+}
+
+test "the LOW line comes between the shortages and the overfull days, and counts nothing overdue" {
+  expect printed_notes(keeping(7, steady_item(5, [(-1, 7), (3, 105)]))) == [
+    "Changed from 0 to 5:",
+    "+10 for demand that comes before these deliveries: 7 due on 2027-01-05, 105 due on 2027-01-09",
+    "-5 for demand that comes before this order could arrive",
+    "+7 to keep a safety stock of 7",
+    "-7 to fit the shelf, which has room for 5",
+    "SHORT by 5 on 2027-01-07. No order can arrive before 2027-01-08.",
+    "LOW: down to 0 on 2027-01-08, under the safety stock of 7. "
+      + "A larger order would leave no room for the 105 due on 2027-01-09.",
+    "OVERFULL by 5 on 2027-01-09, with the 105 due that day.",
+    "OVERDUE: 7 due on 2027-01-05, not counted until it has a new date.",
+    "If what's overdue comes, the shelf could be overfull by 12 on 2027-01-09.",
+  ]
 }

@@ -1,18 +1,23 @@
-// Sums up what the buyer has to be warned of: the shortages that are left, overdue deliveries,
-// shelves that are too full, and old sales.
+// Sums up what the buyer has to be warned of: the shortages that are left, low stock, overdue
+// deliveries, shelves that are too full, and old sales.
 part proofs/warnings
 
 import time { Date, days_between }
 import ./advice { Advice, Shortage, date_of, is_advice_for, lists_shortages_in }
 import ./items { Item, Items }
-import ./ordering { Terms, first_day_without_room, fits, is_permitted, lasts, runs_out_of_room_on }
-import ./projection { Outlook, project, shortage_in, shortage_on, shortage_splits, stock_on }
+import ./ordering {
+  Terms, first_day_without_room, fits, is_permitted, lasts, needs_no_order, runs_out_of_room_on,
+}
+import ./projection {
+  Outlook, close_on, project, shortage_in, shortage_on, shortage_splits, stock_on,
+}
 import ./units { Units }
 
 pub type Cause =
   | before_arrival
   | shelf_space                              // A larger order wouldn't fit when it arrives.
   | later_delivery(units: Units, due: Date)  // It would, but would then crowd this out.
+  | passing_dip                              // The stock is only low until a delivery comes.
 
 // The short days that have one cause. Some of the days between the first and last may not be short.
 pub data Warning { cause: Cause, units: Int, short_days: Size, first: Date, last: Date }
@@ -43,7 +48,7 @@ spec fn sums_up(warning: Warning, advice: Advice, today: Date, from: Int, to: In
 spec fn takes_the_room(cause: Cause, advice: Advice, terms: Terms, today: Date) -> Bool {
   Advice { outlook, choice, .. } = advice
   match cause {
-    :before_arrival => false
+    :before_arrival | :passing_dip => false
     :shelf_space => runs_out_of_room_on(outlook, terms, choice.quantity, outlook.lead_days)
     :later_delivery(units, due) => {
       day = days_between(today, due)
@@ -133,6 +138,62 @@ fn summarize(advice: Advice, today: Date, from: Size, to: Size, cause: Cause) ->
   last = try shortages.last()
   units = shortages.sum(shortage => shortage.units)
   Warning { cause, units, short_days: shortages.size, first: first.date, last: last.date }
+}
+
+// The lowest close of the watched days, which is under the safety stock.
+pub data Low { cause: Cause, close: Int, date: Date }
+
+// Whether any watched day closes under the safety stock with the new order.
+pub spec fn runs_low(advice: Advice) -> Bool {
+  any day in advice.outlook.lead_days..advice.outlook.planned_days {
+    close_on(advice.outlook, advice.choice.quantity, day) < advice.outlook.safety_stock
+  }
+}
+
+// Whether this is the earliest of the watched days' lowest closes, with a true cause.
+pub spec fn is_lowest(low: Low, advice: Advice, terms: Terms, today: Date) -> Bool {
+  outlook = advice.outlook
+  ordered = advice.choice.quantity
+  lowest = days_between(today, low.date)
+  outlook.lead_days <= lowest < outlook.planned_days
+    and close_on(outlook, ordered, lowest) == low.close < outlook.safety_stock
+    and every day in outlook.lead_days..lowest { close_on(outlook, ordered, day) > low.close }
+    and every day in lowest..outlook.planned_days { close_on(outlook, ordered, day) >= low.close }
+    and if needs_no_order(outlook) {
+      low.cause is :passing_dip
+        and ordered == 0
+        and any day in lowest + 1..outlook.planned_days { outlook.days[day].due > 0 }
+    } else {
+      is_largest_permitted(advice, terms) and takes_the_room(low.cause, advice, terms, today)
+    }
+}
+
+pub fn low_stock(item: Item, advice: Advice, today: Date) -> Low? {
+  proved require is_advice_for(advice, item, today)
+  claim (result is not none) == runs_low(advice)
+  claim if result is some(low) { is_lowest(low, advice, item.terms, today) }
+
+  outlook = advice.outlook
+  if outlook.safety_stock == 0 { return none }
+
+  outcomes = project(outlook, advice.choice.quantity)
+  var lowest: Int = outlook.lead_days, lowest_close: Int = outlook.safety_stock
+  for day in outlook.lead_days..outlook.planned_days {
+    close = max(outcomes[day].stock - outlook.days[day].demand, 0)
+    if close < lowest_close {
+      lowest = day
+      lowest_close = close
+    }
+  }
+
+  if lowest_close == outlook.safety_stock { return none }
+  cause: Cause = if advice.choice.target == 0 {
+    :passing_dip
+  } else {
+    what_takes_the_room(item, advice, today)
+  }
+
+  Low { cause, close: lowest_close, date: date_of(today, lowest) }
 }
 
 pub fn overdue_deliveries(item: Item, today: Date) -> List<Date> {
