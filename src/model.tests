@@ -11,10 +11,12 @@ type Amount = Int where 0 <= it <= 60
 type SaleDay = Int where -30 <= it <= 1
 type DueDay = Int where -2 <= it <= 20
 type Few<T> = List<T> where it.size <= 4
+type FewDays = Int where 0 <= it <= 4
+type Safety = units(Amount) | days(FewDays) | auto
 
-// Longer than any plan or delivery takes, and more than any shelf holds.
+// Longer than any plan or delivery takes, and more than any shelf holds or any item wants.
 const days_played = 30
-const largest_order = 150
+const largest_order = 170
 
 data Product {
   week: [Small; 7],  // what it sold in each of the last four weeks, from today's weekday on
@@ -25,6 +27,16 @@ data Product {
   pack_size: Positive,
   minimum: Amount,
   shelf_space: Amount,
+  safety: Safety?,
+}
+
+fn written(safety: Safety?) -> Text {
+  match safety {
+    none => ""
+    some(:units(units)) => "{units}"
+    some(:days(days)) => "{days}d"
+    some(:auto) => "Auto"
+  }
 }
 
 fn Product.sales(self) -> List<(Int, Int)> {
@@ -48,12 +60,30 @@ fn Product.forecast(self) -> List<Int> {
   demand
 }
 
+fn Product.safety_units(self, safety: Safety, planned_days: Int) -> Int {
+  sales = @sales().filter(((day, _)) => -28 <= day < 0)
+  match safety {
+    :units(units) => units
+    :days(days) => orders_where(n => n * 28 >= sales.sum(sale => sale.1) * days)[0]
+    :auto => {
+      var squares = 0.0  // Floats hold these small sixteenths exactly.
+      for day in -28..0 {
+        sold = sales.sum(((past, units)) => if past == day { units } else { 0 })
+        weekday = sales.sum(((past, units)) => if (day - past) % 7 == 0 { units } else { 0 })
+        squares += (F64(sold) - F64(weekday) / 4.0).powi(2)
+      }
+
+      orders_where(n => (F64(n) / 2.0).powi(2) * 21.0 >= squares * F64(planned_days))[0]
+    }
+  }
+}
+
 fn Product.due_on(self, day: Int) -> Int {
   @deliveries.sum(((due, quantity)) => if due == day { quantity } else { 0 })
 }
 
-// One day's stock after the deliveries, and the customers who left with nothing.
-data Tally { stock: Int, missed: Int }
+// One day's stock after the deliveries, the customers who left with nothing, and what's left.
+data Tally { stock: Int, missed: Int, close: Int = 0 }
 
 // Serves one customer at a time.
 fn Product.play(self, demand: [Int], ordered: Int) -> List<Tally> {
@@ -66,19 +96,27 @@ fn Product.play(self, demand: [Int], ordered: Int) -> List<Tally> {
       if shelf > 0 { shelf -= 1 } else { tally.missed += 1 }
     }
 
-    tallies.push(tally)
+    tallies.push(Tally { ..tally, close: shelf })
   }
 
   tallies
 }
 
 // What each order would do to a product. `plays[n]` is for an order of n.
-data Trial { product: Product, planned_days: Int, demand: List<Int>, plays: List<List<Tally>> }
+data Trial {
+  product: Product,
+  planned_days: Int,
+  safety: Int,
+  demand: List<Int>,
+  plays: List<List<Tally>>,
+}
 
-fn Trial.new(product: Product, review_days: Int) -> Trial {
+fn Trial.new(product: Product, review_days: Int, option: Safety?) -> Trial {
   demand = product.forecast()
   plays = List.filled_by(largest_order + 1, ordered => product.play(demand, ordered))
-  Trial { product, planned_days: product.lead_days + review_days, demand, plays }
+  planned_days = product.lead_days + review_days
+  safety = product.safety_units(product.safety else option else :units(0), planned_days)
+  Trial { product, planned_days, safety, demand, plays }
 }
 
 fn numbers_where(from: Int, to: Int, is_wanted: fn(Int) -> Bool) -> List<Int> {
@@ -117,7 +155,27 @@ fn Trial.old_order(self) -> Int {
   max(@forecast() - @product.on_hand - @product.deliveries.sum(pair => pair.1), 0)
 }
 
+fn Trial.watched(self, ordered: Int) -> [Tally] {
+  @plays[ordered][@product.lead_days..@planned_days]
+}
+
+fn Trial.is_safe(self, ordered: Int) -> Bool {
+  @watched(ordered).all(tally => tally.missed == 0 and tally.close >= @safety)
+}
+
+fn Trial.dip_passes(self) -> Bool {
+  @watched(0).all(tally => tally.missed == 0) and @plays[0][@planned_days - 1].close >= @safety
+}
+
 fn Trial.best_order(self) -> Int {
+  if @safety == 0 { return @order_for_demand() }
+  if @dip_passes() { return 0 }
+  permitted = orders_where(n => @is_sold(n) and @fits(n))
+  permitted.first_where(n => @is_safe(n)) else permitted[permitted.size - 1]
+}
+
+// With no safety stock, it's the smallest order that leaves the least shortage.
+fn Trial.order_for_demand(self) -> Int {
   var best = 0
   for ordered in orders_where(n => @is_sold(n) and @fits(n)) {
     if @missed(ordered, 0, @planned_days) < @missed(best, 0, @planned_days) { best = ordered }
@@ -130,9 +188,10 @@ fn Trial.first_short(self, ordered: Int) -> Text {
   if @short_days(ordered, 0, @planned_days).first() is some(day) { "{on_day(day)}" } else { "-" }
 }
 
-fn Trial.row(self, sku: Str) -> Text {
+fn Trial.row(self, sku: Str, shows_safety: Bool) -> Text {
   best = @best_order()
-  "{sku} {on_day(@planned_days - 1)} {@forecast()} {@old_order()} {best} "
+  safety = if shows_safety { "{@safety} " } else { "" }
+  "{sku} {on_day(@planned_days - 1)} {@forecast()} {safety}{@old_order()} {best} "
     + "{best / @product.pack_size} {@first_short(0)} {@first_short(best)}\n"
 }
 
@@ -149,8 +208,9 @@ fn Trial.reasons(self) -> Text {
   last_short = @short_days(0, 0, @planned_days).last() else days_played
   late = @deliveries_where(day => day < 0 or day > last_short).join(", ")
   needed = orders_where(n => @missed(n, @product.lead_days, @planned_days) == 0)[0]
-  raised = orders_where(n => n >= needed and not 0 < n < @product.minimum)[0]
-  wanted = orders_where(n => n >= needed and @is_sold(n))[0]
+  safe = if @dip_passes() { needed } else { orders_where(n => @is_safe(n))[0] }
+  raised = orders_where(n => n >= safe and not 0 < n < @product.minimum)[0]
+  wanted = orders_where(n => n >= safe and @is_sold(n))[0]
   room = orders_where(n => not @fits(n))[0] - 1
   shelf_reason = if orders_where(n => 0 < n <= room and @is_sold(n)).is_empty() {
     "since the shelf has room for {room}, less than the supplier will sell"
@@ -161,6 +221,7 @@ fn Trial.reasons(self) -> Text {
   stages: List<(Int, Text)> = [
     (@missed(0, 0, @planned_days), "for demand that comes before these deliveries: {late}"),
     (needed, "for demand that comes before this order could arrive"),
+    (safe, "to keep a safety stock of {@safety}"),
     (raised, "to reach the supplier's minimum of {@product.minimum}"),
     (wanted, "to make whole packs of {@product.pack_size}"),
     (best, shelf_reason),
@@ -197,6 +258,15 @@ fn Trial.shelf_cause(self) -> Text {
   }
 }
 
+fn Trial.low(self) -> Text {
+  closes = @watched(@best_order()).map(tally => tally.close)
+  lowest = numbers_where(0, closes.size, at => closes.all(close => close >= closes[at]))[0]
+  if closes[lowest] >= @safety { return "" }
+  cause = if @dip_passes() { "Listed deliveries restore it." } else { @shelf_cause() }
+  "LOW: down to {closes[lowest]} on {on_day(@product.lead_days + lowest)}, "
+    + "under the safety stock of {@safety}. {cause}\n"
+}
+
 fn Trial.overfull_days(self) -> Text {
   var text = ""
   for day, tally in @plays[@best_order()][..@planned_days] {
@@ -223,6 +293,7 @@ fn Trial.notes(self, sku: Str) -> Text {
   var notes = @reasons()
     + @shortage(0, arrival, "No order can arrive before {on_day(arrival)}.")
     + @shortage(arrival, @planned_days, @shelf_cause())
+    + @low()
     + @overfull_days()
   for delivery in @deliveries_where(day => day < 0) {
     notes.add("OVERDUE: {delivery}, not counted until it has a new date.\n")
@@ -244,11 +315,13 @@ fn expected_warning(products: [Product]) -> Text {
   }
 }
 
-fn expected_report(products: [Product], review_days: Int) -> Text {
-  var rows = "Item Through Forecast Old New Packs Runs short Still short\n", notes = ""
+fn expected_report(products: [Product], review_days: Int, option: Safety?) -> Text {
+  shows_safety = option is not none or products.any(product => product.safety is not none)
+  heading = if shows_safety { "Safety " } else { "" }
+  var rows = "Item Through Forecast {heading}Old New Packs Runs short Still short\n", notes = ""
   for at, product in products {
-    trial = Trial(product, review_days)
-    rows.add(trial.row(sku_at(at)))
+    trial = Trial(product, review_days, option)
+    rows.add(trial.row(sku_at(at), shows_safety))
     notes.add(trial.notes(sku_at(at)))
   }
 
@@ -261,32 +334,38 @@ fn write_files(products: [Product]) {
   for at, product in products {
     sku = sku_at(at)
     items.add("{sku},{product.on_hand},{product.lead_days},")
-    items.add("{product.pack_size},{product.minimum},{product.shelf_space}\n")
+    items.add("{product.pack_size},{product.minimum},{product.shelf_space},")
+    items.add("{written(product.safety)}\n")
     for (day, units) in product.sales() { sales.push("{sku},{on_day(day)},{units}\n") }
     for (day, units) in product.deliveries { deliveries.push("{sku},{on_day(day)},{units}\n") }
   }
 
   rng.shuffle(edit sales)
   rng.shuffle(edit deliveries)
-  write_file("items", "sku,on_hand,lead_days,pack_size,minimum,shelf_space\n{items}")
+  write_file("items", "sku,on_hand,lead_days,pack_size,minimum,shelf_space,safety_stock\n{items}")
   write_file("sales", "sku,date,sold\n{sales.join("")}")
   write_file("deliveries", "sku,due,quantity\n{deliveries.join("")}")
 }
 
 // The model leaves out only the spaces that line things up, which the sample's test checks.
-fn expect_agreement(products: [Product], review_days: Int) {
-  expected = expected_report(products, review_days)
+fn expect_agreement(products: [Product], review_days: Int, option: Safety? = none) {
+  expected = expected_report(products, review_days, option)
+  var options = "--today {on_day(0)} --review-days {review_days}"
+  if option is not none { options.add(" --safety-stock {written(option)}") }
   scenarios.run(main.main, autostart: false, () => {
     write_files(products)
-    ran = run_command("items sales deliveries --today {on_day(0)} --review-days {review_days}")
+    ran = run_command("items sales deliveries {options}")
     stdout = ran.stdout.split('\n').map(line => line.words().list().join(" ")).join("\n")
     expect CommandResult { ..ran, stdout } == CommandResult { stdout: expected }
   })
 }
 
-test "the report agrees with trying every order" (products: Few<Product>, review_days: Positive)
-    with scenarios {
-  expect_agreement(products, review_days)
+test "the report agrees with trying every order" (
+  products: Few<Product>,
+  review_days: Positive,
+  option: Safety?,
+) with scenarios {
+  expect_agreement(products, review_days, option)
 }
 
 fn random_product(edit rng: Rng) -> Product {
@@ -305,6 +384,7 @@ fn random_product(edit rng: Rng) -> Product {
     pack_size: rng.between(1, 9),
     minimum: rng.between(0, 30),
     shelf_space: rng.between(0, 60),
+    safety: none,
   }
 }
 
@@ -315,4 +395,35 @@ test "the report agrees on a busy stockroom, whose figures are spread evenly" wi
   var rng = random.new(review_days), products = List<Product>()
   for _ in 0..100 { products.push(random_product(edit rng)) }
   expect_agreement(products, review_days)
+}
+
+fn random_safety(edit rng: Rng) -> Safety? {
+  match rng.below(5) {
+    0 => none
+    1 => :auto
+    2 => :days(rng.between(0, 4))
+    else => :units(rng.between(0, 20))
+  }
+}
+
+test "the report agrees on a busy stockroom that keeps safety stocks" with scenarios {
+  set_time_limit(120s)
+  review_days = each(1, 4, 9)
+  var rng = random.new(10 + review_days), products = List<Product>()
+  for _ in 0..100 {
+    products.push(Product { ..random_product(edit rng), safety: random_safety(edit rng) })
+  }
+
+  expect_agreement(products, review_days, :days(2))
+}
+
+test "the report agrees on a stockroom where nothing sells" with scenarios {
+  set_time_limit(120s)
+  review_days = each(1, 4)
+  var rng = random.new(20 + review_days), products = List<Product>()
+  for _ in 0..100 {
+    products.push(Product { ..random_product(edit rng), week: [0; 7], other_sales: [] })
+  }
+
+  expect_agreement(products, review_days, :units(25))
 }
