@@ -31,13 +31,34 @@ const last_date = Date { year: 9999, month: 12, day: 31 }
 spec fn describes(outlook: Outlook, item: Item, today: Date) -> Bool {
   outlook.on_hand == item.on_hand
     and outlook.lead_days == item.lead_days
-    and every day, expected in outlook.days {
-      today.plus_days(day) is some(date) and expected.due == (item.deliveries.get(date) else 0)
+    and every day in 0..outlook.near_days() {
+      today.plus_days(day) is some(date)
+        and outlook.days[day].due == (item.deliveries.get(date) else 0)
+    }
+    and (outlook.far_dates.is_empty() or skips_only_idle_days(outlook, item, today))
+}
+
+// Whether the item keeps a safety stock and has a week or more with no demand, and the far days are
+// those of all its later deliveries, in order.
+spec fn skips_only_idle_days(outlook: Outlook, item: Item, today: Date) -> Bool {
+  near_days = outlook.near_days()
+  outlook.safety_stock > 0
+    and near_days >= 7
+    and every expected in outlook.days { expected.demand == 0 }
+    and has_every_delivery(outlook, item, today)
+    and every at, date in outlook.far_dates {
+      days_between(today, date) >= near_days
+        and outlook.days[near_days + at].due == (item.deliveries.get(date) else 0)
+        and every earlier in 0..at {
+          days_between(today, outlook.far_dates[earlier]) < days_between(today, date)
+        }
     }
 }
 
 spec fn has_every_delivery(outlook: Outlook, item: Item, today: Date) -> Bool {
-  every date, _ in item.deliveries { days_between(today, date) < outlook.days.size }
+  every date, _ in item.deliveries {
+    days_between(today, date) < outlook.near_days() or outlook.far_dates.has(date)
+  }
 }
 
 spec fn is_listed(shortages: [Shortage], today: Date, day: Int) -> Bool {
@@ -95,6 +116,7 @@ pub spec fn is_advice_for(advice: Advice, item: Item, today: Date) -> Bool {
 // its deliveries and whatever is sold then, the same orders fit, up to the one that's wanted.
 pub proof fn later_days_change_nothing(advice: Advice, item: Item, today: Date, longer: Outlook) {
   require is_advice_for(advice, item, today)
+  require advice.outlook.far_dates.is_empty() and longer.far_dates.is_empty()
   require describes(longer, item, today) and extends(longer, advice.outlook)
 
   claim fits(longer, item.terms, advice.choice.quantity)
@@ -144,7 +166,7 @@ pub fn advise(
     any OldModule.forecast(sales, first_day, _) returned answer {
       identical(sales, item.sales)
         and first_day == today
-        and answer == result.outlook.days.map(day => day.demand)
+        and answer == result.outlook.days[..result.outlook.near_days()].map(day => day.demand)
     }
   }
 
@@ -179,6 +201,7 @@ pub fn advise(
 
 // The order has to leave room for the deliveries that are due after the plan, but only until it has
 // been sold. One may be dated centuries away, so this looks twice as far each time, until then.
+// The safety stock of an item that never sells is never sold, so that skips to its deliveries.
 fn look_ahead(item: Item, today: PythonDate, planned_days: Size, safety_stock: Size) -> Outlook {
   require item.lead_days < planned_days
 
@@ -199,7 +222,20 @@ fn look_ahead(item: Item, today: PythonDate, planned_days: Size, safety_stock: S
 
     choice = choose(outlook, item.terms)
     if sells_by_end(outlook, min(choice.wanted, choice.room)) { return outlook }
+    if never_sells(outlook) { return with_far_deliveries(outlook, item, today) }
   }
+}
+
+// The old module forecasts by weekday, so if a whole week has no demand, no later day has any.
+fn never_sells(outlook: Outlook) -> Bool {
+  outlook.days.size >= 7 and outlook.days.all(day => day.demand == 0)
+}
+
+fn with_far_deliveries(near: Outlook, item: Item, today: Date) -> Outlook {
+  far_dates =
+    item.deliveries.keys().filter(due => days_between(today, due) >= near.days.size).sorted()
+  far_days = far_dates.map(due => Day { due: item.deliveries[due], demand: 0 })
+  Outlook { ..near, days: near.days + far_days, far_dates }
 }
 
 fn days_with_every_delivery(item: Item, today: Date, planned_days: Size) -> Size {
@@ -249,7 +285,7 @@ fn shortages(outlook: Outlook, ordered: Units, today: Date) -> List<Shortage> {
   found
 }
 
-// Returns the date of one of an outlook's days.
+// Returns the date of one of an outlook's near days.
 pub fn date_of(today: Date, day: Int) -> Date {
   claim today.plus_days(day) == result and days_between(today, result) == day
 

@@ -57,6 +57,21 @@ test "a delivery with a placeholder date isn't followed to the year 9999" {
   expect days_forecast() <= 31
 }
 
+test "a safety stock that never sells leaves room for every delivery, without following each day" {
+  var item = steady_item(1, [(-1, 50), (9000, 30), (40, 20)])
+  item.sales = Map()
+  item.safety_stock = :units(60)
+  item.deliveries[last_date] = 7
+  expect advice_for(item).choice.quantity == 42
+  expect days_forecast() <= 31
+}
+
+test "an item that sells once in four weeks isn't taken for one that never sells" {
+  var item = Item { ..steady_item(0, [(900, 100)]), lead_days: 0, safety_stock: :units(20) }
+  item.sales = Map.of_pairs([(on_day(each(-28..0)), 1)])
+  expect advise(item, on_day(0), review_days: 1).choice.quantity >= 20
+}
+
 type Small = Int where 0 <= it <= 40
 type Few<T> = List<T> where it.size <= 4
 
@@ -68,10 +83,12 @@ test "the work depends on how long the stock lasts, and not on when deliveries a
   deliveries: Few<(Date, Small)>,
   minimum: Small,
   shelf_space: Units,
+  safety_stock: Small?,
 ) {
   var item = steady_item(on_hand, terms: Terms { pack_size: 1, minimum, shelf_space })
   for day in -28..0 { item.sales[on_day(day)] = sold_a_day }
   for (due, units) in deliveries { item.deliveries[due] = units }
+  if safety_stock is some(units) { item.safety_stock = :units(units) }
 
   advice = advice_for(item)
   stock = on_hand + item.deliveries.values().sum() + advice.choice.wanted

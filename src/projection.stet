@@ -1,5 +1,6 @@
 // Follows one item's stock from day to day. Day 0 is today. Deliveries come in the morning, and
 // demand that the shelf can't meet on its own day is lost.
+import time { Date }
 import ./units { Units }
 
 // What's expected on one day: the deliveries that are due, and then the demand.
@@ -9,13 +10,20 @@ pub data Day { due: Units, demand: Units }
 // the next one could come, on the day `planned_days`. The days in between are the watched days, and
 // each should close with the safety stock. Any days after those are there because a later delivery
 // may need shelf space.
+//
+// Nothing happens to an item that never sells between its deliveries, so its days may end by
+// skipping from one to the next. `far_dates` has the dates of those last days.
 pub data Outlook {
   on_hand: Units,
   days: List<Day>,
   lead_days: Size,
   planned_days: Size,
   safety_stock: Size = 0,
-} where lead_days < planned_days <= days.size
+  far_dates: List<Date> = [],
+} where lead_days < planned_days <= days.size - far_dates.size
+
+// How many of the days follow on from today with none skipped.
+pub fn Outlook.near_days(self) -> Size { @days.size - @far_dates.size }
 
 // How a day goes: the stock after the morning's deliveries, and the demand that it can't meet.
 pub data Outcome { stock: Int, shortage: Units }

@@ -132,3 +132,11 @@ test "the LOW line comes between the shortages and the overfull days, and counts
     "If what's overdue comes, the shelf could be overfull by 12 on 2027-01-09.",
   ]
 }
+
+test "an item that never sells names the first far-off delivery that a larger order would crowd out" {
+  item = Item { ..keeping(60, steady_item(1, [(9000, 30), (40, 20), (400, 85)])), sales: Map() }
+  expect printed_notes(item) == [
+    "LOW: down to 1 on 2027-01-08, under the safety stock of 60. "
+      + "A larger order would leave no room for the 85 due on 2028-02-10.",
+  ]
+}

@@ -43,6 +43,11 @@ spec fn sums_up(warning: Warning, advice: Advice, today: Date, from: Int, to: In
       == range_list(from, to).count(day => shortage_on(outlook, ordered, day) > 0)
 }
 
+spec fn falls_on(outlook: Outlook, today: Date, day: Int, date: Date) -> Bool {
+  if day < outlook.near_days() { return days_between(today, date) == day }
+  outlook.far_dates.get(day - outlook.near_days()) == date
+}
+
 // Whether the cause says where the next larger order runs out of room: at its own arrival, or at a
 // later delivery's.
 spec fn takes_the_room(cause: Cause, advice: Advice, terms: Terms, today: Date) -> Bool {
@@ -50,9 +55,8 @@ spec fn takes_the_room(cause: Cause, advice: Advice, terms: Terms, today: Date) 
   match cause {
     :before_arrival | :passing_dip => false
     :shelf_space => runs_out_of_room_on(outlook, terms, choice.quantity, outlook.lead_days)
-    :later_delivery(units, due) => {
-      day = days_between(today, due)
-      outlook.lead_days < day < outlook.days.size
+    :later_delivery(units, due) => any day in outlook.lead_days + 1..outlook.days.size {
+      falls_on(outlook, today, day, due)
         and 0 < units == outlook.days[day].due
         and runs_out_of_room_on(outlook, terms, choice.quantity, day)
     }
@@ -116,7 +120,9 @@ fn what_takes_the_room(item: Item, advice: Advice, today: Date) -> Cause {
   day = first_day_without_room(outlook, item.terms, advice.choice.quantity)
     else panic("an order is only too small if no larger one fits")
   if day == outlook.lead_days { return :shelf_space }
-  :later_delivery(outlook.days[day].due, date_of(today, day))
+  far = day - outlook.near_days()
+  due = if far < 0 { date_of(today, day) } else { outlook.far_dates[far] }
+  :later_delivery(outlook.days[day].due, due)
 }
 
 // Sums up the shortages on the days in `from..to`, if there are any.

@@ -3,12 +3,13 @@
 import os
 import subprocess
 from datetime import date, timedelta
+from math import isqrt
 from pathlib import Path
 
 TRILLION = 10**12
 
 
-def report_on(today, items, sales, deliveries):
+def report_on(today, items, sales, deliveries, *options):
     for name, header, rows in [
         ("items", "sku,on_hand,lead_days,pack_size,minimum,shelf_space", items),
         ("sales", "sku,date,sold", sales),
@@ -16,11 +17,11 @@ def report_on(today, items, sales, deliveries):
     ]:
         Path(name).write_text("\n".join([header, *rows]))
     command = [os.environ["PROGRAM"], "items", "sales", "deliveries", "--today", str(today)]
-    return subprocess.check_output(command, text=True, timeout=60)
+    return subprocess.check_output([*command, *options], text=True, timeout=60)
 
 
-def table_rows(today, items, sales, deliveries):
-    report = report_on(today, items, sales, deliveries)
+def table_rows(today, items, sales, deliveries, *options):
+    report = report_on(today, items, sales, deliveries, *options)
     return [line.split() for line in report.split("\n\n")[1].splitlines()[1:]]
 
 
@@ -53,6 +54,41 @@ def placeholder_dates():
         [f"{sku},{date.max},100" for sku in items],
     )
     assert rows == [[sku, "2027-01-15", *cells] for sku, (_, cells) in items.items()]
+
+
+def placeholder_dates_with_safety_stock():
+    """The same kinds of item. Only the dead ones still have their safety stock on that day."""
+    today = date(2027, 1, 6)
+    kinds = [(range(1, 29), "27"), ([1], "21"), ([], "10")]
+    items = {f"item{n}": kinds[n % 3] for n in range(10_000)}
+    report = report_on(
+        today,
+        [f"{sku},0,3,1,0,100" for sku in items],
+        [f"{sku},{today - timedelta(back)},1" for sku in items for back in items[sku][0]],
+        [f"{sku},{date.max},90" for sku in items],
+        "--safety-stock",
+        "20",
+    )
+    rows = [line.split() for line in report.split("\n\n")[1].splitlines()[1:]]
+    assert [row[5] for row in rows] == [order for _, order in items.values()]
+    assert report.count("LOW") == report.count("no room for the 90 due on 9999-12-31") == 3333
+
+
+def largest_safety_stocks():
+    """A trillion units a day for two weeks, with a plan that ends on the calendar's last day."""
+    today = date(1, 1, 29)
+    days = (date.max - today).days + 1
+    auto = isqrt(4 * 28 * (TRILLION // 2) ** 2 * days // 21) + 1
+    for value, units in [("auto", auto), ("365d", 365 * TRILLION // 2), (str(TRILLION), TRILLION)]:
+        [row] = table_rows(
+            today,
+            [f"x,0,0,1,0,{TRILLION}"],
+            [f"x,{today - timedelta(back)},{TRILLION}" for back in range(1, 15)],
+            [],
+            *["--review-days", str(days), "--safety-stock", value],
+        )
+        demand = str(days * TRILLION // 2)
+        assert row[2:6] == [demand, str(units), demand, str(TRILLION)], row
 
 
 def largest_numbers():
@@ -88,5 +124,7 @@ def fullest_shelf():
 
 many_items()
 placeholder_dates()
+placeholder_dates_with_safety_stock()
+largest_safety_stocks()
 largest_numbers()
 fullest_shelf()
