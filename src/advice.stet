@@ -204,6 +204,23 @@ pub fn advise(
 // The safety stock of an item that never sells is never sold, so that skips to its deliveries.
 fn look_ahead(item: Item, today: PythonDate, planned_days: Size, safety_stock: Size) -> Outlook {
   require item.lead_days < planned_days
+  claim if succeeds {
+    describes(result, item, today)
+      and result.planned_days == planned_days
+      and result.safety_stock == safety_stock
+      and (has_every_delivery(result, item, today)
+        or is_settled(choose(result, item.terms), result))
+  }
+
+  claim if succeeds {
+    any OldModule.forecast(sales, first_day, _) returned answer {
+      identical(sales, item.sales)
+        and first_day == today
+        and answer == result.days[..result.near_days()].map(day => day.demand)
+    }
+  }
+
+  claim fails == OldModule.forecast failed _
 
   most_days = days_with_every_delivery(item, today, planned_days)
   var days_ahead = planned_days
@@ -232,6 +249,12 @@ fn never_sells(outlook: Outlook) -> Bool {
 }
 
 fn with_far_deliveries(near: Outlook, item: Item, today: Date) -> Outlook {
+  proved require describes(near, item, today) and near.far_dates.is_empty()
+  proved require near.safety_stock > 0 and never_sells(near)
+  claim describes(result, item, today) and has_every_delivery(result, item, today)
+  claim result.planned_days == near.planned_days and result.safety_stock == near.safety_stock
+  claim result.days[..result.near_days()] == near.days
+
   far_dates =
     item.deliveries.keys().filter(due => days_between(today, due) >= near.days.size).sorted()
   far_days = far_dates.map(due => Day { due: item.deliveries[due], demand: 0 })

@@ -69,6 +69,7 @@ pub spec fn has_true_figures(choice: Choice, outlook: Outlook, terms: Terms) -> 
     and every ordered: Units { (ordered >= choice.needed) == lasts(outlook, ordered) }
     and every ordered: Units { (ordered <= choice.room) == fits(outlook, terms, ordered) }
     and is_target(outlook, choice.target)
+    and (outlook.safety_stock > 0 or choice.target == choice.needed)
     and 0 <= choice.needed <= choice.target <= choice.wanted
     and supplier_accepts(terms, choice.wanted)
     and every other: Int {
@@ -99,9 +100,7 @@ pub fn choose(outlook: Outlook, terms: Terms) -> Choice {
   // Nothing is bought in vain: each smaller order that's permitted does worse on some watched day.
   claim every other: Units {
     if other < result.quantity and is_permitted(outlook, terms, other) {
-      any day in outlook.lead_days..outlook.planned_days {
-        lack_on(outlook, other, day) > lack_on(outlook, result.quantity, day)
-      }
+      does_worse(outlook, other, result.quantity)
     }
   }
 
@@ -125,7 +124,7 @@ pub fn choose(outlook: Outlook, terms: Terms) -> Choice {
   quantity = if wanted <= room { wanted } else { most_sold(terms, room) }
 
   prove every other: Units {
-    if other < quantity and other < needed { not is_no_worse(outlook, other, quantity) }
+    if other < quantity and other < target { does_worse(outlook, other, quantity) }
   } by {
     too_little_is_worse(outlook, other, quantity, outlook.planned_days)
   }
@@ -148,6 +147,12 @@ pub spec fn is_no_worse(outlook: Outlook, one: Int, other: Int) -> Bool {
 spec fn lack_on(outlook: Outlook, ordered: Int, day: Int) -> Int {
   shortage_on(outlook, ordered, day)
     + max(outlook.safety_stock - close_on(outlook, ordered, day), 0)
+}
+
+spec fn does_worse(outlook: Outlook, one: Int, other: Int) -> Bool {
+  any day in outlook.lead_days..outlook.planned_days {
+    lack_on(outlook, one, day) > lack_on(outlook, other, day)
+  }
 }
 
 // Whether all of an order is sold within the outlook, on days that would otherwise be short.
@@ -203,8 +208,29 @@ fn units_needed(outlook: Outlook, unaided: [Outcome], until: Size) -> Int {
 // An order has to make up what each watched day lacks, after what it has lost to the days before
 // that would otherwise have been short.
 fn units_for_safety(outlook: Outlook, unaided: [Outcome], needed: Int) -> Int {
+  proved require is_unaided(outlook, unaided)
+  proved require needed == usable_before(outlook, outlook.planned_days)
+  claim is_target(outlook, result) and result >= needed
+  claim result
+    == if needs_no_order(outlook) { 0 } else { least_safe(outlook, outlook.planned_days) }
+  claim if outlook.safety_stock == 0 { result == needed }
+
+  proof lasts_if_it_covers_the_shortage(outlook, 0, outlook.planned_days)
+  prove every ordered: Int {
+    if ordered >= 0 {
+      (ordered >= least_safe(outlook, outlook.planned_days)) == keeps_safety_stock(outlook, ordered)
+    }
+  } by {
+    safe_if_it_covers_each_lack(outlook, ordered, outlook.planned_days)
+  }
+
   var target = 0, sold = 0, lack = 0
   for day in outlook.lead_days..outlook.planned_days {
+    invariant sold == usable_before(outlook, day) and target == least_safe(outlook, day)
+    invariant day == outlook.lead_days
+      or lack == lack_on(outlook, 0, day - 1)
+      or lack <= 0 == lack_on(outlook, 0, day - 1)
+
     lack = outlook.days[day].demand + outlook.safety_stock - unaided[day].stock
     if lack > 0 { target = max(target, sold + lack) }
     sold += unaided[day].shortage

@@ -168,6 +168,9 @@ fn row_for(shows_safety: Bool, item: Item, advice: Advice, today: Date) -> List<
 }
 
 fn cell(column: Column, item: Item, advice: Advice, today: Date) -> Text {
+  proved require is_advice_for(advice, item, today)
+  claim is_cell_for(result, column, item, advice, today)
+
   outlook = advice.outlook
   match column {
     :item => item.sku

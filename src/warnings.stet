@@ -6,7 +6,8 @@ import time { Date, days_between }
 import ./advice { Advice, Shortage, date_of, is_advice_for, lists_shortages_in }
 import ./items { Item, Items }
 import ./ordering {
-  Terms, first_day_without_room, fits, is_permitted, lasts, needs_no_order, runs_out_of_room_on,
+  Terms, first_day_without_room, fits, is_permitted, keeps_safety_stock, lasts, needs_no_order,
+  runs_out_of_room_on,
 }
 import ./projection {
   Outlook, close_on, project, shortage_in, shortage_on, shortage_splits, stock_on,
@@ -185,6 +186,17 @@ pub fn low_stock(item: Item, advice: Advice, today: Date) -> Low? {
   outcomes = project(outlook, advice.choice.quantity)
   var lowest: Int = outlook.lead_days, lowest_close: Int = outlook.safety_stock
   for day in outlook.lead_days..outlook.planned_days {
+    invariant every past in outlook.lead_days..day {
+      close_on(outlook, advice.choice.quantity, past) >= lowest_close
+    }
+
+    invariant lowest_close == outlook.safety_stock
+      or (outlook.lead_days <= lowest < day
+        and close_on(outlook, advice.choice.quantity, lowest) == lowest_close < outlook.safety_stock
+        and every past in outlook.lead_days..lowest {
+          close_on(outlook, advice.choice.quantity, past) > lowest_close
+        })
+
     close = max(outcomes[day].stock - outlook.days[day].demand, 0)
     if close < lowest_close {
       lowest = day
@@ -193,6 +205,9 @@ pub fn low_stock(item: Item, advice: Advice, today: Date) -> Low? {
   }
 
   if lowest_close == outlook.safety_stock { return none }
+
+  proof low_means_full_or_passing(advice, item, today)
+  proof only_a_delivery_restores(outlook, lowest, outlook.planned_days - 1)
   cause: Cause = if advice.choice.target == 0 {
     :passing_dip
   } else {

@@ -22,8 +22,8 @@ spec fn room_on(outlook: Outlook, terms: Terms, day: Int) -> Int {
 }
 
 // From its arrival, an order adds to the stock whatever part of it hasn't been used.
-proof fn unused_part_is_added(outlook: Outlook, ordered: Units, day: Int) {
-  require 0 <= day < outlook.days.size
+proof fn unused_part_is_added(outlook: Outlook, ordered: Int, day: Int) {
+  require ordered >= 0 and 0 <= day < outlook.days.size
   claim stock_on(outlook, ordered, day)
     == stock_on(outlook, 0, day)
       + if day < outlook.lead_days { 0 } else { max(ordered - usable_before(outlook, day), 0) }
@@ -40,16 +40,41 @@ proof fn fits_up_to_room(outlook: Outlook, terms: Terms, ordered: Units, room: I
   unused_part_is_added(outlook, ordered, tightest)
 }
 
-// The smaller order does worse on the day that it runs out.
+// The fewest units that keep the safety stock on each day from the order's arrival to before `day`.
+spec fn least_safe(outlook: Outlook, day: Int) -> Int {
+  claim result >= usable_before(outlook, day)
+  claim if outlook.safety_stock == 0 { result == usable_before(outlook, day) }
+
+  if day <= outlook.lead_days { return 0 }
+  lack = lack_on(outlook, 0, day - 1)
+  if lack == 0 { return least_safe(outlook, day - 1) }
+  max(least_safe(outlook, day - 1), usable_before(outlook, day - 1) + lack)
+}
+
+proof fn safe_if_it_covers_each_lack(outlook: Outlook, ordered: Int, days: Int) {
+  require ordered >= 0 and outlook.lead_days <= days <= outlook.planned_days
+  claim (ordered >= least_safe(outlook, days)) == every day in outlook.lead_days..days {
+    shortage_on(outlook, ordered, day) == 0
+      and close_on(outlook, ordered, day) >= outlook.safety_stock
+  }
+
+  if days > outlook.lead_days {
+    safe_if_it_covers_each_lack(outlook, ordered, days - 1)
+    unused_part_is_added(outlook, ordered, days - 1)
+  }
+}
+
+// The smaller order does worse on the day that it runs out, or on the one that needs the most.
 proof fn too_little_is_worse(outlook: Outlook, smaller: Units, larger: Units, days: Int) {
   require 0 <= days <= outlook.planned_days
-  claim if smaller < larger and smaller < usable_before(outlook, days) {
-    not is_no_worse(outlook, smaller, larger)
+  claim if smaller < larger and smaller < least_safe(outlook, days) {
+    does_worse(outlook, smaller, larger)
   }
 
   if days > 0 {
     too_little_is_worse(outlook, smaller, larger, days - 1)
     unused_part_is_added(outlook, smaller, days - 1)
+    unused_part_is_added(outlook, larger, days - 1)
   }
 }
 
