@@ -7,7 +7,7 @@ import ./ordering {
   is_settled, sells_by_end,
 }
 import ./projection { Day, Outlook, extends, project, shortage_in, shortage_on }
-import ./safety_stock { SafetyStock }
+import ./safety_stock { SafetyStock, comes_to }
 import ./units { Units }
 
 // The days from today's order to the next one.
@@ -149,6 +149,12 @@ pub fn advise(
     is_advice_for(result, item, today)
       and result.outlook.planned_days == item.lead_days + review_days
       and result.choice == choose(result.outlook, item.terms)
+  }
+
+  // The safety stock is the item's own, or else the default, or else none.
+  claim if succeeds {
+    given = item.safety_stock else default_safety_stock else :units(0)
+    comes_to(given, item.sales, today, item.lead_days + review_days, result.outlook.safety_stock)
   }
 
   // A shortage that no permitted order can prevent is always reported.

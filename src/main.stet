@@ -85,6 +85,11 @@ fn report_on(
   }
 
   claim if succeeds { is_latest_sale(result.latest_sale, items, today) }
+  claim if succeeds {
+    result.shows_safety
+      == (safety_stock is not none or any _, item in items { item.safety_stock is not none })
+  }
+
   claim fails == advise failed _
 
   shows_safety = safety_stock is not none or items.any((_, item) => item.safety_stock is not none)
