@@ -1,12 +1,14 @@
 // Works out one item's order on the calendar, from the old module's forecast.
+part proofs/advice
+
 import time { Date, days_between }
 import ./items { Item }
 import ./old_module { OldModule, PythonDate }
 import ./ordering {
-  Choice, choose, fits, fits_for_good, has_true_figures, is_cut_only_to_fit, is_permitted,
-  is_settled, sells_by_end,
+  Choice, choose, first_misfits_on, fits, fits_for_good, fits_on, has_true_figures,
+  is_cut_only_to_fit, is_permitted, is_settled, sells_by_end,
 }
-import ./projection { Day, Outlook, extends, project, shortage_in, shortage_on }
+import ./projection { Day, Outlook, extends, project, shortage_in, shortage_on, stock_on }
 import ./safety_stock { SafetyStock, comes_to }
 import ./units { Units }
 
@@ -48,7 +50,7 @@ spec fn skips_only_idle_days(outlook: Outlook, item: Item, today: Date) -> Bool 
     and has_every_delivery(outlook, item, today)
     and every at, date in outlook.far_dates {
       days_between(today, date) >= near_days
-        and outlook.days[near_days + at].due == (item.deliveries.get(date) else 0)
+        and item.deliveries.get(date) == outlook.days[near_days + at].due
         and every earlier in 0..at {
           days_between(today, outlook.far_dates[earlier]) < days_between(today, date)
         }
@@ -136,6 +138,45 @@ pub proof fn later_days_change_nothing(advice: Advice, item: Item, today: Date, 
     }
   } by {
     fits_for_good(longer, advice.outlook, item.terms, ordered)
+  }
+}
+
+// Nor do the days that are skipped for an item that never sells. An order that fits without them
+// fits with them, whatever is sold then. If nothing is, an order that doesn't fit first fails to on
+// the same date.
+pub proof fn skipped_days_change_nothing(
+  daily: Outlook,
+  outlook: Outlook,
+  item: Item,
+  today: Date,
+  ordered: Units,
+) {
+  require fills_in(daily, outlook, item, today)
+
+  claim if fits(outlook, item.terms, ordered) { fits(daily, item.terms, ordered) }
+  claim every at in 0..outlook.days.size {
+    if has_no_demand(daily) and first_misfits_on(outlook, item.terms, ordered, at) {
+      distance(outlook, today, at) < daily.days.size
+        and first_misfits_on(daily, item.terms, ordered, distance(outlook, today, at))
+    }
+  } by {
+    is_kept(daily, outlook, item, today, at)
+    spec day = distance(outlook, today, at)
+    fits_as_on_last_kept(daily, outlook, item, today, ordered, day)
+    prove every past in 0..day {
+      if first_misfits_on(outlook, item.terms, ordered, at) {
+        fits_on(daily, item.terms, ordered, past)
+      }
+    } by {
+      last_kept_is_last(outlook, item, today, past)
+      fits_as_on_last_kept(daily, outlook, item, today, ordered, past)
+    }
+  }
+
+  prove every day in 0..daily.days.size {
+    if fits(outlook, item.terms, ordered) { fits_on(daily, item.terms, ordered, day) }
+  } by {
+    fits_as_on_last_kept(daily, outlook, item, today, ordered, day)
   }
 }
 

@@ -277,7 +277,7 @@ spec fn is_next_sold(terms: Terms, ordered: Int, larger: Int) -> Bool {
   }
 }
 
-spec fn first_misfits_on(outlook: Outlook, terms: Terms, ordered: Int, day: Int) -> Bool {
+pub spec fn first_misfits_on(outlook: Outlook, terms: Terms, ordered: Int, day: Int) -> Bool {
   not fits_on(outlook, terms, ordered, day)
     and every past in 0..day { fits_on(outlook, terms, ordered, past) }
 }
