@@ -168,7 +168,6 @@ pub proof fn skipped_days_change_nothing(
         fits_on(daily, item.terms, ordered, past)
       }
     } by {
-      last_kept_is_last(outlook, item, today, past)
       fits_as_on_last_kept(daily, outlook, item, today, ordered, past)
     }
   }

@@ -303,7 +303,6 @@ pub proof fn no_overfill_is_silent(entry: Entry, today: Date, actual: Outlook, d
     prove excess_on(item, advice, day) > 0
     prove actual.days[day].due == advice.outlook.days[day].due
     prove advice.outlook.days[day].due > 0
-    prove any line in entry.lines { line.starts_with("OVERFULL by ") }
   }
 }
 

@@ -124,6 +124,7 @@ fn root_rounded_up(square: i128) -> Size {
 
   var low: Size = 0, high: Size = 1 << 56
   while low < high {
+    // `high` is large enough, and nothing under `low` is.
     invariant low <= high and high * high >= square and (low == 0 or (low - 1) * (low - 1) < square)
 
     middle = (low + high) / 2

@@ -6,8 +6,7 @@ import time { Date, days_between }
 import ./advice { Advice, Shortage, date_of, is_advice_for, lists_shortages_in }
 import ./items { Item, Items }
 import ./ordering {
-  Terms, first_day_without_room, fits, is_permitted, keeps_safety_stock, lasts, needs_no_order,
-  runs_out_of_room_on,
+  Terms, first_day_without_room, fits, is_permitted, lasts, needs_no_order, runs_out_of_room_on,
 }
 import ./projection {
   Outlook, close_on, project, shortage_in, shortage_on, shortage_splits, stock_on,
@@ -98,6 +97,8 @@ pub fn shortage_warnings(item: Item, advice: Advice, today: Date) -> List<Warnin
 
   outlook = advice.outlook
   proof shortage_splits(outlook, advice.choice.quantity, outlook.lead_days, outlook.planned_days)
+
+  // This is why the shelf can be blamed for any shortage after the order's arrival.
   proof short_after_arrival_means_full(advice, item, today)
 
   var warnings = List<Warning>()

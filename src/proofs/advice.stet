@@ -53,7 +53,6 @@ proof fn same_deliveries(daily: Outlook, outlook: Outlook, item: Item, today: Da
     }
 
   last_kept_is_last(outlook, item, today, day - 1)
-  last_kept_is_last(outlook, item, today, day)
   date = date_of(today, day)
   if outlook.far_dates.find(date) is some(at) {
     prove distance(outlook, today, outlook.near_days() + at) == day
@@ -80,10 +79,8 @@ proof fn stock_stands_still(
   claim stock_on(outlook, ordered, kept)
     == stock_on(outlook, 0, kept) + if day < outlook.lead_days { 0 } else { ordered }
 
-  last_kept_is_last(outlook, item, today, day)
   if day >= outlook.near_days() { same_deliveries(daily, outlook, item, today, day) }
   if day > 0 {
-    last_kept_is_last(outlook, item, today, day - 1)
     stock_stands_still(daily, outlook, item, today, ordered, day - 1)
   }
 }
@@ -105,7 +102,6 @@ proof fn fits_as_on_last_kept(
     fits_on(outlook, item.terms, ordered, kept)
   }
 
-  last_kept_is_last(outlook, item, today, day)
   stock_stands_still(daily, outlook, item, today, ordered, day)
   stock_stands_still(daily, outlook, item, today, 0, day)
 }

@@ -74,7 +74,6 @@ proof fn too_little_is_worse(outlook: Outlook, smaller: Units, larger: Units, da
   if days > 0 {
     too_little_is_worse(outlook, smaller, larger, days - 1)
     unused_part_is_added(outlook, smaller, days - 1)
-    unused_part_is_added(outlook, larger, days - 1)
   }
 }
 

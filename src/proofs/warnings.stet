@@ -1,4 +1,5 @@
-// Why a part of the list of shortages is enough to sum up a part of the plan.
+// Why a warning's cause is true, and why a part of the list of shortages is enough to sum up a part
+// of the plan.
 part of warnings
 
 spec fn lists(shortages: [Shortage], advice: Advice, today: Date, from: Int, to: Int) -> Bool {
@@ -18,8 +19,6 @@ proof fn low_means_full_or_passing(advice: Advice, item: Item, today: Date) {
   } else {
     is_largest_permitted(advice, item.terms)
   }
-
-  prove not keeps_safety_stock(advice.outlook, advice.choice.quantity)
 }
 
 proof fn only_a_delivery_restores(outlook: Outlook, low: Int, later: Int) {
