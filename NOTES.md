@@ -1,7 +1,9 @@
 # Notes
 
 ## Open questions for the owner
-None.
+1. Does a *missing* safety stock cell include a row that stops one cell short of its header, as
+   `tape,50,2,1,0,200` does under seven headings? For now that's a bad row, as it always was, because
+   the cell that was left out may be another one. A trailing comma makes it a blank cell.
 
 ## Rules that must always hold
 1. Every suggested quantity is a whole number of packs, and is either zero or at least the
@@ -70,7 +72,7 @@ the plan's end. Rules 3 to 5 and 10 to 12 take demand to be as forecast.
   number is plain digits, with no sign, and no space before the `d`. Days and `auto` go by the 28
   days before today, and may come to more than a trillion units.
 - `--safety-stock` is for items whose cell is blank, or for all if there's no such column. A row with
-  fewer cells than its header is still a bad row, since any of its cells may be the one left out.
+  fewer cells than its header is a bad row.
 - The table has a Safety column just when the option is given or a cell is filled, even with 0.
 - Rows for the same item and date are added up. A delivery of 0 is ignored.
 - Columns may come in any order and letter case, and extra ones are ignored. Those that are used

@@ -5,8 +5,8 @@ changes.
 The old Python module, legacy/stockroom.py, forecasts demand from each weekday's average over the
 last four weeks. Its formula counts every outstanding delivery as though it were on the shelf. This
 command calls that module for the forecast and the old order. It then follows each item's stock day
-by day, and suggests the smallest order that leaves the least shortage, within the pack size, the
-supplier's minimum and the shelf space. Like the old formula, it keeps no safety stock.
+by day, and suggests the smallest order that meets demand and keeps any safety stock, or comes closest
+to that, within the pack size, the supplier's minimum and the shelf space.
 
 ## Running it
 Building needs Python 3.11 or later and a C compiler. Keep the whole of out/ together.
@@ -67,7 +67,7 @@ warnings, with 1 for bad input, and with 2 for a bad option.
 
 | CSV file | Columns | A row is |
 |-|-|-|
-| Items | sku, on_hand, lead_days, pack_size, minimum, shelf_space | an item, with its stock before today's deliveries and sales |
+| Items | sku, on_hand, lead_days, pack_size, minimum, shelf_space, and optionally safety_stock | an item, with its stock before today's deliveries and sales |
 | Sales | sku, date, sold | a past sale, or a day's total |
 | Deliveries | sku, due, quantity | a delivery that hasn't come yet |
 
@@ -77,6 +77,30 @@ A line after the header that has only commas and spaces is skipped.
 
 Every quantity is a whole number of units, including the minimum and the shelf space. NOTES.md has
 the finer rules.
+
+### Safety stock
+An item's `safety_stock` cell says how much to keep in hand. `--safety-stock VALUE` sets it for items
+with no such cell or a blank one, and is 0 by default.
+
+| Value | Keeps |
+|-|-|
+| `12` | that many units, from 0 to a trillion |
+| `3d` | that many days, from 0 to 365: the sales in the 28 days before today, times the days, over 28, rounded up |
+| `auto` | more for uneven sellers. Take each of those 28 days' sales less its weekday's average. Add up the squares, divide by 21 and multiply by the days in the plan. Double the square root, and round up |
+
+If the option is given or any cell is filled, the table has a **Safety** column, in units. The order
+aims to have that much left at the close of each *watched day*, from its arrival to **Through**. The
+shelf and later deliveries still win, and nothing is ordered just for a dip that listed deliveries
+restore by the last day. Either way, a LOW line gives the lowest close:
+
+    boxes
+      Changed from 70 to 74:
+         +20 to keep a safety stock of 20
+         -16 to fit the shelf, which has room for 74
+      LOW: down to 4 on 2027-01-14, under the safety stock of 20. The shelf has no room for a larger order.
+
+    tape
+      LOW: down to 5 on 2027-01-09, under the safety stock of 20. Listed deliveries restore it.
 
 ## What's proved
 These hold for any items that were read and any answers from the old module, on every run that prints
@@ -89,7 +113,12 @@ The order:
 - It adds nothing to a shelf beyond its space, on any day, even after the plan.
 - A delivery counts from the date that it's due. It never covers earlier demand, and nor does the
   new order.
-- No permitted order leaves less shortage on any day of the plan, and each smaller one leaves more.
+- No permitted order leaves less shortage on any day of the plan, so a safety stock never adds to one.
+- Nothing is ordered if, with no order, no watched day is short and the last closes with the safety
+  stock. Otherwise no watched day is short or closes under it, or else no larger order is permitted.
+- Each smaller permitted order leaves some watched day shorter, or further under the safety stock.
+- The safety stock is the item's own, or else the option's, or else 0, and comes to exactly the units
+  that the table above says.
 - The forecast and the old order are the old module's answers, unchanged. It's asked about the item's
   own sales, stock and deliveries, overdue ones too, and its formula is given just the plan's days.
 - Once the files are read, an item is refused only if the old module fails or the plan would run past
@@ -97,7 +126,8 @@ The order:
 
 What's printed:
 - The report is all that goes to standard output. Its table is made from one row for each item, in
-  order, with the right figure or date in each column.
+  order, with the right figure or date in each column. It has the Safety column just when the option
+  is given or an item has its own value.
 - Each day of the plan that's still short is within the dates of a SHORT line under the item's name.
   That line has the right total, number of days, and first and last dates. So every shortage in the
   plan that no permitted order can prevent is reported.
@@ -105,6 +135,10 @@ What's printed:
   arrive, and the shelf or a delivery only if no larger order is permitted. It blames the shelf if
   the next larger order wouldn't fit on arrival, and otherwise names the delivery that's due on the
   first morning when it wouldn't.
+- If a watched day closes under the safety stock, the item has a LOW line, with the lowest close and
+  its earliest date. It says that deliveries restore it only if nothing is ordered, no watched day is
+  short, a later delivery is due in the plan and the last day closes with the safety stock. Otherwise
+  no larger order is permitted, and it blames the shelf or a delivery as a SHORT line does.
 - Each day of the plan on which a delivery is due and the shelf is overfull has its OVERFULL line,
   with the right figures.
 - If an item's overdue deliveries wouldn't all fit on the plan's fullest morning, a line says so,
@@ -116,7 +150,10 @@ What's printed:
 
 The reasons, before they're put into words:
 - An order has reasons just when it changes, and their amounts add up to the change. Each is given
-  once at most, with its own share. The minimum, the packs and the shelf are named only if they apply.
+  once at most, with its own share. The safety stock, the minimum, the packs and the shelf are named
+  only if they apply.
+- The safety stock's share is the fewest units that keep it, less the fewest that meet the watched
+  days' demand. A passing dip has none.
 - The shelf's room is the largest order that fits.
 - If an item would run short, the deliveries that are called late are just those that are overdue or
   due after its last short day.
@@ -125,6 +162,10 @@ The reasons, before they're put into words:
 - **After the plan,** it's only proved that the order fits, and which delivery a larger one would
   crowd out. A later shortage or overfull shelf isn't reported until a run whose plan has that day.
   By then a shortage may be too late to prevent, even if a larger order today would have.
+- **An item with a safety stock and no demand forecast for a week or more** may be taken never to
+  sell, so that the old module needn't be asked about every day to a far-off delivery. It's proved
+  that the order fits whatever is sold later. That no larger one would, and which delivery it would
+  crowd out, rest on the old module forecasting nothing later either, which is only tested.
 - **If an overdue delivery turns up,** it's proved that no day is shorter than was reported, and that
   the shelf is fuller by at most that delivery. The shelf may then be overfull, as the report
   warns for the days of the plan, and the order may be more than was needed.
@@ -132,8 +173,8 @@ The reasons, before they're put into words:
 ## What's only tested
 - The Python module, and passing values to it and back. The length and range of each answer are
   checked on every call.
-- Reading the files, the options and the machine's date, including that each line after a header is
-  one row, or has no data, or stops the run.
+- Reading the files, the options and the machine's date, including a safety stock's value, and that
+  each line after a header is one row, or has no data, or stops the run.
 - The exit codes.
 - Printing the reasons, with the figures and deliveries that they name.
 - That the notes have no other lines, the order of their lines, and the table's headings and layout.
@@ -141,8 +182,9 @@ The reasons, before they're put into words:
 - That late deliveries are blamed only when there are some, which depends on the old formula.
 - That no sum overflows, which is also checked as the program runs.
 - That a far-off due date costs no time. An item is followed past the plan only while its order may
-  still be on the shelf, so an order that would take centuries to sell can take a second or two.
+  still be on the shelf, so an order or a safety stock that would take centuries to sell can take two
+  or three seconds. One that never sells takes no longer than any other.
 
 A model that tries every order writes whole reports, for up to 100 items, and the command's have to
 match them word for word. By hand, 50,000 items with a year of daily sales (18 million rows) took about 33
-seconds and 2.1 GB.
+seconds and 2.1 GB, with or without safety stocks.
