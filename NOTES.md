@@ -1,9 +1,10 @@
 # Notes
 
 ## Open questions for the owner
-1. Does a *missing* safety stock cell include a row that stops one cell short of its header, as
-   `tape,50,2,1,0,200` does under seven headings? For now that's a bad row, as it always was, because
-   the cell that was left out may be another one. A trailing comma makes it a blank cell.
+1. Should `--orders-only` leave out an item with nothing to order that will run short, close under
+   its safety stock or have its shelf overfilled? Its ticket leaves out every item whose New is 0, but
+   rules 3, 6, 10 and 11 say that those are always reported, and it doesn't lift them. For now such an
+   item is shown, with its row and all its notes, and isn't in the "Not shown" count.
 
 ## Rules that must always hold
 1. Every suggested quantity is a whole number of packs, and is either zero or at least the
@@ -15,11 +16,14 @@
    the safety stock take.
 6. Every order that changes is explained, and the reasons add up to the change.
 7. The forecast and the old suggestion are the old module's own.
-8. A report has a row for every item in the items file.
+8. A report has a row for every item in the items file, except those that `--orders-only` leaves out
+   and counts. Every item is either in the table or in the count, and never in both.
 9. Each line of a file after its header is read as one row, or is empty of data, or stops the run.
 10. No listed delivery overfills the shelf during the plan without the report saying so.
 11. No watched day closes under the item's safety stock unless the report says so, with a true cause.
 12. A safety stock never adds to a shortage, overfills the shelf or crowds out a delivery.
+13. With `--orders-only`, every item with something to order is shown, with the same figures and notes
+    as in the full report.
 
 A day's *close* is what's left after its demand. The *watched days* run from the order's arrival to
 the plan's end. Rules 3 to 5 and 10 to 12 take demand to be as forecast.
@@ -74,6 +78,11 @@ the plan's end. Rules 3 to 5 and 10 to 12 take demand to be as forecast.
 - `--safety-stock` is for items whose cell is blank, or for all if there's no such column. A row with
   fewer cells than its header is a bad row.
 - The table has a Safety column just when the option is given or a cell is filled, even with 0.
+- `--orders-only` leaves out an item just when its New is 0 and it has no notes other than OVERDUE
+  lines. The rest keep their order, and the columns are as wide as they and the headings need.
+- The "Not shown" line comes after any WARNING, and only if an item was left out. Its count has no
+  commas, like the other figures.
+- The Safety column, the WARNING and whatever stops a run go by all the items, shown or not.
 - Rows for the same item and date are added up. A delivery of 0 is ignored.
 - Columns may come in any order and letter case, and extra ones are ignored. Those that are used
   can't be repeated. Spaces around a cell are dropped. SKUs have to match exactly.
