@@ -1,4 +1,5 @@
 // reorder ITEMS SALES DELIVERIES [--today DATE] [--review-days N] [--safety-stock VALUE]
+//   [--orders-only]
 //
 // Prints each item's suggested order beside the old formula's.
 import cli
@@ -22,6 +23,8 @@ data Options {
   review_days: ReviewDays = 7,  // days until the next order
   // units (12), days of sales (3d) or auto, unless ITEMS has the item's safety_stock
   safety_stock: SafetyStock?,
+  // leave out items with nothing to order, unless they may be short, low or overfull
+  orders_only: Bool,
 }
 
 Options is cli.Cli {
@@ -68,6 +71,7 @@ fn report_on(
   today: PythonDate,
   review_days: ReviewDays,
   safety_stock: SafetyStock?,
+  orders_only: Bool,
 ) -> Report {
   // Every item has its entry, in order, with the advice that was worked out for it.
   claim if succeeds {
@@ -93,7 +97,7 @@ fn report_on(
   claim fails == advise failed _
 
   shows_safety = safety_stock is not none or items.any((_, item) => item.safety_stock is not none)
-  var report = Report.new(today, latest_sale(items, today), shows_safety)
+  var report = Report.new(today, latest_sale(items, today), shows_safety, orders_only)
   for sku, item in items {
     item_advice = advise(item, today, review_days, safety_stock) catch e {
       fail match e {
@@ -112,11 +116,12 @@ fn report_on(
 fn run(options: Options) {
   // All that's printed is the report on the items that were read.
   claim if succeeds {
-    any report_on(items, today, review_days, safety_stock) returned report {
+    any report_on(items, today, review_days, safety_stock, orders_only) returned report {
       any read_stockroom(_) returned stockroom { identical(stockroom, items) }
         and today == (options.today else today)
         and review_days == options.review_days
         and safety_stock == options.safety_stock
+        and orders_only == options.orders_only
         and any Report.text(printed) returned text {
           identical(printed, report) and io.printed() == text.bytes
         }
@@ -124,7 +129,8 @@ fn run(options: Options) {
   }
 
   today = options.today else local_date()
-  report = report_on(read_stockroom(options), today, options.review_days, options.safety_stock)
+  items = read_stockroom(options)
+  report = report_on(items, today, options.review_days, options.safety_stock, options.orders_only)
   io.write_stdout(report.text()) catch e {
     fail Failure { message: "the report is incomplete: {e}" }
   }

@@ -1,4 +1,5 @@
 // Lays out the advice: a table with a row for each item, and then notes on those that need them.
+// A report of orders only leaves out the items that need no attention, and counts them.
 import time { Date, days_between }
 import unicode { Align }
 import ./advice { Advice, Shortage, date_of, is_advice_for }
@@ -45,8 +46,10 @@ pub type Report {
   pub readonly today: Date,
   pub readonly latest_sale: Date?,
   pub readonly shows_safety: Bool,
+  pub readonly orders_only: Bool,
   rows: List<List<Text>>,
   notes: Text = "",
+  left_out: Size = 0,
   pub readonly entries: ProofOnly<List<Entry>> = proof_only([]),
 }
   // Below the headings, the table has just the entries' rows, and the notes are just theirs.
@@ -58,9 +61,14 @@ pub type Report {
       and tells_all(entry.lines, entry.item, entry.advice, @today)
   }
 
-pub fn Report.new(today: Date, latest_sale: Date?, shows_safety: Bool = false) -> Report {
+pub fn Report.new(
+  today: Date,
+  latest_sale: Date?,
+  shows_safety: Bool = false,
+  orders_only: Bool = false,
+) -> Report {
   headings = columns(shows_safety).map(column => "{column.heading}")
-  Report { today, latest_sale, shows_safety, rows: [headings] }
+  Report { today, latest_sale, shows_safety, orders_only, rows: [headings] }
 }
 
 pub fn Report.add(edit self, item: Item, advice: Advice) {
@@ -76,8 +84,25 @@ pub fn Report.add(edit self, item: Item, advice: Advice) {
   row = row_for(@shows_safety, item, advice, @today)
   lines = lines_for(item, advice, @today)
   @entries = proof_only(@entries + [Entry { item, advice, row, lines }])
-  @rows.push(row)
-  @notes.add(format_notes(item.sku, lines))
+  if @orders_only and not needs_attention(item, advice, @today) {
+    @left_out += 1
+  } else {
+    @rows.push(row)
+    @notes.add(format_notes(item.sku, lines))
+  }
+}
+
+// A changed order, a shortage, low stock and an overfull shelf are always reported, even if there's
+// nothing to order.
+fn needs_attention(item: Item, advice: Advice, today: Date) -> Bool {
+  proved require is_advice_for(advice, item, today)
+
+  advice.choice.quantity > 0
+    or advice.choice.quantity != advice.old_quantity
+    or not advice.shortages_with_order.is_empty()
+    or low_stock(item, advice, today) is not none
+    or not overfills(item, advice, today).is_empty()
+    or overdue_overfill(item, advice, today) is not none
 }
 
 fn format_notes(sku: Str, lines: [Text]) -> Text {
@@ -91,12 +116,20 @@ fn format_notes(sku: Str, lines: [Text]) -> Text {
 
 pub fn Report.text(self) -> Text {
   claim any unicode.format_table(rows, _) returned summary {
+    warning = sales_warning(@latest_sale, @today)
     rows == @rows
-      and result == "Orders for {@today}\n{sales_warning(@latest_sale, @today)}\n{summary}{@notes}"
+      and result == "Orders for {@today}\n{warning}{left_out_line(@left_out)}\n{summary}{@notes}"
   }
 
   summary = unicode.format_table(@rows, columns(@shows_safety).map(column => column.align))
-  "Orders for {@today}\n{sales_warning(@latest_sale, @today)}\n{summary}{@notes}"
+  warning = sales_warning(@latest_sale, @today)
+  "Orders for {@today}\n{warning}{left_out_line(@left_out)}\n{summary}{@notes}"
+}
+
+fn left_out_line(count: Size) -> Text {
+  if count == 0 { return "" }
+  noun = if count == 1 { "item" } else { "items" }
+  "Not shown: {count} {noun} with nothing to order.\n"
 }
 
 const max_days_without_sales = 7
