@@ -315,17 +315,42 @@ fn expected_warning(products: [Product]) -> Text {
   }
 }
 
-fn expected_report(products: [Product], review_days: Int, option: Safety?) -> Text {
+// With --orders-only, an OVERDUE line is the only note that may go unprinted.
+fn Trial.can_be_left_out(self) -> Bool {
+  notes = @notes(sku: "")
+  @best_order() == 0 and notes.lines().all(line => line.is_empty() or line.starts_with("OVERDUE"))
+}
+
+fn expected_count(left_out: Int) -> Text {
+  match left_out {
+    0 => ""
+    1 => "Not shown: 1 item with nothing to order.\n"
+    else => "Not shown: {left_out} items with nothing to order.\n"
+  }
+}
+
+fn expected_report(
+  products: [Product],
+  review_days: Int,
+  option: Safety?,
+  orders_only: Bool,
+) -> Text {
   shows_safety = option is not none or products.any(product => product.safety is not none)
   heading = if shows_safety { "Safety " } else { "" }
   var rows = "Item Through Forecast {heading}Old New Packs Runs short Still short\n", notes = ""
+  var left_out = 0
   for at, product in products {
     trial = Trial(product, review_days, option)
+    if orders_only and trial.can_be_left_out() {
+      left_out += 1
+      continue
+    }
+
     rows.add(trial.row(sku_at(at), shows_safety))
     notes.add(trial.notes(sku_at(at)))
   }
 
-  "Orders for {on_day(0)}\n{expected_warning(products)}\n{rows}{notes}"
+  "Orders for {on_day(0)}\n{expected_warning(products)}{expected_count(left_out)}\n{rows}{notes}"
 }
 
 // The sales and deliveries of different items are mixed together, in no order.
@@ -348,10 +373,16 @@ fn write_files(products: [Product]) {
 }
 
 // The model leaves out only the spaces that line things up, which the sample's test checks.
-fn expect_agreement(products: [Product], review_days: Int, option: Safety? = none) {
-  expected = expected_report(products, review_days, option)
+fn expect_agreement(
+  products: [Product],
+  review_days: Int,
+  option: Safety? = none,
+  orders_only: Bool = false,
+) {
+  expected = expected_report(products, review_days, option, orders_only)
   var options = "--today {on_day(0)} --review-days {review_days}"
   if option is not none { options.add(" --safety-stock {written(option)}") }
+  if orders_only { options.add(" --orders-only") }
   scenarios.run(main.main, autostart: false, () => {
     write_files(products)
     ran = run_command("items sales deliveries {options}")
@@ -366,6 +397,14 @@ test "the report agrees with trying every order" (
   option: Safety?,
 ) with scenarios {
   expect_agreement(products, review_days, option)
+}
+
+test "the report of orders only agrees with trying every order" (
+  products: Few<Product>,
+  review_days: Positive,
+  option: Safety?,
+) with scenarios {
+  expect_agreement(products, review_days, option, orders_only: true)
 }
 
 fn random_product(edit rng: Rng) -> Product {
@@ -426,4 +465,15 @@ test "the report agrees on a stockroom where nothing sells" with scenarios {
   }
 
   expect_agreement(products, review_days, :units(25))
+}
+
+test "the report of orders only agrees on a busy stockroom" with scenarios {
+  set_time_limit(120s)
+  review_days = each(1, 4)
+  var rng = random.new(30 + review_days), products = List<Product>()
+  for _ in 0..100 {
+    products.push(Product { ..random_product(edit rng), safety: random_safety(edit rng) })
+  }
+
+  expect_agreement(products, review_days, orders_only: true)
 }

@@ -38,6 +38,22 @@ def many_items():
     assert rows == [[sku, "2027-01-15", "50", "0", "20", "2", "2027-01-10", "-"] for sku in skus]
 
 
+def few_orders():
+    """One item in ten has an order, and the rest have plenty."""
+    today = date(2027, 1, 6)
+    stock = {f"item{n}": 100 if n % 10 else 0 for n in range(10_000)}
+    files = (
+        [f"{sku},{on_hand},3,10,0,100" for sku, on_hand in stock.items()],
+        [f"{sku},2027-01-05,20" for sku in stock],
+        [],
+    )
+    _, full_table, full_notes = report_on(today, *files).split("\n\n", 2)
+    title, table, notes = report_on(today, *files, "--orders-only").split("\n\n", 2)
+    assert title == "Orders for 2027-01-06\nNot shown: 9000 items with nothing to order."
+    assert table.splitlines()[1:] == full_table.splitlines()[1::10]
+    assert notes == full_notes
+
+
 def placeholder_dates():
     """Fast, slow and dead items, each with a delivery that's due on the calendar's last day."""
     today = date(2027, 1, 6)
@@ -123,6 +139,7 @@ def fullest_shelf():
 
 
 many_items()
+few_orders()
 placeholder_dates()
 placeholder_dates_with_safety_stock()
 largest_safety_stocks()
