@@ -94,6 +94,7 @@ fn report_on(
       == (safety_stock is not none or any _, item in items { item.safety_stock is not none })
   }
 
+  claim if succeeds { result.orders_only == orders_only }
   claim fails == advise failed _
 
   shows_safety = safety_stock is not none or items.any((_, item) => item.safety_stock is not none)

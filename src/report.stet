@@ -32,7 +32,7 @@ fn columns(shows_safety: Bool) -> List<Column> {
 }
 
 // What was added to a report for one item. Only proofs keep these.
-pub data Entry { item: Item, advice: Advice, row: List<Text>, lines: List<Text> }
+pub data Entry { item: Item, advice: Advice, row: List<Text>, lines: List<Text>, is_shown: Bool }
 
 // A table of one cell, so that a name is made safe to print just as it is in the report's table.
 fn name_line(sku: Str) -> Text { unicode.format_table([[sku]], []) }
@@ -40,6 +40,20 @@ fn name_line(sku: Str) -> Text { unicode.format_table([[sku]], []) }
 spec fn notes_text(sku: Str, lines: [Text]) -> [u8] {
   if lines.is_empty() { return [] }
   "\n{name_line(sku)}".bytes + lines.flat_map(line => "  {line}\n".bytes)
+}
+
+spec fn shown(entries: [Entry]) -> [Entry] { entries.filter(entry => entry.is_shown) }
+
+// Whether the order changes, the item runs short or low, or a delivery could overfill the shelf.
+spec fn must_be_reported(item: Item, advice: Advice, today: Date) -> Bool {
+  Advice { outlook, choice, .. } = advice
+  choice.quantity != advice.old_quantity
+    or any day in 0..outlook.planned_days { shortage_on(outlook, choice.quantity, day) > 0 }
+    or runs_low(advice)
+    or any day in 0..outlook.planned_days {
+      outlook.days[day].due > 0 and excess_on(item, advice, day) > 0
+    }
+    or not overdue_fits(item, advice, today)
 }
 
 pub type Report {
@@ -52,9 +66,22 @@ pub type Report {
   left_out: Size = 0,
   pub readonly entries: ProofOnly<List<Entry>> = proof_only([]),
 }
-  // Below the headings, the table has just the entries' rows, and the notes are just theirs.
-  claim @rows.size > 0 and @rows[1..] == @entries.map(entry => entry.row)
-  claim @notes.bytes == @entries.flat_map(entry => notes_text(entry.item.sku, entry.lines))
+  // Below the headings, the table has just the shown entries' rows, and the notes are just theirs.
+  claim @rows.size > 0 and @rows[1..] == shown(@entries).map(entry => entry.row)
+  claim @notes.bytes == shown(@entries).flat_map(entry => notes_text(entry.item.sku, entry.lines))
+
+  // Every item is either in the table or in the count, and never in both.
+  claim @left_out == @entries.count(entry => not entry.is_shown)
+  claim @rows.size - 1 + @left_out == @entries.size
+
+  // An item is left out just when that's asked for and it has nothing to order or to warn of.
+  claim every entry in @entries {
+    entry.is_shown
+      == (not @orders_only
+        or entry.advice.choice.quantity > 0
+        or must_be_reported(entry.item, entry.advice, @today))
+  }
+
   claim every entry in @entries {
     is_advice_for(entry.advice, entry.item, @today)
       and is_row_for(entry.row, @shows_safety, entry.item, entry.advice, @today)
@@ -76,19 +103,26 @@ pub fn Report.add(edit self, item: Item, advice: Advice) {
   claim @today == old @today
     and @latest_sale == old @latest_sale
     and @shows_safety == old @shows_safety
+    and @orders_only == old @orders_only
   claim @entries.last() is some(added)
     and identical(@entries, old @entries + [added])
     and identical(added.item, item)
     and added.advice == advice
 
+  // An item's figures and notes are the same whether or not the report is of orders only.
+  claim @entries.last() is some(added)
+    and added.row == row_for(@shows_safety, item, advice, @today)
+    and added.lines == lines_for(item, advice, @today)
+
   row = row_for(@shows_safety, item, advice, @today)
   lines = lines_for(item, advice, @today)
-  @entries = proof_only(@entries + [Entry { item, advice, row, lines }])
-  if @orders_only and not needs_attention(item, advice, @today) {
-    @left_out += 1
-  } else {
+  is_shown = not @orders_only or needs_attention(item, advice, @today)
+  @entries = proof_only(@entries + [Entry { item, advice, row, lines, is_shown }])
+  if is_shown {
     @rows.push(row)
     @notes.add(format_notes(item.sku, lines))
+  } else {
+    @left_out += 1
   }
 }
 
@@ -96,6 +130,7 @@ pub fn Report.add(edit self, item: Item, advice: Advice) {
 // nothing to order.
 fn needs_attention(item: Item, advice: Advice, today: Date) -> Bool {
   proved require is_advice_for(advice, item, today)
+  claim result == (advice.choice.quantity > 0 or must_be_reported(item, advice, today))
 
   advice.choice.quantity > 0
     or advice.choice.quantity != advice.old_quantity
@@ -127,6 +162,8 @@ pub fn Report.text(self) -> Text {
 }
 
 fn left_out_line(count: Size) -> Text {
+  claim if count == 0 { result.is_empty() } else { result.starts_with("Not shown: {count} item") }
+
   if count == 0 { return "" }
   noun = if count == 1 { "item" } else { "items" }
   "Not shown: {count} {noun} with nothing to order.\n"
@@ -337,6 +374,18 @@ pub proof fn no_overfill_is_silent(entry: Entry, today: Date, actual: Outlook, d
     prove actual.days[day].due == advice.outlook.days[day].due
     prove advice.outlook.days[day].due > 0
   }
+}
+
+// The buyer can trust the short report. An item that it leaves out meets each planned day's demand
+// with nothing ordered, whether or not what's overdue turns up.
+pub proof fn nothing_left_out_runs_short(report: Report, at: Size, actual: Outlook, day: Size) {
+  require at < report.entries.size and not report.entries[at].is_shown
+  require day < report.entries[at].advice.outlook.planned_days
+  require has_extra_deliveries(actual, report.entries[at].advice.outlook)
+
+  claim shortage_on(actual, 0, day) == 0
+
+  overdue_deliveries_hide_no_shortage(actual, report.entries[at].advice.outlook, 0, day)
 }
 
 fn lines_for(item: Item, advice: Advice, today: Date) -> List<Text> {
