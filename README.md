@@ -102,6 +102,17 @@ restore by the last day. Either way, a LOW line gives the lowest close:
     tape
       LOW: down to 5 on 2027-01-09, under the safety stock of 20. Listed deliveries restore it.
 
+### Just the orders
+`--orders-only` leaves out the items whose **New** is 0, with their notes, and counts them under the
+title, after any WARNING:
+
+    Not shown: 3 items with nothing to order.
+
+An item with nothing to order is still shown, and isn't counted, if its order changed, it runs short
+or low, or a delivery could overfill its shelf, since those are always reported. An OVERDUE line alone
+doesn't keep an item, so use the full report to chase deliveries. The Safety column and the WARNING go
+by all the items, and a bad row of any item stops the run.
+
 ## What's proved
 These hold for any items that were read and any answers from the old module, on every run that prints
 a report. They take demand to be as forecast, and leave out overdue deliveries unless they say
@@ -125,9 +136,16 @@ The order:
   the year 9999.
 
 What's printed:
-- The report is all that goes to standard output. Its table is made from one row for each item, in
-  order, with the right figure or date in each column. It has the Safety column just when the option
-  is given or an item has its own value.
+- The report is all that goes to standard output. Its table is made from one row for each item
+  that's shown, in order, with the right figure or date in each column. It has the Safety column just
+  when `--safety-stock` is given or an item, shown or not, has its own value.
+- Without `--orders-only`, every item is shown. With it, an item is shown just when it has something
+  to order, its order changed, a day of the plan is short, a watched day closes under its safety
+  stock, or a delivery, even an overdue one, could overfill its shelf during the plan. So an item
+  that's left out is never short during the plan, whether or not what's overdue turns up.
+- An item that's shown has the same figures and notes with `--orders-only` as without. Every item is
+  either in the table or in the "Not shown" count, and never in both. That line is printed just when
+  the count isn't 0.
 - Each day of the plan that's still short is within the dates of a SHORT line under the item's name.
   That line has the right total, number of days, and first and last dates. So every shortage in the
   plan that no permitted order can prevent is reported.
@@ -146,7 +164,8 @@ What's printed:
   delivery overfills the shelf during the plan unless the item has one of these two warnings.
 - The title has a WARNING under it just when no row of sales is dated in the seven days before today.
   Its date is that of the latest row before today, if there is one.
-- Each overdue delivery has its OVERDUE line, and each order that changes has its "Changed from" line.
+- Each overdue delivery of an item that's shown has its OVERDUE line, and each order that changes has
+  its "Changed from" line.
 
 The reasons, before they're put into words:
 - An order has reasons just when it changes, and their amounts add up to the change. Each is given
@@ -178,6 +197,7 @@ The reasons, before they're put into words:
 - The exit codes.
 - Printing the reasons, with the figures and deliveries that they name.
 - That the notes have no other lines, the order of their lines, and the table's headings and layout.
+- The words after the count in the "Not shown" line.
 - That a name looks the same in the notes as in the table.
 - That late deliveries are blamed only when there are some, which depends on the old formula.
 - That no sum overflows, which is also checked as the program runs.
