@@ -116,8 +116,9 @@ by all the items, and a bad row of any item stops the run.
 ## What's proved
 These hold for any items that were read and any answers from the old module, on every run that prints
 a report. They take demand to be as forecast, and leave out overdue deliveries unless they say
-otherwise. The *plan* is the days from today to **Through**. An order is *permitted* if it meets the
-first two.
+otherwise. The *plan* is the days from today to **Through**, and its *watched days* are those from the
+order's arrival on. A day *closes* with what's left after its demand. An order is *permitted* if the
+supplier would sell it and the shelf has room for it, as the first two rules below say.
 
 The order:
 - The new quantity is a whole number of packs, and is zero or at least the supplier's minimum.
@@ -125,8 +126,10 @@ The order:
 - A delivery counts from the date that it's due. It never covers earlier demand, and nor does the
   new order.
 - No permitted order leaves less shortage on any day of the plan, so a safety stock never adds to one.
-- Nothing is ordered if, with no order, no watched day is short and the last closes with the safety
-  stock. Otherwise no watched day is short or closes under it, or else no larger order is permitted.
+- Nothing is ordered if, with no order, no watched day is short and the last closes with at least the
+  safety stock. Any dip under it before then is a *passing dip*.
+- In every other case, the order keeps each watched day from being short or closing under the safety
+  stock. If no permitted order can, it's the largest permitted one.
 - Each smaller permitted order leaves some watched day shorter, or further under the safety stock.
 - The safety stock is the item's own, or else the option's, or else 0, and comes to exactly the units
   that the table above says.
@@ -146,7 +149,7 @@ What's printed:
 - An item that's shown has the same figures and notes with `--orders-only` as without. Every item is
   either in the table or in the "Not shown" count, and never in both. That line is printed just when
   the count isn't 0.
-- Each day of the plan that's still short is within the dates of a SHORT line under the item's name.
+- Each day of the plan that's still short is within the dates of a SHORT line in the item's notes.
   That line has the right total, number of days, and first and last dates. So every shortage in the
   plan that no permitted order can prevent is reported.
 - That line ends with a true cause. It blames the lead time only for days before an order could
@@ -154,9 +157,9 @@ What's printed:
   the next larger order wouldn't fit on arrival, and otherwise names the delivery that's due on the
   first morning when it wouldn't.
 - If a watched day closes under the safety stock, the item has a LOW line, with the lowest close and
-  its earliest date. It says that deliveries restore it only if nothing is ordered, no watched day is
-  short, a later delivery is due in the plan and the last day closes with the safety stock. Otherwise
-  no larger order is permitted, and it blames the shelf or a delivery as a SHORT line does.
+  its earliest date. It says that deliveries restore it only for a passing dip, with a later delivery
+  due in the plan. Otherwise no larger order is permitted, and it blames the shelf or a delivery as a
+  SHORT line does.
 - Each day of the plan on which a delivery is due and the shelf is overfull has its OVERFULL line,
   with the right figures.
 - If an item's overdue deliveries wouldn't all fit on the plan's fullest morning, a line says so,
@@ -168,23 +171,24 @@ What's printed:
   its "Changed from" line.
 
 The reasons, before they're put into words:
-- An order has reasons just when it changes, and their amounts add up to the change. Each is given
-  once at most, with its own share. The safety stock, the minimum, the packs and the shelf are named
-  only if they apply.
-- The safety stock's share is the fewest units that keep it, less the fewest that meet the watched
+- An order has reasons just when it changes, and their amounts add up to the change. Each reason that's
+  given is given once, with the right amount. The safety stock, the minimum, the packs and the shelf
+  are named only if they apply. That two reasons which cancel out are both given is only tested.
+- The safety stock's amount is the fewest units that keep it, less the fewest that meet the watched
   days' demand. A passing dip has none.
-- The shelf's room is the largest order that fits.
-- If an item would run short, the deliveries that are called late are just those that are overdue or
-  due after its last short day.
+- The room that the shelf is said to have is the most units that would fit, whatever the packs and the
+  minimum.
+- If an item would run short with no order, the deliveries that are called late are just those that
+  are overdue or due after its last short day.
 
 ### Where the proofs stop
 - **After the plan,** it's only proved that the order fits, and which delivery a larger one would
   crowd out. A later shortage or overfull shelf isn't reported until a run whose plan has that day.
   By then a shortage may be too late to prevent, even if a larger order today would have.
 - **An item with a safety stock and no demand forecast for a week or more** may be taken never to
-  sell, so that the old module needn't be asked about every day to a far-off delivery. It's proved
-  that the order fits whatever is sold later. That no larger one would, and which delivery it would
-  crowd out, rest on the old module forecasting nothing later either, which is only tested.
+  sell. Its order is proved to fit even if it does sell later. But that no larger order would fit, and
+  which delivery is in the way, are proved only if the old module forecasts no later demand either.
+  That it doesn't is only tested.
 - **If an overdue delivery turns up,** it's proved that no day is shorter than was reported, and that
   the shelf is fuller by at most that delivery. The shelf may then be overfull, as the report
   warns for the days of the plan, and the order may be more than was needed.
@@ -198,12 +202,12 @@ The reasons, before they're put into words:
 - Printing the reasons, with the figures and deliveries that they name.
 - That the notes have no other lines, the order of their lines, and the table's headings and layout.
 - The words after the count in the "Not shown" line.
-- That a name looks the same in the notes as in the table.
+- That an item's notes are headed by its name, and that it looks the same as in the table.
 - That late deliveries are blamed only when there are some, which depends on the old formula.
 - That no sum overflows, which is also checked as the program runs.
-- That a far-off due date costs no time. An item is followed past the plan only while its order may
-  still be on the shelf, so an order or a safety stock that would take centuries to sell can take two
-  or three seconds. One that never sells takes no longer than any other.
+- That a far-off due date usually costs no time. An item is followed past the plan only while its
+  order may still be on the shelf. If that would take centuries to sell, it can cost two or three
+  seconds for each such item. An item that never sells takes no longer than any other.
 
 A model that tries every order writes whole reports, for up to 100 items, and the command's have to
 match them word for word. By hand, 50,000 items with a year of daily sales (18 million rows) took about 33
