@@ -48,3 +48,51 @@ hand, a lead time of 2, packs of 10, no minimum and shelf space for 200, so its 
    - It costs time for each slow seller with large packs. 1,000 items that sell one unit in four
      weeks, each with none on hand and such a delivery, took 22 s with packs of 1,000 and 162 s with
      packs of 10,000. With the deliveries due on 2027-03-01, they took under a second.
+
+## 2027-01-06, a second review, at f110019
+**No bug was found.** Five more things are listed for the owner to decide, and 8 matters most.
+
+### What was tried
+This looked where the first review didn't. All of it was run on the release that README.md describes.
+- Acting on the advice for half a year, with 1,200 items reviewed every 1, 7 or 14 days. Each order was
+  listed as a delivery, and each day's sales went into the next run. No shelf overfilled, and a second
+  run on the same day never ordered more. A shortage went unreported only after an earlier one had
+  lowered the forecast, as in 8.
+- 12,000 deliveries files, most of them damaged at random by quotes, commas, line breaks or control
+  characters, against a separate reader that takes a line at a time. No row was lost or misread, and
+  each refusal had a cause. With several bad lines, the one that's named isn't always the first.
+- Odd shapes: 16,384 columns, a million empty rows, 3 million sales of one item, a 40 MB cell, and a
+  SKU of 5,000 letters among 50,000 items (each under 3 s). Ten years of sales for 2,000 items took 23 s.
+- The release moved, linked, and run with no environment or with closed streams, and 40 runs at once.
+- Killing or pausing Python, signals, and replacing a file during a run. Each gave the whole, right
+  report or none. If Python dies during a call the exit code is 101, and if it can't start it's 2,
+  which README.md gives only for a bad option.
+
+### For the owner to decide
+Tape is as in the first review, unless it says otherwise.
+
+8. **Running out lowers the forecast, and the item may never recover.** A day with an empty shelf
+   counts as a day with no demand, so the next order is smaller, and the shelf empties again. Each
+   report follows the rules, since SPEC.md keeps the old forecast. In both cases here, customers want
+   10 a day throughout, and the command is run every Wednesday.
+   - Give tape none on hand, a lead time of 14 and space for 1,000, and place every order. They go
+     70, 40, 0, 40, 20. By 2027-06-30 the forecast for 21 days has fallen from 210 to 30, and tape is
+     counted as having nothing to order. In 26 weeks, 1,270 of 1,820 sales are lost, of which only 140
+     came before an order could. Placing the Old orders instead loses 740, so **here the new formula
+     does worse than the old.** With `--safety-stock 3d` it loses 780, and with `auto`, 240.
+   - With a minimum of 300, tape is SHORT in five reports. From 2027-02-10 its forecast is 0, it has
+     no notes, and `--orders-only` leaves it out for good, with its shelf still empty.
+
+   Should an item with none on hand and falling sales be warned of? Should `auto` be the default?
+9. **Sales that are dated in the future are dropped with no word.** If December's rows are typed as
+   2027-12 by mistake, tape's forecast falls from 90 to 13 and its order to 0. There's no WARNING, since
+   January's rows are recent. Should the report count such rows?
+10. **A run after the morning's delivery can count it twice.** Say 30 came today, so 80 are on hand, but
+    the row that's due today is still listed. The order is 0 with no note, where it should be 10, and
+    tape runs short on 2027-01-14. README.md does ask for the stock before today's deliveries, but
+    the report never says that it counted one that's due today. Should it?
+11. **One unusual sale is taken to repeat every week, at a quarter of its size.** One extra sale of
+    1,000 yesterday, with space for 2,000, raises the order from 40 to 290. It has no note, since the
+    old formula agrees.
+12. **A placeholder lead time is slow,** like the due date in 7. 2,000 items took 9 s with a lead time
+    of 9999, and 83 s with 99999. With 365, they took under a second.
