@@ -811,3 +811,50 @@ test "--orders-only hides no shortage, changed order, low stock or overfull shel
     """
   expect run_on(items, sales, deliveries, "--orders-only") == CommandResult { stdout: report }
 }
+
+// Rows that sell 10 on each of the days in `from..to`.
+fn ten_a_day(skus: [Str], from: Int = -28, to: Int = 0) -> Text {
+  var text = "sku,date,sold\n"
+  for sku in skus {
+    for day in from..to { text.add("{sku},{on_day(day)},10\n") }
+  }
+
+  text
+}
+
+test "an overdue delivery has its own reason, before any later ones" with scenarios {
+  items = "{items_header}tape,50,2,10,0,200\ntwine,50,2,10,0,200\nlabels,50,2,10,0,200\n"
+  sales = ten_a_day(["tape", "twine", "labels"])
+  deliveries = """
+    tape,2027-01-04,50
+    twine,2027-01-14,50
+    twine,2027-01-04,15
+    twine,2027-01-01,5
+    labels,2027-01-14,50
+    """
+  report = """
+    Orders for 2027-01-06
+
+    Item    Through     Forecast  Old  New  Packs  Runs short  Still short
+    tape    2027-01-14        90    0   40      4  2027-01-11  -
+    twine   2027-01-14        90    0   30      3  2027-01-11  -
+    labels  2027-01-14        90    0   30      3  2027-01-11  -
+
+    tape
+      Changed from 0 to 40:
+         +40 for not counting what's overdue: 50 due on 2027-01-04
+      OVERDUE: 50 due on 2027-01-04, not counted until it has a new date.
+
+    twine
+      Changed from 0 to 30:
+         +30 for not counting what's overdue: 5 due on 2027-01-01, 15 due on 2027-01-04; and for demand that comes before these deliveries: 50 due on 2027-01-14
+      OVERDUE: 5 due on 2027-01-01, not counted until it has a new date.
+      OVERDUE: 15 due on 2027-01-04, not counted until it has a new date.
+
+    labels
+      Changed from 0 to 30:
+         +30 for demand that comes before these deliveries: 50 due on 2027-01-14
+
+    """
+  expect run_on(items, sales, deliveries) == CommandResult { stdout: report }
+}
