@@ -420,10 +420,7 @@ fn describe_reason(reason: Reason, item: Item, advice: Advice, today: Date) -> T
   proved require is_advice_for(advice, item, today)
 
   match reason {
-    :late_deliveries => {
-      late = late_deliveries(item, advice, today).map(due => "{item.deliveries[due]} due on {due}")
-      "for demand that comes before these deliveries: {late.join(", ")}"
-    }
+    :late_deliveries => blame_later(late_deliveries(item, advice, today), item, advice, today)
     :before_arrival => "for demand that comes before this order could arrive"
     :safety_stock => "to keep a safety stock of {advice.outlook.safety_stock}"
     :minimum => "to reach the supplier's minimum of {item.terms.minimum}"
@@ -432,6 +429,19 @@ fn describe_reason(reason: Reason, item: Item, advice: Advice, today: Date) -> T
     :nothing_fits =>
       "since the shelf has room for {advice.choice.room}, less than the supplier will sell"
   }
+}
+
+fn blame_later(dates: [Date], item: Item, advice: Advice, today: Date) -> Text {
+  // The words are true: with no order, some day from today on is short before each one is due.
+  proved require every due in dates {
+    any day in 0..days_between(today, due) { shortage_on(advice.outlook, 0, day) > 0 }
+  }
+
+  "for demand that comes before these deliveries: {list_deliveries(dates, item)}"
+}
+
+fn list_deliveries(dates: [Date], item: Item) -> Text {
+  dates.map(due => "{item.deliveries[due]} due on {due}").join(", ")
 }
 
 fn shortage_lines(item: Item, advice: Advice, today: Date) -> List<Text> {

@@ -30,6 +30,26 @@ test "every late delivery is named, and one that's in time isn't" {
   ]
 }
 
+type Small = Int where 1 <= it <= 12
+type DueDay = Int where -3 <= it <= 8
+type Few<T> = List<T> where it.size <= 4
+
+// Returns the dates that the notes list after `words`.
+fn dates_after(words: Str, notes: [Text]) -> List<Text> {
+  line = notes.first_where(note => note.contains(words)) else return []
+  rest = line.cut_text(words).1 else panic("the line has the words")
+  rest.cut(';').0.split(',').map(delivery => "{delivery.last_bytes(10)}")
+}
+
+test "whatever a reason says of a delivery's date is true" (
+  on_hand: Small,
+  deliveries: Few<(DueDay, Small)>,
+) {
+  notes = printed_notes(steady_item(on_hand, deliveries.map(((day, units)) => (day, units))))
+  for due in dates_after("what's overdue: ", notes) { expect due < "{on_day(0)}" }
+  for due in dates_after("before these deliveries: ", notes) { expect due > "{on_day(0)}" }
+}
+
 test "the room on the shelf leaves out what's already there" {
   cut_down = steady_item(12, terms: Terms { pack_size: 1, minimum: 0, shelf_space: 19 })
   expect printed_notes(cut_down) == [
