@@ -24,6 +24,7 @@
 12. A safety stock never adds to a shortage, overfills the shelf or crowds out a delivery.
 13. With `--orders-only`, every item with something to order is shown, with the same figures and notes
     as in the full report.
+14. No reason says that demand comes before a delivery dated before today.
 
 A day's *close* is what's left after its demand. The *watched days* run from the order's arrival to
 the plan's end. Rules 3 to 5 and 10 to 12 take demand to be as forecast.
@@ -49,6 +50,8 @@ the plan's end. Rules 3 to 5 and 10 to 12 take demand to be as forecast.
 - A SHORT line that blames the shelf goes by the next larger order that the supplier would sell, and
   the first morning on which that wouldn't fit. If that's after the order's arrival, even after the
   plan, the line names the delivery that's due then.
+- Late deliveries share one reason and one amount. It names those that are overdue, and then those due
+  after the last day that's short with no order, each by date.
 - The safety stock's reason comes just before the minimum's. Its amount is the fewest units that keep
   the safety stock, less the fewest that keep the watched days from being short, and is 0 for a
   passing dip. The minimum, the packs and the shelf work on the larger figure.

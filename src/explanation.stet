@@ -8,8 +8,9 @@ import ./ordering { Terms, supplier_accepts }
 import ./projection { Outlook, shortage_in, shortage_on, shortage_splits }
 
 pub type Reason =
-  | late_deliveries  // The old formula counts deliveries that come after the demand.
-  | before_arrival   // It also buys for days that the order is too late for.
+  // The old formula counts deliveries that are overdue, or come after the demand.
+  | late_deliveries
+  | before_arrival  // It also buys for days that the order is too late for.
   | safety_stock
   | minimum
   | whole_packs

@@ -268,18 +268,18 @@ test "overdue deliveries that wouldn't fit are pointed out" with scenarios {
 
     late
       Changed from 0 to 35:
-         +35 for demand that comes before these deliveries: 50 due on 2027-01-05
+         +35 for not counting what's overdue: 50 due on 2027-01-05
       OVERDUE: 50 due on 2027-01-05, not counted until it has a new date.
       If what's overdue comes, the shelf could be overfull by 35 on 2027-01-06.
 
     fits
       Changed from 20 to 35:
-         +15 for demand that comes before these deliveries: 15 due on 2027-01-05
+         +15 for not counting what's overdue: 15 due on 2027-01-05
       OVERDUE: 15 due on 2027-01-05, not counted until it has a new date.
 
     two
       Changed from 0 to 20:
-         +20 for demand that comes before these deliveries: 10 due on 2027-01-03, 15 due on 2027-01-04
+         +20 for not counting what's overdue: 10 due on 2027-01-03, 15 due on 2027-01-04
       OVERDUE: 10 due on 2027-01-03, not counted until it has a new date.
       OVERDUE: 15 due on 2027-01-04, not counted until it has a new date.
       If what's overdue comes, the shelf could be overfull by 10 on 2027-01-09.
@@ -468,7 +468,7 @@ test "the minimum and the packs come after the safety stock" with scenarios {
 
     bags
       Changed from 15 to 100:
-         +70 for demand that comes before these deliveries: 30 due on 2027-01-04, 40 due on 2027-01-18
+         +70 for not counting what's overdue: 30 due on 2027-01-04; and for demand that comes before these deliveries: 40 due on 2027-01-18
          -15 for demand that comes before this order could arrive
          +15 to keep a safety stock of 15
          +15 to make whole packs of 25

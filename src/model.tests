@@ -201,12 +201,23 @@ fn Trial.deliveries_where(self, is_picked: fn(Int) -> Bool) -> List<Text> {
     .map(day => "{@product.due_on(day)} due on {on_day(day)}")
 }
 
+fn Trial.late_reason(self) -> Text {
+  last_short = @short_days(0, 0, @planned_days).last() else days_played
+  overdue = @deliveries_where(day => day < 0).join(", ")
+  later = @deliveries_where(day => day > last_short).join(", ")
+  var parts = List<Text>()
+  if overdue != "" { parts.push("for not counting what's overdue: {overdue}") }
+  if later != "" {
+    parts.push("for demand that comes before these deliveries: {later}")
+  }
+
+  parts.join("; and ")
+}
+
 fn Trial.reasons(self) -> Text {
   best = @best_order()
   if best == @old_order() { return "" }
 
-  last_short = @short_days(0, 0, @planned_days).last() else days_played
-  late = @deliveries_where(day => day < 0 or day > last_short).join(", ")
   needed = orders_where(n => @missed(n, @product.lead_days, @planned_days) == 0)[0]
   safe = if @dip_passes() { needed } else { orders_where(n => @is_safe(n))[0] }
   raised = orders_where(n => n >= safe and not 0 < n < @product.minimum)[0]
@@ -219,7 +230,7 @@ fn Trial.reasons(self) -> Text {
   }
 
   stages: List<(Int, Text)> = [
-    (@missed(0, 0, @planned_days), "for demand that comes before these deliveries: {late}"),
+    (@missed(0, 0, @planned_days), @late_reason()),
     (needed, "for demand that comes before this order could arrive"),
     (safe, "to keep a safety stock of {@safety}"),
     (raised, "to reach the supplier's minimum of {@product.minimum}"),

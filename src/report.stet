@@ -420,7 +420,7 @@ fn describe_reason(reason: Reason, item: Item, advice: Advice, today: Date) -> T
   proved require is_advice_for(advice, item, today)
 
   match reason {
-    :late_deliveries => blame_later(late_deliveries(item, advice, today), item, advice, today)
+    :late_deliveries => describe_late_deliveries(item, advice, today)
     :before_arrival => "for demand that comes before this order could arrive"
     :safety_stock => "to keep a safety stock of {advice.outlook.safety_stock}"
     :minimum => "to reach the supplier's minimum of {item.terms.minimum}"
@@ -429,6 +429,19 @@ fn describe_reason(reason: Reason, item: Item, advice: Advice, today: Date) -> T
     :nothing_fits =>
       "since the shelf has room for {advice.choice.room}, less than the supplier will sell"
   }
+}
+
+fn describe_late_deliveries(item: Item, advice: Advice, today: Date) -> Text {
+  proved require is_advice_for(advice, item, today)
+
+  late = late_deliveries(item, advice, today)
+  overdue = late.filter(due => due < today)
+  later = late.filter(due => due >= today)
+  if overdue.is_empty() { return blame_later(later, item, advice, today) }
+
+  var text = "for not counting what's overdue: {list_deliveries(overdue, item)}"
+  if not later.is_empty() { text.add("; and {blame_later(later, item, advice, today)}") }
+  text
 }
 
 fn blame_later(dates: [Date], item: Item, advice: Advice, today: Date) -> Text {

@@ -140,7 +140,8 @@ test "a LOW line gives the earliest of the lowest closes" {
 test "the LOW line comes between the shortages and the overfull days, and counts nothing overdue" {
   expect printed_notes(keeping(7, steady_item(5, [(-1, 7), (3, 105)]))) == [
     "Changed from 0 to 5:",
-    "+10 for demand that comes before these deliveries: 7 due on 2027-01-05, 105 due on 2027-01-09",
+    "+10 for not counting what's overdue: 7 due on 2027-01-05; "
+      + "and for demand that comes before these deliveries: 105 due on 2027-01-09",
     "-5 for demand that comes before this order could arrive",
     "+7 to keep a safety stock of 7",
     "-7 to fit the shelf, which has room for 5",
