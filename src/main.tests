@@ -858,3 +858,30 @@ test "an overdue delivery has its own reason, before any later ones" with scenar
     """
   expect run_on(items, sales, deliveries) == CommandResult { stdout: report }
 }
+
+test "a heading may have spaces, hyphens or neither in place of an underscore" with scenarios {
+  header = each(
+    "{items_header.trim()},Safety Stock,note",
+    "SKU,On Hand,lead-days,PackSize,Minimum,shelf_space,Safety Stock,Safety Stock Notes",
+  )
+  items = "{header}\ntape,100,2,10,0,200,30,agreed\n"
+  report = """
+    Orders for 2027-01-06
+
+    Item  Through     Forecast  Safety  Old  New  Packs  Runs short  Still short
+    tape  2027-01-14        90      30    0   20      2  -           -
+
+    tape
+      Changed from 0 to 20:
+         +20 to keep a safety stock of 30
+
+    """
+  expect run_on(items, ten_a_day(["tape"]), "") == CommandResult { stdout: report }
+}
+
+test "two spellings of one column stop the run, as a repeat does" with scenarios {
+  heading = each("safety_stock", "Safety-Stock")
+  items = "{safety_header.trim()},{heading}\ntape,100,2,10,0,200,30,5\n"
+  expect run_on(items, ten_a_day(["tape"]), "")
+    == refusal("items: two columns have the same name, on line 1")
+}
