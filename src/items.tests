@@ -275,3 +275,75 @@ test "the other files ignore a safety stock's column" {
   add_sales(edit items, "sku,date,sold,safety_stock,safety_stock\ntape,2027-01-05,2,x,y")
   expect items["tape"].sales.size == 1 and items["tape"].safety_stock is none
 }
+
+type Respelling = space | hyphen | underscore | capital
+
+// Drops the name's underscores, and then makes each change at its position.
+fn respelled(name: Str, changes: [(Size, Respelling)]) -> Text {
+  var heading = name.replace("_", "")
+  for (position, change) in changes {
+    at = position % (heading.size + 1)
+    match change {
+      :space => heading.insert(at, " ")
+      :hyphen => heading.insert(at, "-")
+      :underscore => heading.insert(at, "_")
+      :capital => heading = heading[..at].upper_ascii() + heading[at..]
+    }
+  }
+
+  heading
+}
+
+const used_columns: [Str] = [
+  "sku", "on_hand", "lead_days", "pack_size", "minimum", "shelf_space", "safety_stock", "date",
+  "sold", "due", "quantity",
+]
+
+// Reads all three files, with a copy of the column `name` under each of `headings` in its place.
+fn read_under(name: Str, headings: [Text]) -> Items {
+  files = [
+    ("{header.trim()},safety_stock", "tape,1,2,3,4,5,6"),
+    ("sku,date,sold", "tape,2027-01-05,7"),
+    ("sku,due,quantity", "tape,2027-01-09,8"),
+  ]
+
+  var texts = List<Text>()
+  for (names, row) in files {
+    cells = row.split(',').list()
+    var top = List<Text>(), bottom = List<Text>()
+    for at, column in names.split(',').list() {
+      top.push(if column == name { headings.join(",") } else { column })
+      bottom.grow_by(if column == name { headings.size } else { 1 }, cells[at])
+    }
+
+    texts.push("{top.join(",")}\n{bottom.join(",")}")
+  }
+
+  var items = read_items(texts[0])
+  add_sales(edit items, texts[1])
+  add_deliveries(edit items, texts[2])
+  items
+}
+
+test "any spelling of any column's heading is read the same, and can't be beside another" (
+  changes: List<(Size, Respelling)>,
+  other_changes: List<(Size, Respelling)>,
+) {
+  for name in used_columns {
+    heading = respelled(name, changes)
+    expect read_under(name, [heading]) == read_under(name, [name])
+    expect read_under(name, [heading, respelled(name, other_changes)]) fails csv.ParseError {
+      line: 1,
+      kind: :duplicate_column,
+    }
+  }
+}
+
+test "any other headings are ignored, even if they're spellings of each other" (
+  changes: List<(Size, Respelling)>,
+) {
+  for other in ["", "1", "note", "skus", "safety.stock", "safety_stock_notes"] {
+    expect read_under("sku", ["sku", other, respelled(other, changes)])
+      == read_under("sku", ["sku"])
+  }
+}
