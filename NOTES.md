@@ -87,8 +87,9 @@ the plan's end. Rules 3 to 5 and 10 to 12 take demand to be as forecast.
   commas, like the other figures.
 - The Safety column, the WARNING and whatever stops a run go by all the items, shown or not.
 - Rows for the same item and date are added up. A delivery of 0 is ignored.
-- Columns may come in any order and letter case, and extra ones are ignored. Those that are used
-  can't be repeated. Spaces around a cell are dropped. SKUs have to match exactly.
+- Columns may come in any order. A heading is matched regardless of letter case and of ASCII spaces,
+  hyphens and underscores. Two that match the same used column stop the run, and any other is ignored,
+  even if it's repeated. Spaces around a cell are dropped. SKUs have to match exactly.
 - A SKU is shown in the notes as it is in the table: without invisible direction marks, and with
   U+FFFD for a control character. So two SKUs that differ only in those look alike.
 - Any bad row stops the run, with no report. That includes a repeated item, a negative quantity, and

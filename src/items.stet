@@ -98,7 +98,7 @@ fn for_each_row<Row: csv.Csv + Owned>(text: Str, handle: fn(Row, Size) fails Bad
   trimmed = csv.repair(lines_to_read(text), ',', csv.Leniency { trim_around_quotes: true })
   readable = with_extra_columns_distinct(trimmed, columns)
   var rows = csv.named_reader(readable, ',')
-  rows.rename_columns(column_name)
+  rows.rename_columns(heading => column_name(heading, columns))
 
   // The header is checked even if no row follows, or an export that failed would pass for no sales.
   for name in columns {
@@ -131,20 +131,26 @@ fn lines_to_read(text: Str) -> Text {
   kept
 }
 
-fn column_name(heading: Str) -> Text { heading.trim().lower_ascii() }
+// Returns the one of `columns` that the heading matches, or else the heading.
+fn column_name(heading: Str, columns: [Text]) -> Text {
+  name = heading.trim().lower_ascii()
+  letters = without_separators(name)
+  columns.first_where(column => without_separators(column) == letters) else name
+}
+
+fn without_separators(name: Str) -> Text { name.replace(" ", "").replace("-", "").replace("_", "") }
 
 // The reader refuses any repeated heading, though only those in `columns` would be ambiguous. This
 // puts its number before each of the others, if there's a repeat.
 fn with_extra_columns_distinct(take text: Text, columns: [Text]) -> Text {
   var header = csv.reader(text, ',')
   _ = header.next()
-  if Set.of(header.row.map(column_name)).size == header.row.size { return text }
+  names = header.row.map(heading => column_name(heading, columns))
+  if Set.of(names).size == names.size { return text }
 
   var changes = List<csv.Change>()
   for at, heading in header.row {
-    if not columns.has(column_name(heading)) {
-      changes.push(:set(header.row_number, at, "{at} {heading}"))
-    }
+    if not columns.has(names[at]) { changes.push(:set(header.row_number, at, "{at} {heading}")) }
   }
 
   csv.with_changes(text, csv.Writer.for_programs(','), changes) catch csv.MissingRow(_) {

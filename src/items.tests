@@ -44,7 +44,8 @@ test "no extra columns change what's read or the line that's blamed, unless they
   var cells: List<Text> = ["tape", "2027-01-09", "6"]
   for (position, is_common, drawn, cell) in extras {
     heading = if is_common { ["note", " Note", "", "a,b"][drawn.size % 4] } else { drawn[..] }
-    if ["sku", "due", "quantity"].has(heading.trim().lower_ascii()) { continue }
+    letters = heading.trim().lower_ascii().replace("_", "").replace("-", "").replace(" ", "")
+    if ["sku", "due", "quantity"].has(letters) { continue }
     at = position % (headings.size + 1)
     headings.insert(at, quoted(heading))
     cells.insert(at, quoted(cell))
