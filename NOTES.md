@@ -1,10 +1,7 @@
 # Notes
 
 ## Open questions for the owner
-1. Should `--orders-only` leave out an item with nothing to order that will run short, close under
-   its safety stock or have its shelf overfilled? Its ticket leaves out every item whose New is 0, but
-   rules 3, 6, 10 and 11 say that those are always reported, and it doesn't lift them. For now such an
-   item is shown, with its row and all its notes, and isn't in the "Not shown" count.
+None.
 
 ## Rules that must always hold
 1. Every suggested quantity is a whole number of packs, and is either zero or at least the
@@ -15,7 +12,8 @@
 5. We never run short when a permitted order would have helped, and never buy more than demand and
    the safety stock take.
 6. Every order that changes is explained, and the reasons add up to the change.
-7. The forecast and the old suggestion are the old module's own.
+7. The forecast and the old suggestion are the old module's own. No EMPTY line or WARNING changes a
+   figure or the exit code.
 8. A report has a row for every item in the items file, except those that `--orders-only` leaves out
    and counts. Every item is either in the table or in the count, and never in both.
 9. Each line of a file after its header is read as one row, or is empty of data, or stops the run.
@@ -25,6 +23,7 @@
 13. With `--orders-only`, every item with something to order is shown, with the same figures and notes
     as in the full report.
 14. No reason says that demand comes before a delivery dated before today.
+15. Each EMPTY line and WARNING is printed just when its rule says, with or without `--orders-only`.
 
 A day's *close* is what's left after its demand. The *watched days* run from the order's arrival to
 the plan's end. Rules 3 to 5 and 10 to 12 take demand to be as forecast.
@@ -62,10 +61,16 @@ the plan's end. Rules 3 to 5 and 10 to 12 take demand to be as forecast.
   has an OVERFULL line, with the excess. Stock that's on hand gets none by itself.
 - If all of an item's overdue deliveries wouldn't fit on the plan's fullest morning with the new
   order, a line gives the excess and that date, the earliest on a tie.
+- An item has an EMPTY line if it has none on hand, has shelf space above 0, and sold nothing on at
+  least one of the 28 days before today. It counts the days with no row or a total of 0. Deliveries
+  make no difference.
 - An item's notes are in this order: the change, SHORT lines, the LOW line, OVERFULL lines by date,
-  OVERDUE lines by date, and what the overdue deliveries could do.
+  OVERDUE lines by date, what the overdue deliveries could do, and the EMPTY line.
 - The sales file is old if its latest row before today, of any item and even with 0 sold, is more
   than 7 days before today. That, or having no such row, puts a WARNING under the report's title.
+- The sales file is short if its earliest row before today, of any item and even with 0 sold, is fewer
+  than 28 days before today. Its WARNING gives that date, and comes after the one for an old file.
+- A sale above 0 that's dated after today brings a WARNING with the latest such date, after the others.
 - Lead times are calendar days. Deliveries come in the morning, before that day's demand, so one
   that's due today counts today, and so does an order with a lead time of 0.
 - Shelf space is measured each morning after the deliveries, even those due after the plan ends.
@@ -85,7 +90,7 @@ the plan's end. Rules 3 to 5 and 10 to 12 take demand to be as forecast.
   lines. The rest keep their order, and the columns are as wide as they and the headings need.
 - The "Not shown" line comes after any WARNING, and only if an item was left out. Its count has no
   commas, like the other figures.
-- The Safety column, the WARNING and whatever stops a run go by all the items, shown or not.
+- The Safety column, each WARNING and whatever stops a run go by all the items, shown or not.
 - Rows for the same item and date are added up. A delivery of 0 is ignored.
 - Columns may come in any order. A heading is matched regardless of letter case and of ASCII spaces,
   hyphens and underscores. Two that match the same used column stop the run, and any other is ignored,
