@@ -1,6 +1,7 @@
 // Reads a safety stock as it's given, and works out how many units it comes to.
 import time { Date }
 import ./old_module { PythonDate }
+import ./sales_history { recent_sales, sold_ago }
 import ./units { Units }
 
 pub type DaysOfSales = Int where 0 <= it <= 365
@@ -32,11 +33,6 @@ pub SafetyStock is FromText {
 
     :units(try Units.of(try value.parse_digits(10)))
   }
-}
-
-spec fn sold_ago(sales: Map<PythonDate, Units>, today: Date, days: Int) -> Int {
-  date = today.plus_days(-days) else return 0
-  if date.year >= 1 { sales.get(date) else 0 } else { 0 }
 }
 
 // A day's sales less its weekday's average, in quarters of a unit. Yesterday is at 0.
@@ -81,18 +77,6 @@ pub fn SafetyStock.in_units(
     :days(days) => (recent_sales(sales, today).sum() * days).ceil_div(28)
     :auto => for_uneven_sales(recent_sales(sales, today), planned_days)
   }
-}
-
-// Returns the sales on each of the 28 days before today, starting with yesterday.
-fn recent_sales(sales: Map<PythonDate, Units>, today: Date) -> List<Units> {
-  claim result == range_list(0, 28).map(at => sold_ago(sales, today, at + 1))
-
-  List.filled_by(28, at => sold_on(sales, today.plus_days(-1 - at)))
-}
-
-// Nothing was sold before the calendar began.
-fn sold_on(sales: Map<PythonDate, Units>, day: Date?) -> Units {
-  if day is some(date) and PythonDate.of(date) is some(known) { sales.get(known) else 0 } else { 0 }
 }
 
 // A weekday's average is a whole number of quarters, so this counts in those, and each square is 16
