@@ -23,7 +23,7 @@ data Options {
   review_days: ReviewDays = 7,  // days until the next order
   // units (12), days of sales (3d) or auto, unless ITEMS has the item's safety_stock
   safety_stock: SafetyStock?,
-  // leave out items with nothing to order, unless they may be short, low or overfull
+  // leave out items with nothing to order, unless they may be short, low, empty or overfull
   orders_only: Bool,
 }
 

@@ -186,6 +186,7 @@ test "a name with a direction mark is the same in the table and the notes" with 
       a1
         Changed from 25 to 30:
             +5 to make whole packs of 10
+        EMPTY: none on hand, and no sales on 21 of the last 28 days, so the forecast may be too low.
 
       """,
   )
@@ -244,6 +245,7 @@ test "a delivery that overfills the shelf during the plan is pointed out" with s
     flood
       OVERFULL by 450 on 2027-01-06, with the 500 due that day.
       OVERFULL by 445 on 2027-01-09, with the 10 due that day.
+      EMPTY: none on hand, and no sales on 21 of the last 28 days, so the forecast may be too low.
 
     """
   expect_report(items, sales, deliveries, report)
@@ -271,11 +273,13 @@ test "overdue deliveries that wouldn't fit are pointed out" with scenarios {
          +35 for not counting what's overdue: 50 due on 2027-01-05
       OVERDUE: 50 due on 2027-01-05, not counted until it has a new date.
       If what's overdue comes, the shelf could be overfull by 35 on 2027-01-06.
+      EMPTY: none on hand, and no sales on 21 of the last 28 days, so the forecast may be too low.
 
     fits
       Changed from 20 to 35:
          +15 for not counting what's overdue: 15 due on 2027-01-05
       OVERDUE: 15 due on 2027-01-05, not counted until it has a new date.
+      EMPTY: none on hand, and no sales on 21 of the last 28 days, so the forecast may be too low.
 
     two
       Changed from 0 to 20:
@@ -884,4 +888,52 @@ test "two spellings of one column stop the run, as a repeat does" with scenarios
   items = "{safety_header.trim()},{heading}\ntape,100,2,10,0,200,30,5\n"
   expect run_on(items, ten_a_day(["tape"]), "")
     == refusal("items: two columns have the same name, on line 1")
+}
+
+test "an empty shelf keeps its item in --orders-only, unless it has no space" with scenarios {
+  items = """
+    sku,on_hand,lead_days,pack_size,minimum,shelf_space
+    tape,0,2,10,300,200
+    twine,100,2,10,0,200
+    dropped,0,2,10,0,0
+    fuses,1,2,10,0,200
+    """
+  sales = ten_a_day(["twine"]) + "tape,2026-12-06,10\ntape,2026-12-07,10\ntape,2026-12-08,10\n"
+  report = """
+    Orders for 2027-01-06
+    Not shown: 3 items with nothing to order.
+
+    Item  Through     Forecast  Old  New  Packs  Runs short  Still short
+    tape  2027-01-14         0    0    0      0  -           -
+
+    tape
+      EMPTY: none on hand, and no sales on 28 of the last 28 days, so the forecast may be too low.
+
+    """
+  expect run_on(items, sales, "", "--orders-only") == CommandResult { stdout: report }
+}
+
+test "an EMPTY line takes one day with no sales, whatever is due, and comes last" with scenarios {
+  items = "{items_header}tape,0,2,10,0,200\ntwine,0,2,10,0,200\n"
+  sales = ten_a_day(["tape", "twine"], to: -1)
+    + "tape,2027-01-05,10\ntwine,2027-01-05,0\ntwine,2027-01-06,5\n"
+  deliveries = "twine,2027-01-05,20\ntwine,2027-01-06,90\n"
+  report = """
+    Orders for 2027-01-06
+
+    Item   Through     Forecast  Old  New  Packs  Runs short  Still short
+    tape   2027-01-14        90   90   70      7  2027-01-06  2027-01-06
+    twine  2027-01-14        88    0    0      0  -           -
+
+    tape
+      Changed from 90 to 70:
+         -20 for demand that comes before this order could arrive
+      SHORT by 20 on 2 days from 2027-01-06 to 2027-01-07. No order can arrive before 2027-01-08.
+
+    twine
+      OVERDUE: 20 due on 2027-01-05, not counted until it has a new date.
+      EMPTY: none on hand, and no sales on 1 of the last 28 days, so the forecast may be too low.
+
+    """
+  expect run_on(items, sales, deliveries) == CommandResult { stdout: report }
 }

@@ -299,6 +299,14 @@ fn Trial.if_overdue_comes(self) -> Text {
   "If what's overdue comes, the shelf could be overfull by {excess} on {on_day(fullest)}.\n"
 }
 
+fn Product.empty_shelf(self) -> Text {
+  sales = @sales()
+  idle = numbers_where(-28, 0, day => not sales.any(((past, units)) => past == day and units > 0))
+  if @on_hand != 0 or @shelf_space == 0 or idle.is_empty() { return "" }
+  "EMPTY: none on hand, and no sales on {idle.size} of the last 28 days, "
+    + "so the forecast may be too low.\n"
+}
+
 fn Trial.notes(self, sku: Str) -> Text {
   arrival = @product.lead_days
   var notes = @reasons()
@@ -311,6 +319,7 @@ fn Trial.notes(self, sku: Str) -> Text {
   }
 
   notes.add(@if_overdue_comes())
+  notes.add(@product.empty_shelf())
   if notes.is_empty() { "" } else { "\n{sku}\n{notes}" }
 }
 

@@ -10,9 +10,9 @@ import ./projection {
   shortage_on, stock_on,
 }
 import ./warnings {
-  Cause, Low, Overfill, Warning, excess_on, is_accurate, is_lowest, is_overfill, is_worst_overfill,
-  low_stock, overdue_deliveries, overdue_fits, overdue_overfill, overdue_units, overfills, runs_low,
-  shortage_warnings, spans,
+  Cause, Low, Overfill, Warning, days_without_sales, empty_days, excess_on, is_accurate, is_lowest,
+  is_overfill, is_worst_overfill, low_stock, may_have_lost_sales, overdue_deliveries, overdue_fits,
+  overdue_overfill, overdue_units, overfills, runs_low, shortage_warnings, spans,
 }
 
 table Column  | heading: Str  | align: Align {
@@ -44,7 +44,8 @@ spec fn notes_text(sku: Str, lines: [Text]) -> [u8] {
 
 spec fn shown(entries: [Entry]) -> [Entry] { entries.filter(entry => entry.is_shown) }
 
-// Whether the order changes, the item runs short or low, or a delivery could overfill the shelf.
+// Whether the order changes, the item runs short or low, a delivery could overfill the shelf, or an
+// empty shelf may have lowered the forecast.
 spec fn must_be_reported(item: Item, advice: Advice, today: Date) -> Bool {
   Advice { outlook, choice, .. } = advice
   choice.quantity != advice.old_quantity
@@ -54,6 +55,7 @@ spec fn must_be_reported(item: Item, advice: Advice, today: Date) -> Bool {
       outlook.days[day].due > 0 and excess_on(item, advice, day) > 0
     }
     or not overdue_fits(item, advice, today)
+    or may_have_lost_sales(item, today)
 }
 
 pub type Report {
@@ -126,8 +128,8 @@ pub fn Report.add(edit self, item: Item, advice: Advice) {
   }
 }
 
-// A changed order, a shortage, low stock and an overfull shelf are always reported, even if there's
-// nothing to order.
+// A changed order, a shortage, low stock and an overfull or empty shelf are always reported, even
+// if there's nothing to order.
 fn needs_attention(item: Item, advice: Advice, today: Date) -> Bool {
   proved require is_advice_for(advice, item, today)
   claim result == (advice.choice.quantity > 0 or must_be_reported(item, advice, today))
@@ -138,6 +140,7 @@ fn needs_attention(item: Item, advice: Advice, today: Date) -> Bool {
     or low_stock(item, advice, today) is not none
     or not overfills(item, advice, today).is_empty()
     or overdue_overfill(item, advice, today) is not none
+    or empty_days(item, today) is not none
 }
 
 fn format_notes(sku: Str, lines: [Text]) -> Text {
@@ -398,6 +401,7 @@ fn lines_for(item: Item, advice: Advice, today: Date) -> List<Text> {
     + overfull_lines(item, advice, today)
     + overdue_lines(item, today)
     + overdue_overfill_lines(item, advice, today)
+    + empty_shelf_lines(item, today)
 }
 
 fn change_lines(item: Item, advice: Advice, today: Date) -> List<Text> {
@@ -522,4 +526,11 @@ fn overdue_overfill_lines(item: Item, advice: Advice, today: Date) -> List<Text>
 
   full = overdue_overfill(item, advice, today) else return []
   ["If what's overdue comes, the shelf could be overfull by {full.excess} on {full.date}."]
+}
+
+fn empty_shelf_lines(item: Item, today: Date) -> List<Text> {
+  days = empty_days(item, today) else return []
+  [
+    "EMPTY: none on hand, and no sales on {days} of the last 28 days, so the forecast may be too low.",
+  ]
 }

@@ -161,3 +161,12 @@ test "an item that never sells names the first far-off delivery that a larger or
       + "A larger order would leave no room for the 85 due on 2028-02-10.",
   ]
 }
+
+test "an EMPTY line goes by just the 28 days before today" {
+  (day, is_counted) = each((-29, false), (-28, true), (-1, true), (0, false))
+  var item = steady_item(0, [(0, 30)])
+  item.sales[on_day(day)] = 0
+  line =
+    "EMPTY: none on hand, and no sales on 1 of the last 28 days, so the forecast may be too low."
+  expect printed_notes(item) == if is_counted { [line] } else { [] }
+}

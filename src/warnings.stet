@@ -1,5 +1,5 @@
 // Sums up what the buyer has to be warned of: the shortages that are left, low stock, overdue
-// deliveries, shelves that are too full, and old sales.
+// deliveries, shelves that are too full or empty, and old sales.
 part proofs/warnings
 
 import time { Date, days_between }
@@ -11,6 +11,7 @@ import ./ordering {
 import ./projection {
   Outlook, close_on, project, shortage_in, shortage_on, shortage_splits, stock_on,
 }
+import ./sales_history { recent_sales, sold_ago }
 import ./units { Units }
 
 pub type Cause =
@@ -305,6 +306,25 @@ pub fn overdue_overfill(item: Item, advice: Advice, today: Date) -> Overfill? {
 
   excess = outcomes[fullest].stock + units - item.terms.shelf_space
   if excess > 0 { Overfill { date: date_of(today, fullest), excess, units } } else { none }
+}
+
+pub spec fn days_without_sales(item: Item, today: Date) -> Int {
+  range_list(0, 28).count(at => sold_ago(item.sales, today, at + 1) == 0)
+}
+
+// The files can't tell a day with an empty shelf from one with no demand.
+pub spec fn may_have_lost_sales(item: Item, today: Date) -> Bool {
+  item.on_hand == 0 and item.terms.shelf_space > 0 and days_without_sales(item, today) > 0
+}
+
+// Returns how many of the last 28 days had no sales, if an empty shelf may be why.
+pub fn empty_days(item: Item, today: Date) -> Size? {
+  claim (result is not none) == may_have_lost_sales(item, today)
+  claim if result is some(days) { days == days_without_sales(item, today) }
+
+  if item.on_hand > 0 or item.terms.shelf_space == 0 { return none }
+  days = recent_sales(item.sales, today).count(sold => sold == 0)
+  if days > 0 { days } else { none }
 }
 
 // Whether `latest` is the date of the latest row of sales before today, even if it has 0 sold, or
