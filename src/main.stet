@@ -12,7 +12,7 @@ import ./items { Items, add_deliveries, add_sales, read_items }
 import ./old_module { PythonDate }
 import ./report { Report }
 import ./safety_stock { SafetyStock }
-import ./warnings { is_latest_sale, latest_sale }
+import ./warnings { are_sales_dates, sales_dates }
 
 // Suggests today's purchase orders, beside those of the old formula.
 data Options {
@@ -88,7 +88,7 @@ fn report_on(
       }
   }
 
-  claim if succeeds { is_latest_sale(result.latest_sale, items, today) }
+  claim if succeeds { are_sales_dates(result.sales_dates, items, today) }
   claim if succeeds {
     result.shows_safety
       == (safety_stock is not none or any _, item in items { item.safety_stock is not none })
@@ -98,7 +98,7 @@ fn report_on(
   claim fails == advise failed _
 
   shows_safety = safety_stock is not none or items.any((_, item) => item.safety_stock is not none)
-  var report = Report.new(today, latest_sale(items, today), shows_safety, orders_only)
+  var report = Report.new(today, sales_dates(items, today), shows_safety, orders_only)
   for sku, item in items {
     item_advice = advise(item, today, review_days, safety_stock) catch e {
       fail match e {

@@ -179,6 +179,7 @@ test "a name with a direction mark is the same in the table and the notes" with 
     ",,\n  \n{sku},2027-01-08,10\n",
     """
       Orders for 2027-01-06
+      WARNING: the sales only start at 2026-12-30, so forecasts may be too low.
 
       Item  Through     Forecast  Old  New  Packs  Runs short  Still short
       a1    2027-01-12        35   25   30      3  2027-01-06  -
@@ -198,6 +199,7 @@ test "a shortage names the delivery that takes the room" with scenarios {
   deliveries = "later,2027-01-16,100\nsmall,2027-01-16,25\nsome,2027-01-13,5\nsome,2027-01-14,60\n"
   report = """
     Orders for 2027-01-06
+    WARNING: the sales only start at 2026-12-30, so forecasts may be too low.
 
     Item   Through     Forecast  Old  New  Packs  Runs short  Still short
     later  2027-01-14        45    0    0      0  2027-01-08  2027-01-08
@@ -236,6 +238,7 @@ test "a delivery that overfills the shelf during the plan is pointed out" with s
     """
   report = """
     Orders for 2027-01-06
+    WARNING: the sales only start at 2026-12-30, so forecasts may be too low.
 
     Item   Through     Forecast  Old  New  Packs  Runs short  Still short
     flood  2027-01-12        35    0    0      0  -           -
@@ -262,6 +265,7 @@ test "overdue deliveries that wouldn't fit are pointed out" with scenarios {
     """
   report = """
     Orders for 2027-01-06
+    WARNING: the sales only start at 2026-12-30, so forecasts may be too low.
 
     Item  Through     Forecast  Old  New  Packs  Runs short  Still short
     late  2027-01-12        35    0   35     35  2027-01-06  -
@@ -299,6 +303,7 @@ test "an old sales file is pointed out, by its latest row before today" with sce
   report = """
     Orders for 2027-01-06
     WARNING: the sales stop at 2026-12-29, so forecasts may be too low.
+    WARNING: the sales only start at 2026-12-23, so forecasts may be too low.
 
     Item  Through     Forecast  Old  New  Packs  Runs short  Still short
     tape  2027-01-12         7    0    0      0  -           -
@@ -360,6 +365,7 @@ test "an item's cell gives it a safety stock, even if it never sells" with scena
   deliveries = ""
   report = """
     Orders for 2027-01-06
+    WARNING: the sales only start at 2026-12-30, so forecasts may be too low.
 
     Item    Through     Forecast  Safety  Old  New  Packs  Runs short  Still short
     tape    2027-01-14        90      20   40   60     60  2027-01-11  -
@@ -429,6 +435,7 @@ test "auto keeps more of uneven sellers" with scenarios {
   deliveries = ""
   report = """
     Orders for 2027-01-06
+    WARNING: the sales only start at 2026-12-12, so forecasts may be too low.
 
     Item     Through     Forecast  Safety  Old  New  Packs  Runs short  Still short
     bread    2027-01-14        12       0    0    0      0  -           -
@@ -457,6 +464,7 @@ test "the minimum and the packs come after the safety stock" with scenarios {
     """
   report = """
     Orders for 2027-01-06
+    WARNING: the sales only start at 2026-12-30, so forecasts may be too low.
 
     Item    Through     Forecast  Safety  Old  New  Packs  Runs short  Still short
     gloves  2027-01-17        48      10   36  108      9  2027-01-09  2027-01-09
@@ -516,6 +524,7 @@ test "a shelf that's too small for the safety stock is pointed out" with scenari
   deliveries = ""
   report = """
     Orders for 2027-01-06
+    WARNING: the sales only start at 2026-12-30, so forecasts may be too low.
 
     Item    Through     Forecast  Safety  Old  New  Packs  Runs short  Still short
     boxes   2027-01-14        90      20   70   74     74  2027-01-08  -
@@ -556,6 +565,7 @@ test "a later delivery wins over the safety stock, even if the item never sells"
     """
   report = """
     Orders for 2027-01-06
+    WARNING: the sales only start at 2026-12-30, so forecasts may be too low.
 
     Item   Through     Forecast  Safety  Old  New  Packs  Runs short  Still short
     tape   2027-01-14        90      30    0   50      5  2027-01-11  -
@@ -593,6 +603,7 @@ test "nothing is ordered just for a passing dip" with scenarios {
     """
   report = """
     Orders for 2027-01-06
+    WARNING: the sales only start at 2026-12-30, so forecasts may be too low.
 
     Item    Through     Forecast  Safety  Old  New  Packs  Runs short  Still short
     tape    2027-01-14        90      20    0    0      0  -           -
@@ -630,6 +641,7 @@ test "--orders-only counts the items with nothing to order, and fits the columns
   deliveries = ""
   report = """
     Orders for 2027-01-06
+    WARNING: the sales only start at 2026-12-30, so forecasts may be too low.
     Not shown: 3 items with nothing to order.
 
     Item    Through     Forecast  Old  New  Packs  Runs short  Still short
@@ -657,6 +669,7 @@ test "--orders-only goes by New, and an OVERDUE line goes with its item" with sc
   deliveries = "tape,2027-01-14,50\nlabels,2027-01-04,20\n"
   report = """
     Orders for 2027-01-06
+    WARNING: the sales only start at 2026-12-30, so forecasts may be too low.
     Not shown: 1 item with nothing to order.
 
     Item  Through     Forecast  Old  New  Packs  Runs short  Still short
@@ -680,6 +693,7 @@ test "--orders-only prints no count if nothing is left out" with scenarios {
   deliveries = ""
   report = """
     Orders for 2027-01-06
+    WARNING: the sales only start at 2026-12-30, so forecasts may be too low.
 
     Item   Through     Forecast  Safety  Old  New  Packs  Runs short  Still short
     tape   2027-01-14        90      30   40   70      7  2027-01-11  -
@@ -710,6 +724,7 @@ test "the count comes after the WARNING, and a table with no rows has its headin
   report = """
     Orders for 2027-01-06
     WARNING: the sales stop at 2026-12-29, so forecasts may be too low.
+    WARNING: the sales only start at 2026-12-23, so forecasts may be too low.
     Not shown: 2 items with nothing to order.
 
     Item  Through  Forecast  Old  New  Packs  Runs short  Still short
@@ -729,6 +744,7 @@ test "the Safety column and the WARNING go by the items that are left out too" w
   deliveries = ""
   report = """
     Orders for 2027-01-06
+    WARNING: the sales only start at 2026-12-16, so forecasts may be too low.
     Not shown: 1 item with nothing to order.
 
     Item  Through     Forecast  Safety  Old  New  Packs  Runs short  Still short
@@ -748,6 +764,7 @@ test "without --orders-only, an item with nothing to order has its row" with sce
   deliveries = ""
   report = """
     Orders for 2027-01-06
+    WARNING: the sales only start at 2026-12-30, so forecasts may be too low.
 
     Item   Through     Forecast  Old  New  Packs  Runs short  Still short
     tape   2027-01-14        90   40   40      4  2027-01-11  -
@@ -784,6 +801,7 @@ test "--orders-only hides no shortage, changed order, low stock or overfull shel
     """
   report = """
     Orders for 2027-01-06
+    WARNING: the sales only start at 2026-12-30, so forecasts may be too low.
     Not shown: 2 items with nothing to order.
 
     Item   Through     Forecast  Safety  Old  New  Packs  Runs short  Still short
@@ -936,4 +954,31 @@ test "an EMPTY line takes one day with no sales, whatever is due, and comes last
 
     """
   expect run_on(items, sales, deliveries) == CommandResult { stdout: report }
+}
+
+test "a sales file of one week is pointed out, even if no item is shown" with scenarios {
+  items = "{items_header}tape,50,2,10,0,200\n"
+  sales = ten_a_day(["tape"], from: -7)
+  report = """
+    Orders for 2027-01-06
+    WARNING: the sales only start at 2026-12-30, so forecasts may be too low.
+    Not shown: 1 item with nothing to order.
+
+    Item  Through  Forecast  Old  New  Packs  Runs short  Still short
+
+    """
+  expect run_on(items, sales, "", "--orders-only") == CommandResult { stdout: report }
+}
+
+test "a sales file is short under 28 days, and any item's row counts" with scenarios {
+  (day, line) = each(
+    (-400, ""),
+    (-28, ""),
+    (-27, "WARNING: the sales only start at 2026-12-10, so forecasts may be too low.\n"),
+    (0, "WARNING: the sales only start at 2027-01-05, so forecasts may be too low.\n"),
+  )
+  with_sample(() => {
+    write_file("sales", "sku,date,sold\ntape,{on_day(-1)},1\nboxes,{on_day(day)},0")
+    expect run_command(command).stdout.starts_with("Orders for 2027-01-06\n{line}\n")
+  })
 }

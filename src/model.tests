@@ -326,13 +326,20 @@ fn Trial.notes(self, sku: Str) -> Text {
 // The names run backward, so that a report that's sorted by name won't match.
 fn sku_at(at: Int) -> Text { "item{999 - at}" }
 
-fn expected_warning(products: [Product]) -> Text {
+fn old_file_warning(products: [Product]) -> Text {
   days = products.flat_map(product => product.sales()).map(sale => sale.0).filter(day => day < 0)
   if days.any(day => day >= -7) { return "" }
   match days.max() {
     some(day) => "WARNING: the sales stop at {on_day(day)}, so forecasts may be too low.\n"
     none => "WARNING: no sales are dated before today, so every forecast is 0.\n"
   }
+}
+
+fn short_file_warning(products: [Product]) -> Text {
+  days = products.flat_map(product => product.sales()).map(sale => sale.0)
+  first = days.min() else return ""
+  if not -28 < first < 0 { return "" }
+  "WARNING: the sales only start at {on_day(first)}, so forecasts may be too low.\n"
 }
 
 // With --orders-only, an OVERDUE line is the only note that may go unprinted.
@@ -370,7 +377,8 @@ fn expected_report(
     notes.add(trial.notes(sku_at(at)))
   }
 
-  "Orders for {on_day(0)}\n{expected_warning(products)}{expected_count(left_out)}\n{rows}{notes}"
+  warnings = old_file_warning(products) + short_file_warning(products)
+  "Orders for {on_day(0)}\n{warnings}{expected_count(left_out)}\n{rows}{notes}"
 }
 
 // The sales and deliveries of different items are mixed together, in no order.

@@ -10,9 +10,9 @@ import ./projection {
   shortage_on, stock_on,
 }
 import ./warnings {
-  Cause, Low, Overfill, Warning, days_without_sales, empty_days, excess_on, is_accurate, is_lowest,
-  is_overfill, is_worst_overfill, low_stock, may_have_lost_sales, overdue_deliveries, overdue_fits,
-  overdue_overfill, overdue_units, overfills, runs_low, shortage_warnings, spans,
+  Cause, Low, Overfill, SalesDates, Warning, days_without_sales, empty_days, excess_on, is_accurate,
+  is_lowest, is_overfill, is_worst_overfill, low_stock, may_have_lost_sales, overdue_deliveries,
+  overdue_fits, overdue_overfill, overdue_units, overfills, runs_low, shortage_warnings, spans,
 }
 
 table Column  | heading: Str  | align: Align {
@@ -60,7 +60,7 @@ spec fn must_be_reported(item: Item, advice: Advice, today: Date) -> Bool {
 
 pub type Report {
   pub readonly today: Date,
-  pub readonly latest_sale: Date?,
+  pub readonly sales_dates: SalesDates,
   pub readonly shows_safety: Bool,
   pub readonly orders_only: Bool,
   rows: List<List<Text>>,
@@ -92,18 +92,18 @@ pub type Report {
 
 pub fn Report.new(
   today: Date,
-  latest_sale: Date?,
+  sales_dates: SalesDates,
   shows_safety: Bool = false,
   orders_only: Bool = false,
 ) -> Report {
   headings = columns(shows_safety).map(column => "{column.heading}")
-  Report { today, latest_sale, shows_safety, orders_only, rows: [headings] }
+  Report { today, sales_dates, shows_safety, orders_only, rows: [headings] }
 }
 
 pub fn Report.add(edit self, item: Item, advice: Advice) {
   proved require is_advice_for(advice, item, @today)
   claim @today == old @today
-    and @latest_sale == old @latest_sale
+    and @sales_dates == old @sales_dates
     and @shows_safety == old @shows_safety
     and @orders_only == old @orders_only
   claim @entries.last() is some(added)
@@ -154,14 +154,14 @@ fn format_notes(sku: Str, lines: [Text]) -> Text {
 
 pub fn Report.text(self) -> Text {
   claim any unicode.format_table(rows, _) returned summary {
-    warning = sales_warning(@latest_sale, @today)
+    warnings = sales_warnings(@sales_dates, @today)
     rows == @rows
-      and result == "Orders for {@today}\n{warning}{left_out_line(@left_out)}\n{summary}{@notes}"
+      and result == "Orders for {@today}\n{warnings}{left_out_line(@left_out)}\n{summary}{@notes}"
   }
 
   summary = unicode.format_table(@rows, columns(@shows_safety).map(column => column.align))
-  warning = sales_warning(@latest_sale, @today)
-  "Orders for {@today}\n{warning}{left_out_line(@left_out)}\n{summary}{@notes}"
+  warnings = sales_warnings(@sales_dates, @today)
+  "Orders for {@today}\n{warnings}{left_out_line(@left_out)}\n{summary}{@notes}"
 }
 
 fn left_out_line(count: Size) -> Text {
@@ -172,10 +172,14 @@ fn left_out_line(count: Size) -> Text {
   "Not shown: {count} {noun} with nothing to order.\n"
 }
 
+// Returns the lines that go under the title.
+fn sales_warnings(dates: SalesDates, today: Date) -> Text {
+  old_sales_warning(dates.latest, today) + short_sales_warning(dates.earliest, today)
+}
+
 const max_days_without_sales = 7
 
-// Returns the line that goes under the title, or nothing if the sales are recent.
-fn sales_warning(latest_sale: Date?, today: Date) -> Text {
+fn old_sales_warning(latest_sale: Date?, today: Date) -> Text {
   claim result.is_empty() == (latest_sale is some(date) and days_between(date, today) <= 7)
   claim if latest_sale is some(date) {
     result.is_empty() or result.starts_with("WARNING: the sales stop at {date},")
@@ -187,6 +191,14 @@ fn sales_warning(latest_sale: Date?, today: Date) -> Text {
     latest_sale else return "WARNING: no sales are dated before today, so every forecast is 0.\n"
   if days_between(latest, today) <= max_days_without_sales { return "" }
   "WARNING: the sales stop at {latest}, so forecasts may be too low.\n"
+}
+
+const days_of_history = 28
+
+fn short_sales_warning(earliest_sale: Date?, today: Date) -> Text {
+  earliest = earliest_sale else return ""
+  if days_between(earliest, today) >= days_of_history { return "" }
+  "WARNING: the sales only start at {earliest}, so forecasts may be too low.\n"
 }
 
 // Whether `text` is the first planned day that an order of `ordered` leaves short, or a dash.

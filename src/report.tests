@@ -3,10 +3,12 @@ import ./examples { on_day, steady_item }
 import ./ordering { Terms }
 import ./units { Units, max_units }
 
+fn complete_sales() -> SalesDates { SalesDates { earliest: on_day(-28), latest: on_day(-1) } }
+
 // Returns the printed lines below the item's name. With two days' lead, the plan is for days 0 to
 // 5, which are 2027-01-06 to 2027-01-11.
 fn printed_notes(item: Item) -> List<Text> {
-  var report = Report.new(on_day(0), latest_sale: on_day(-1))
+  var report = Report.new(on_day(0), complete_sales())
   report.add(item, advise(item, on_day(0), review_days: 4))
   text = report.text()
   notes = text.cut_text("\n\ntape\n").1 else return []
@@ -83,7 +85,7 @@ test "a shortage is blamed on the shelf from the day that an order could arrive"
 test "any name is shown in the notes as the table shows it" (start: Text, end: Text) {
   middle = each("a", "\u{200e}", "\u{200f}", "\u{61c}", "\u{202e}", "\u{2028}", "\n", "\u{10ff80}")
   item = Item { ..steady_item(50, [(-1, 7)]), sku: "{start}{middle}{end}" }
-  var report = Report.new(on_day(0), latest_sale: on_day(-1))
+  var report = Report.new(on_day(0), complete_sales())
   report.add(item, advise(item, on_day(0), review_days: 4))
   text = report.text()
   [_, _, _, row, _, name, _] = text.lines() else panic("the name broke a line")

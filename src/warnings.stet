@@ -1,5 +1,5 @@
 // Sums up what the buyer has to be warned of: the shortages that are left, low stock, overdue
-// deliveries, shelves that are too full or empty, and old sales.
+// deliveries, shelves that are too full or empty, and sales that may be missing.
 part proofs/warnings
 
 import time { Date, days_between }
@@ -327,9 +327,28 @@ pub fn empty_days(item: Item, today: Date) -> Size? {
   if days > 0 { days } else { none }
 }
 
+// The dates in the sales file, of any item, that show whether it's complete.
+pub data SalesDates { earliest: Date?, latest: Date? }
+
+pub spec fn are_sales_dates(dates: SalesDates, items: Items, today: Date) -> Bool {
+  is_earliest_sale(dates.earliest, items, today) and is_latest_sale(dates.latest, items, today)
+}
+
+// Whether `earliest` is the date of the earliest row of sales before today, even if it has 0 sold,
+// or is none if there's no such row.
+spec fn is_earliest_sale(earliest: Date?, items: Items, today: Date) -> Bool {
+  (earliest is not some(date)
+      or date < today and any _, item in items { item.sales.keys().has(date) })
+    and every _, item in items {
+      every sold_on, _ in item.sales {
+        sold_on >= today or earliest is some(first) and sold_on >= first
+      }
+    }
+}
+
 // Whether `latest` is the date of the latest row of sales before today, even if it has 0 sold, or
 // is none if there's no such row.
-pub spec fn is_latest_sale(latest: Date?, items: Items, today: Date) -> Bool {
+spec fn is_latest_sale(latest: Date?, items: Items, today: Date) -> Bool {
   (latest is not some(date)
       or date < today and any _, item in items { item.sales.keys().has(date) })
     and every _, item in items {
@@ -339,15 +358,18 @@ pub spec fn is_latest_sale(latest: Date?, items: Items, today: Date) -> Bool {
     }
 }
 
-pub fn latest_sale(items: Items, today: Date) -> Date? {
-  claim is_latest_sale(result, items, today)
+pub fn sales_dates(items: Items, today: Date) -> SalesDates {
+  claim are_sales_dates(result, items, today)
 
-  var latest: Date? = none
+  var earliest: Date? = none, latest: Date? = none
   for _, item in items {
     for date, _ in item.sales {
-      if date < today and (latest is not some(so_far) or date > so_far) { latest = date }
+      if date < today {
+        if earliest is not some(first) or date < first { earliest = date }
+        if latest is not some(last) or date > last { latest = date }
+      }
     }
   }
 
-  latest
+  SalesDates { earliest, latest }
 }

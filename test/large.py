@@ -49,7 +49,11 @@ def few_orders():
     )
     _, full_table, full_notes = report_on(today, *files).split("\n\n", 2)
     title, table, notes = report_on(today, *files, "--orders-only").split("\n\n", 2)
-    assert title == "Orders for 2027-01-06\nNot shown: 9000 items with nothing to order."
+    assert title.splitlines() == [
+        "Orders for 2027-01-06",
+        "WARNING: the sales only start at 2027-01-05, so forecasts may be too low.",
+        "Not shown: 9000 items with nothing to order.",
+    ]
     assert table.splitlines()[1:] == full_table.splitlines()[1::10]
     assert notes == full_notes
 
