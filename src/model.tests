@@ -8,7 +8,7 @@ import ./main
 type Small = Int where 0 <= it <= 9
 type Positive = Int where 1 <= it <= 9
 type Amount = Int where 0 <= it <= 60
-type SaleDay = Int where -30 <= it <= 1
+type SaleDay = Int where -30 <= it <= 3
 type DueDay = Int where -2 <= it <= 20
 type Few<T> = List<T> where it.size <= 4
 type FewDays = Int where 0 <= it <= 4
@@ -342,6 +342,13 @@ fn short_file_warning(products: [Product]) -> Text {
   "WARNING: the sales only start at {on_day(first)}, so forecasts may be too low.\n"
 }
 
+fn future_warning(products: [Product]) -> Text {
+  sales =
+    products.flat_map(product => product.sales()).filter(((day, units)) => day > 0 and units > 0)
+  last = sales.map(sale => sale.0).max() else return ""
+  "WARNING: sales dated after today, up to {on_day(last)}, are not counted.\n"
+}
+
 // With --orders-only, an OVERDUE line is the only note that may go unprinted.
 fn Trial.can_be_left_out(self) -> Bool {
   notes = @notes(sku: "")
@@ -377,7 +384,7 @@ fn expected_report(
     notes.add(trial.notes(sku_at(at)))
   }
 
-  warnings = old_file_warning(products) + short_file_warning(products)
+  warnings = old_file_warning(products) + short_file_warning(products) + future_warning(products)
   "Orders for {on_day(0)}\n{warnings}{expected_count(left_out)}\n{rows}{notes}"
 }
 

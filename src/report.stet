@@ -174,7 +174,9 @@ fn left_out_line(count: Size) -> Text {
 
 // Returns the lines that go under the title.
 fn sales_warnings(dates: SalesDates, today: Date) -> Text {
-  old_sales_warning(dates.latest, today) + short_sales_warning(dates.earliest, today)
+  old_sales_warning(dates.latest, today)
+    + short_sales_warning(dates.earliest, today)
+    + future_sales_warning(dates.latest_future)
 }
 
 const max_days_without_sales = 7
@@ -199,6 +201,11 @@ fn short_sales_warning(earliest_sale: Date?, today: Date) -> Text {
   earliest = earliest_sale else return ""
   if days_between(earliest, today) >= days_of_history { return "" }
   "WARNING: the sales only start at {earliest}, so forecasts may be too low.\n"
+}
+
+fn future_sales_warning(latest_future_sale: Date?) -> Text {
+  latest = latest_future_sale else return ""
+  "WARNING: sales dated after today, up to {latest}, are not counted.\n"
 }
 
 // Whether `text` is the first planned day that an order of `ordered` leaves short, or a dash.

@@ -3,7 +3,9 @@ import ./examples { on_day, steady_item }
 import ./ordering { Terms }
 import ./units { Units, max_units }
 
-fn complete_sales() -> SalesDates { SalesDates { earliest: on_day(-28), latest: on_day(-1) } }
+fn complete_sales() -> SalesDates {
+  SalesDates { earliest: on_day(-28), latest: on_day(-1), latest_future: none }
+}
 
 // Returns the printed lines below the item's name. With two days' lead, the plan is for days 0 to
 // 5, which are 2027-01-06 to 2027-01-11.

@@ -328,10 +328,12 @@ pub fn empty_days(item: Item, today: Date) -> Size? {
 }
 
 // The dates in the sales file, of any item, that show whether it's complete.
-pub data SalesDates { earliest: Date?, latest: Date? }
+pub data SalesDates { earliest: Date?, latest: Date?, latest_future: Date? }
 
 pub spec fn are_sales_dates(dates: SalesDates, items: Items, today: Date) -> Bool {
-  is_earliest_sale(dates.earliest, items, today) and is_latest_sale(dates.latest, items, today)
+  is_earliest_sale(dates.earliest, items, today)
+    and is_latest_sale(dates.latest, items, today)
+    and is_latest_future_sale(dates.latest_future, items, today)
 }
 
 // Whether `earliest` is the date of the earliest row of sales before today, even if it has 0 sold,
@@ -358,18 +360,34 @@ spec fn is_latest_sale(latest: Date?, items: Items, today: Date) -> Bool {
     }
 }
 
+// Whether `latest` is the latest date after today on which anything was sold, or is none if there's
+// no such date.
+spec fn is_latest_future_sale(latest: Date?, items: Items, today: Date) -> Bool {
+  (latest is not some(date)
+      or date > today and any _, item in items {
+        any sold_on, sold in item.sales { sold_on == date and sold > 0 }
+      })
+    and every _, item in items {
+      every sold_on, sold in item.sales {
+        sold_on <= today or sold == 0 or latest is some(last) and sold_on <= last
+      }
+    }
+}
+
 pub fn sales_dates(items: Items, today: Date) -> SalesDates {
   claim are_sales_dates(result, items, today)
 
-  var earliest: Date? = none, latest: Date? = none
+  var earliest: Date? = none, latest: Date? = none, latest_future: Date? = none
   for _, item in items {
-    for date, _ in item.sales {
+    for date, sold in item.sales {
       if date < today {
         if earliest is not some(first) or date < first { earliest = date }
         if latest is not some(last) or date > last { latest = date }
+      } else if date > today and sold > 0 {
+        if latest_future is not some(last) or date > last { latest_future = date }
       }
     }
   }
 
-  SalesDates { earliest, latest }
+  SalesDates { earliest, latest, latest_future }
 }
