@@ -154,7 +154,9 @@ fn format_notes(sku: Str, lines: [Text]) -> Text {
 
 pub fn Report.text(self) -> Text {
   claim any unicode.format_table(rows, _) returned summary {
-    warnings = sales_warnings(@sales_dates, @today)
+    warnings = old_sales_warning(@sales_dates.latest, @today)
+      + short_sales_warning(@sales_dates.earliest, @today)
+      + future_sales_warning(@sales_dates.latest_future)
     rows == @rows
       and result == "Orders for {@today}\n{warnings}{left_out_line(@left_out)}\n{summary}{@notes}"
   }
@@ -198,12 +200,24 @@ fn old_sales_warning(latest_sale: Date?, today: Date) -> Text {
 const days_of_history = 28
 
 fn short_sales_warning(earliest_sale: Date?, today: Date) -> Text {
+  claim if earliest_sale is some(date) and days_between(date, today) < 28 {
+    result.starts_with("WARNING: the sales only start at {date},")
+  } else {
+    result.is_empty()
+  }
+
   earliest = earliest_sale else return ""
   if days_between(earliest, today) >= days_of_history { return "" }
   "WARNING: the sales only start at {earliest}, so forecasts may be too low.\n"
 }
 
 fn future_sales_warning(latest_future_sale: Date?) -> Text {
+  claim if latest_future_sale is some(date) {
+    result.starts_with("WARNING: sales dated after today, up to {date},")
+  } else {
+    result.is_empty()
+  }
+
   latest = latest_future_sale else return ""
   "WARNING: sales dated after today, up to {latest}, are not counted.\n"
 }
