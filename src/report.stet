@@ -9,6 +9,7 @@ import ./projection {
   Outlook, arriving_on, extra_units, has_extra_deliveries, overdue_deliveries_hide_no_shortage,
   shortage_on, stock_on,
 }
+import ./sales_history { sold_ago }
 import ./warnings {
   Cause, Low, Overfill, SalesDates, Warning, days_without_sales, empty_days, excess_on, is_accurate,
   is_lowest, is_overfill, is_worst_overfill, low_stock, may_have_lost_sales, overdue_deliveries,
@@ -378,6 +379,19 @@ spec fn tells_of_overdue_overfill(lines: [Text], item: Item, advice: Advice, tod
   }
 }
 
+// Whether the last line is an EMPTY line with the right count, or else no line is an EMPTY line.
+spec fn tells_of_empty_shelf(lines: [Text], item: Item, today: Date) -> Bool {
+  if not may_have_lost_sales(item, today) { return never_says_empty(lines) }
+  days = days_without_sales(item, today)
+  lines.last() is some(last)
+    and last.starts_with("EMPTY: none on hand, and no sales on {days} of the last 28 days,")
+    and never_says_empty(lines[..lines.size - 1])
+}
+
+spec fn never_says_empty(lines: [Text]) -> Bool {
+  every line in lines { not line.starts_with("EMPTY") }
+}
+
 spec fn tells_all(lines: [Text], item: Item, advice: Advice, today: Date) -> Bool {
   tells_of_change(lines, advice)
     and tells_of_shortages(lines, item, advice, today)
@@ -385,6 +399,7 @@ spec fn tells_all(lines: [Text], item: Item, advice: Advice, today: Date) -> Boo
     and tells_of_overfills(lines, item, advice, today)
     and tells_of_overdue(lines, item, today)
     and tells_of_overdue_overfill(lines, item, advice, today)
+    and tells_of_empty_shelf(lines, item, today)
 }
 
 // The buyer is never surprised by a full shelf. However much of what's overdue turns up, and on
@@ -424,6 +439,19 @@ pub proof fn nothing_left_out_runs_short(report: Report, at: Size, actual: Outlo
   overdue_deliveries_hide_no_shortage(actual, report.entries[at].advice.outlook, 0, day)
 }
 
+// Nor does an item drop out of it by running out. If one that has a shelf is left out with none on
+// hand, it still sold something on each of the last 28 days.
+pub proof fn no_idle_shelf_is_left_out(report: Report, at: Size, days_ago: Int) {
+  require at < report.entries.size and not report.entries[at].is_shown
+  require report.entries[at].item.on_hand == 0 and report.entries[at].item.terms.shelf_space > 0
+  require 1 <= days_ago <= 28
+
+  claim sold_ago(report.entries[at].item.sales, report.today, days_ago) > 0
+
+  prove days_without_sales(report.entries[at].item, report.today) == 0
+  prove range_list(0, 28)[days_ago - 1] == days_ago - 1
+}
+
 fn lines_for(item: Item, advice: Advice, today: Date) -> List<Text> {
   proved require is_advice_for(advice, item, today)
   claim tells_all(result, item, advice, today)
@@ -439,7 +467,7 @@ fn lines_for(item: Item, advice: Advice, today: Date) -> List<Text> {
 
 fn change_lines(item: Item, advice: Advice, today: Date) -> List<Text> {
   proved require is_advice_for(advice, item, today)
-  claim tells_of_change(result, advice)
+  claim tells_of_change(result, advice) and never_says_empty(result)
 
   steps = explain(item, advice, today)
   if steps.is_empty() { return [] }
@@ -496,7 +524,7 @@ fn list_deliveries(dates: [Date], item: Item) -> Text {
 
 fn shortage_lines(item: Item, advice: Advice, today: Date) -> List<Text> {
   proved require is_advice_for(advice, item, today)
-  claim tells_of_shortages(result, item, advice, today)
+  claim tells_of_shortages(result, item, advice, today) and never_says_empty(result)
 
   shortage_warnings(item, advice, today).map(warning => shortage_line(warning, item, today))
 }
@@ -525,7 +553,7 @@ fn describe_cause(cause: Cause, item: Item, today: Date) -> Text {
 
 fn low_lines(item: Item, advice: Advice, today: Date) -> List<Text> {
   proved require is_advice_for(advice, item, today)
-  claim tells_of_low_stock(result, item, advice, today)
+  claim tells_of_low_stock(result, item, advice, today) and never_says_empty(result)
   claim result.size == if runs_low(advice) { 1 } else { 0 }
 
   low = low_stock(item, advice, today) else return []
@@ -540,14 +568,14 @@ fn low_line(low: Low, safety_stock: Size, item: Item, today: Date) -> Text {
 }
 
 fn overfull_lines(item: Item, advice: Advice, today: Date) -> List<Text> {
-  claim tells_of_overfills(result, item, advice, today)
+  claim tells_of_overfills(result, item, advice, today) and never_says_empty(result)
 
   overfills(item, advice, today)
     .map(full => "OVERFULL by {full.excess} on {full.date}, with the {full.units} due that day.")
 }
 
 fn overdue_lines(item: Item, today: Date) -> List<Text> {
-  claim tells_of_overdue(result, item, today)
+  claim tells_of_overdue(result, item, today) and never_says_empty(result)
 
   overdue_deliveries(item, today).map(
     due => "OVERDUE: {item.deliveries[due]} due on {due}, not counted until it has a new date."
@@ -555,13 +583,15 @@ fn overdue_lines(item: Item, today: Date) -> List<Text> {
 }
 
 fn overdue_overfill_lines(item: Item, advice: Advice, today: Date) -> List<Text> {
-  claim tells_of_overdue_overfill(result, item, advice, today)
+  claim tells_of_overdue_overfill(result, item, advice, today) and never_says_empty(result)
 
   full = overdue_overfill(item, advice, today) else return []
   ["If what's overdue comes, the shelf could be overfull by {full.excess} on {full.date}."]
 }
 
 fn empty_shelf_lines(item: Item, today: Date) -> List<Text> {
+  claim tells_of_empty_shelf(result, item, today)
+
   days = empty_days(item, today) else return []
   [
     "EMPTY: none on hand, and no sales on {days} of the last 28 days, so the forecast may be too low.",
