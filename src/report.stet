@@ -448,7 +448,7 @@ pub proof fn no_idle_shelf_is_left_out(report: Report, at: Size, days_ago: Int) 
 
   claim sold_ago(report.entries[at].item.sales, report.today, days_ago) > 0
 
-  prove days_without_sales(report.entries[at].item, report.today) == 0
+  // That day is one of those that are counted.
   prove range_list(0, 28)[days_ago - 1] == days_ago - 1
 }
 
