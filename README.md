@@ -56,10 +56,23 @@ a shelf that's too full:
     OVERFULL by 450 on 2027-01-06, with the 500 due that day.
     If what's overdue comes, the shelf could be overfull by 35 on 2027-01-06.
 
-If no row of sales is dated in the seven days before today, one of these goes under the title:
+An overdue delivery has its own reason for a changed order, which any later ones follow:
 
-    WARNING: the sales stop at 2026-12-29, so forecasts may be too low.
-    WARNING: no sales are dated before today, so every forecast is 0.
+    +30 for not counting what's overdue: 20 due on 2027-01-04; and for demand that comes before these deliveries: 50 due on 2027-01-14
+
+The files can't tell lost sales from no demand. So this is an item's last note if it has none on hand,
+has shelf space above 0, and sold nothing on at least one of the 28 days before today:
+
+    EMPTY: none on hand, and no sales on 28 of the last 28 days, so the forecast may be too low.
+
+Each of these that applies goes under the title, in this order. They go by the sales of all the items.
+
+| WARNING | When |
+|-|-|
+| no sales are dated before today, so every forecast is 0. | No row is dated before today |
+| the sales stop at 2026-12-29, so forecasts may be too low. | The latest row before today, even with 0 sold, is more than 7 days before it |
+| the sales only start at 2026-12-10, so forecasts may be too low. | The earliest row before today, even with 0 sold, is fewer than 28 days before it |
+| sales dated after today, up to 2027-12-31, are not counted. | A sale above 0 is dated after today. The latest such date is given |
 
 `--today` is the machine's date unless you give it. `--review-days` is the number of days until the
 next order, 7 by default. The command exits with 0 after a report, even one with shortages or
@@ -70,6 +83,9 @@ warnings, with 1 for bad input, and with 2 for a bad option.
 | Items | sku, on_hand, lead_days, pack_size, minimum, shelf_space, and optionally safety_stock | an item, with its stock before today's deliveries and sales |
 | Sales | sku, date, sold | a past sale, or a day's total |
 | Deliveries | sku, due, quantity | a delivery that hasn't come yet |
+
+Headings are matched regardless of letter case, spaces, hyphens and underscores, so `Safety Stock` is
+`safety_stock`. Two that match the same one of a file's columns stop the run. Any other is ignored.
 
 A row is one line. In any of the three files, a quoted cell that isn't closed on its own line stops
 the run, and the message names the file and that line. So a lone `"` can't be used as a ditto mark.
@@ -109,9 +125,22 @@ title, after any WARNING:
     Not shown: 3 items with nothing to order.
 
 An item with nothing to order is still shown, and isn't counted, if its order changed, it runs short
-or low, or a delivery could overfill its shelf, since those are always reported. An OVERDUE line alone
-doesn't keep an item, so use the full report to chase deliveries. The Safety column and the WARNING go
-by all the items, and a bad row of any item stops the run.
+or low, a delivery could overfill its shelf, or it has an EMPTY line, since those are always reported.
+An OVERDUE line alone doesn't keep an item, so use the full report to chase deliveries. The Safety
+column and each WARNING go by all the items, and a bad row of any item stops the run.
+
+## Limits
+- **Running out lowers later forecasts,** since a day with an empty shelf counts as a day with no
+  demand. The next order is then smaller, and the item may run out again. A safety stock of `auto`
+  softens that. The EMPTY line only appears while there's none on hand.
+- **One unusual sale raises later forecasts.** For four weeks, a quarter of it is expected every week.
+- **A gap in one item's sales can go unnoticed,** since the WARNINGs go by all the items together.
+- **A misspelled optional heading can go unnoticed.** A column headed `Saftey Stock` is ignored.
+- **A pasted row of sales or deliveries counts twice,** since rows for one item and date are added up.
+- **A delivery that came but is still listed counts twice,** once on hand and once as due. After its
+  date has passed it's OVERDUE, and only the old formula counts it again.
+- **Placeholder dates and lead times are taken literally, and can be slow.** A delivery that's due on
+  9999-12-31 keeps its shelf space, and a lead time of 99999 is planned day by day.
 
 ## What's proved
 These hold for any items that were read and any answers from the old module, on every run that prints
@@ -144,8 +173,9 @@ What's printed:
   when `--safety-stock` is given or an item, shown or not, has its own value.
 - Without `--orders-only`, every item is shown. With it, an item is shown just when it has something
   to order, its order changed, a day of the plan is short, a watched day closes under its safety
-  stock, or a delivery, even an overdue one, could overfill its shelf during the plan. So an item
-  that's left out is never short during the plan, whether or not what's overdue turns up.
+  stock, a delivery, even an overdue one, could overfill its shelf during the plan, or it has an
+  EMPTY line. So an item that's left out is never short during the plan, whether or not what's overdue
+  turns up. And if it has shelf space but none on hand, it sold something on each of the last 28 days.
 - An item that's shown has the same figures and notes with `--orders-only` as without. Every item is
   either in the table or in the "Not shown" count, and never in both. That line is printed just when
   the count isn't 0.
@@ -165,8 +195,10 @@ What's printed:
 - If an item's overdue deliveries wouldn't all fit on the plan's fullest morning, a line says so,
   with the right excess and the earliest such date. So whichever of them turn up, and whenever, no
   delivery overfills the shelf during the plan unless the item has one of these two warnings.
-- The title has a WARNING under it just when no row of sales is dated in the seven days before today.
-  Its date is that of the latest row before today, if there is one.
+- An item's notes have an EMPTY line just when it has none on hand, has shelf space, and sold nothing
+  on at least one of the 28 days before today. There's only one, it's last, and its count is right.
+- Each WARNING is under the title just when the table above says, in that order and with the right
+  date, with or without `--orders-only`.
 - Each overdue delivery of an item that's shown has its OVERDUE line, and each order that changes has
   its "Changed from" line.
 
@@ -180,6 +212,8 @@ The reasons, before they're put into words:
   minimum.
 - If an item would run short with no order, the deliveries that are called late are just those that
   are overdue or due after its last short day.
+- A delivery is only blamed for demand that comes before it if, with no order, some day from today on
+  is short before it's due. So an overdue one never is.
 
 ### Where the proofs stop
 - **After the plan,** it's only proved that the order fits, and which delivery a larger one would
@@ -196,12 +230,12 @@ The reasons, before they're put into words:
 ## What's only tested
 - The Python module, and passing values to it and back. The length and range of each answer are
   checked on every call.
-- Reading the files, the options and the machine's date, including a safety stock's value, and that
-  each line after a header is one row, or has no data, or stops the run.
+- Reading the files, the options and the machine's date, including the headings and a safety stock's
+  value, and that each line after a header is one row, or has no data, or stops the run.
 - The exit codes.
 - Printing the reasons, with the figures and deliveries that they name.
 - That the notes have no other lines, the order of their lines, and the table's headings and layout.
-- The words after the count in the "Not shown" line.
+- The words after the count in the "Not shown" line, and the closing words of an EMPTY line or a WARNING.
 - That an item's notes are headed by its name, and that it looks the same as in the table.
 - That late deliveries are blamed only when there are some, which depends on the old formula.
 - That no sum overflows, which is also checked as the program runs.

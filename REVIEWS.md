@@ -1,4 +1,7 @@
 # Reviews
+The owner has since decided all twelve points below. The report now warns of a short sales file (2), an
+empty shelf (8) and future sales (9), and `Safety Stock` is read as a heading (4). The rest stays, and
+README.md gives the limits.
 
 ## 2027-01-06, at 19dc8cd
 **No bug was found.** Seven things that could hurt a user are listed below, for the owner to decide.
