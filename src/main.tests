@@ -1029,3 +1029,218 @@ test "a file with only future sales isn't also called short" with scenarios {
     WARNING: sales dated after today, up to 2027-01-08, are not counted.
     """
 }
+
+test "a longer review runs over a leap day" with scenarios {
+  sales = """
+    sku,date,sold
+    bread,2028-01-29,12
+    bread,2028-02-05,12
+    bread,2028-02-12,12
+    bread,2028-02-19,12
+    fuses,2028-01-26,3
+    """
+  report = """
+    Orders for 2028-02-23
+
+    Item   Through     Forecast  Old  New  Packs  Runs short  Still short
+    bread  2028-03-10        24    4    6      1  2028-03-04  -
+    fuses  2028-03-10         3    2    5      1  2028-03-01  -
+
+    bread
+      Changed from 4 to 6:
+          +2 to make whole packs of 6
+
+    fuses
+      Changed from 2 to 5:
+          +3 to make whole packs of 5
+
+    """
+  with_sample(() => {
+    write_file("items", "{items_header}bread,20,3,6,0,100\nfuses,1,3,5,0,20\n")
+    write_file("sales", sales)
+    write_file("deliveries", "sku,due,quantity\n")
+    expect run_command("items sales deliveries --today 2028-02-23 --review-days 14")
+      == CommandResult { stdout: report }
+  })
+}
+
+test "--orders-only shows an order that fell to 0, and a shelf that's over by one" with scenarios {
+  items = """
+    sku,on_hand,lead_days,pack_size,minimum,shelf_space,safety_stock
+    drums,80,2,10,300,200,
+    early,10,2,10,0,200,
+    dip,45,2,10,0,200,20
+    flood,100,2,10,0,200,
+    late,100,2,10,0,200,
+    fits,100,2,10,0,200,
+    """
+  sales = ten_a_day(["drums", "early", "dip", "flood", "late", "fits"])
+  deliveries = """
+    early,2027-01-08,70
+    dip,2027-01-10,70
+    flood,2027-01-07,111
+    late,2027-01-05,101
+    fits,2027-01-05,100
+    """
+  report = """
+    Orders for 2027-01-06
+    Not shown: 1 item with nothing to order.
+
+    Item   Through     Forecast  Safety  Old  New  Packs  Runs short  Still short
+    drums  2027-01-14        90       0   10    0      0  2027-01-14  2027-01-14
+    early  2027-01-14        90       0   10    0      0  2027-01-07  2027-01-07
+    dip    2027-01-14        90      20    0    0      0  -           -
+    flood  2027-01-14        90       0    0    0      0  -           -
+    late   2027-01-14        90       0    0    0      0  -           -
+
+    drums
+      Changed from 10 to 0:
+        +290 to reach the supplier's minimum of 300
+        -300 since the shelf has room for 140, less than the supplier will sell
+      SHORT by 10 on 2027-01-14. The shelf has no room for a larger order.
+
+    early
+      Changed from 10 to 0:
+         -10 for demand that comes before this order could arrive
+      SHORT by 10 on 2027-01-07. No order can arrive before 2027-01-08.
+
+    dip
+      LOW: down to 5 on 2027-01-09, under the safety stock of 20. Listed deliveries restore it.
+
+    flood
+      OVERFULL by 1 on 2027-01-07, with the 111 due that day.
+
+    late
+      OVERDUE: 101 due on 2027-01-05, not counted until it has a new date.
+      If what's overdue comes, the shelf could be overfull by 1 on 2027-01-06.
+
+    """
+  expect run_on(items, sales, deliveries, "--orders-only") == CommandResult { stdout: report }
+}
+
+test "one item can have every kind of note, in order" with scenarios {
+  items = "{safety_header}tape,0,2,4,0,100,20\n"
+  sales = ten_a_day(["tape"], to: -1)
+  deliveries = "tape,2027-01-04,15\ntape,2027-01-11,105\n"
+  report = """
+    Orders for 2027-01-06
+
+    Item  Through     Forecast  Safety  Old  New  Packs  Runs short  Still short
+    tape  2027-01-14        88      20    0   28      7  2027-01-06  2027-01-06
+
+    tape
+      Changed from 0 to 28:
+         +50 for not counting what's overdue: 15 due on 2027-01-04; and for demand that comes before these deliveries: 105 due on 2027-01-11
+         -20 for demand that comes before this order could arrive
+         +20 to keep a safety stock of 20
+          +2 to make whole packs of 4
+         -24 to fit the shelf, which has room for 30
+      SHORT by 20 on 2 days from 2027-01-06 to 2027-01-07. No order can arrive before 2027-01-08.
+      SHORT by 2 on 2027-01-10. A larger order would leave no room for the 105 due on 2027-01-11.
+      LOW: down to 0 on 2027-01-10, under the safety stock of 20. A larger order would leave no room for the 105 due on 2027-01-11.
+      OVERFULL by 5 on 2027-01-11, with the 105 due that day.
+      OVERDUE: 15 due on 2027-01-04, not counted until it has a new date.
+      If what's overdue comes, the shelf could be overfull by 20 on 2027-01-11.
+      EMPTY: none on hand, and no sales on 1 of the last 28 days, so the forecast may be too low.
+
+    """
+  expect run_on(items, sales, deliveries) == CommandResult { stdout: report }
+}
+
+test "a placeholder date only takes the room of a safety stock that never sells" with scenarios {
+  items = "{safety_header}fuses,2,2,1,0,20,10\ntape,50,2,10,0,200,10\n"
+  sales = ten_a_day(["tape"])
+  deliveries = "fuses,9999-12-31,15\ntape,9999-12-31,200\n"
+  report = """
+    Orders for 2027-01-06
+
+    Item   Through     Forecast  Safety  Old  New  Packs  Runs short  Still short
+    fuses  2027-01-14         0      10    0    3      3  -           -
+    tape   2027-01-14        90      10    0   50      5  2027-01-11  -
+
+    fuses
+      Changed from 0 to 3:
+          +8 to keep a safety stock of 10
+          -5 to fit the shelf, which has room for 3
+      LOW: down to 5 on 2027-01-08, under the safety stock of 10. A larger order would leave no room for the 15 due on 9999-12-31.
+
+    tape
+      Changed from 0 to 50:
+         +40 for demand that comes before these deliveries: 200 due on 9999-12-31
+         +10 to keep a safety stock of 10
+
+    """
+  expect run_on(items, sales, deliveries) == CommandResult { stdout: report }
+}
+
+// A spreadsheet saves a byte-order mark, and ends each line with CR LF.
+fn write_as_spreadsheet(file: Str, text: Str) {
+  write_file(file, "\u{feff}" + "{text}\n".replace("\n", "\r\n"))
+}
+
+test "all three files are read as a spreadsheet saves them" with scenarios {
+  items = """
+    Shelf Space,Supplier,SKU,Minimum,Pack Size,Lead Days,On Hand
+    200,Acme, "tape, red" ,0,10,2,50
+    """
+  var sales = "Date,Sold,SKU"
+  for day in -28..-1 { sales.add("\n{on_day(day)},10,\"tape, red\"") }
+  for sold in [4, 6] { sales.add("\n{on_day(-1)},{sold},\"tape, red\"") }
+  deliveries = """
+    Quantity,Note,Due,note,SKU
+    15,,2027-01-08,,"tape, red"
+    0,cancelled,2027-01-02,,"tape, red"
+    15,,2027-01-08,,"tape, red"
+    """
+  report = """
+    Orders for 2027-01-06
+
+    Item       Through     Forecast  Old  New  Packs  Runs short  Still short
+    tape, red  2027-01-14        90   10   10      1  2027-01-14  -
+
+    """
+  with_sample(() => {
+    write_as_spreadsheet("items", items)
+    write_as_spreadsheet("sales", sales)
+    write_as_spreadsheet("deliveries", deliveries)
+    expect run_command(command) == CommandResult { stdout: report }
+  })
+}
+
+test "two reasons that cancel out are given only if the order changes" with scenarios {
+  items = "{items_header}same,15,2,1,0,200\npacked,15,2,12,0,200\n"
+  sales = ten_a_day(["same", "packed"])
+  deliveries = "same,2027-01-18,5\npacked,2027-01-18,5\n"
+  report = """
+    Orders for 2027-01-06
+
+    Item    Through     Forecast  Old  New  Packs  Runs short  Still short
+    same    2027-01-14        90   70   70     70  2027-01-07  2027-01-07
+    packed  2027-01-14        90   70   72      6  2027-01-07  2027-01-07
+
+    same
+      SHORT by 5 on 2027-01-07. No order can arrive before 2027-01-08.
+
+    packed
+      Changed from 70 to 72:
+          +5 for demand that comes before these deliveries: 5 due on 2027-01-18
+          -5 for demand that comes before this order could arrive
+          +2 to make whole packs of 12
+      SHORT by 5 on 2027-01-07. No order can arrive before 2027-01-08.
+
+    """
+  expect run_on(items, sales, deliveries) == CommandResult { stdout: report }
+}
+
+test "even a delivery of 0 has to be of a listed item" with scenarios {
+  items = "{items_header}tape,50,2,10,0,200\n"
+  deliveries = "tape,2027-01-08,10\nTape,2027-01-09,0\n"
+  expect run_on(items, ten_a_day(["tape"]), deliveries)
+    == refusal(`deliveries: "Tape" isn't in the items file, on line 3`)
+}
+
+test "a bad option is named, and nothing is printed" with scenarios {
+  items = "{items_header}tape,50,2,10,0,200\n"
+  ran = run_on(items, ten_a_day(["tape"]), "", "--review-days 0")
+  expect ran.exit_code == 2 and ran.stdout == "" and ran.stderr.contains("--review-days")
+}
