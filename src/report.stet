@@ -1,35 +1,23 @@
 // Lays out the advice: a table with a row for each item, and then notes on those that need them.
 // A report of orders only leaves out the items that need no attention, and counts them.
 import time { Date, days_between }
-import unicode { Align }
-import ./advice { Advice, Shortage, date_of, is_advice_for }
+import unicode
+import ./advice { Advice, date_of, is_advice_for }
 import ./explanation { Reason, explain, late_deliveries }
 import ./items { Item }
 import ./projection {
   Outlook, arriving_on, extra_units, has_extra_deliveries, overdue_deliveries_hide_no_shortage,
   shortage_on, stock_on,
 }
+import ./report/rows { columns, is_row_for, row_for }
+import ./report/title {
+  future_sales_warning, left_out_line, old_sales_warning, sales_warnings, short_sales_warning,
+}
 import ./sales_history { sold_ago }
 import ./warnings {
   Cause, Low, Overfill, SalesDates, Warning, days_without_sales, empty_days, excess_on, is_accurate,
   is_lowest, is_overfill, is_worst_overfill, low_stock, may_have_lost_sales, overdue_deliveries,
   overdue_fits, overdue_overfill, overdue_units, overfills, runs_low, shortage_warnings, spans,
-}
-
-table Column  | heading: Str  | align: Align {
-  item        | "Item"        | :left
-  through     | "Through"     | :left
-  forecast    | "Forecast"    | :right
-  safety      | "Safety"      | :right
-  old_order   | "Old"         | :right
-  new_order   | "New"         | :right
-  packs       | "Packs"       | :right
-  runs_short  | "Runs short"  | :left
-  still_short | "Still short" | :left
-}
-
-fn columns(shows_safety: Bool) -> List<Column> {
-  Column.all.filter(column => shows_safety or column is not :safety)
 }
 
 // What was added to a report for one item. Only proofs keep these.
@@ -165,135 +153,6 @@ pub fn Report.text(self) -> Text {
   summary = unicode.format_table(@rows, columns(@shows_safety).map(column => column.align))
   warnings = sales_warnings(@sales_dates, @today)
   "Orders for {@today}\n{warnings}{left_out_line(@left_out)}\n{summary}{@notes}"
-}
-
-fn left_out_line(count: Size) -> Text {
-  claim if count == 0 { result.is_empty() } else { result.starts_with("Not shown: {count} item") }
-
-  if count == 0 { return "" }
-  noun = if count == 1 { "item" } else { "items" }
-  "Not shown: {count} {noun} with nothing to order.\n"
-}
-
-// Returns the lines that go under the title.
-fn sales_warnings(dates: SalesDates, today: Date) -> Text {
-  old_sales_warning(dates.latest, today)
-    + short_sales_warning(dates.earliest, today)
-    + future_sales_warning(dates.latest_future)
-}
-
-const max_days_without_sales = 7
-
-fn old_sales_warning(latest_sale: Date?, today: Date) -> Text {
-  claim result.is_empty() == (latest_sale is some(date) and days_between(date, today) <= 7)
-  claim if latest_sale is some(date) {
-    result.is_empty() or result.starts_with("WARNING: the sales stop at {date},")
-  } else {
-    result.starts_with("WARNING: no sales ")
-  }
-
-  latest =
-    latest_sale else return "WARNING: no sales are dated before today, so every forecast is 0.\n"
-  if days_between(latest, today) <= max_days_without_sales { return "" }
-  "WARNING: the sales stop at {latest}, so forecasts may be too low.\n"
-}
-
-const days_of_history = 28
-
-fn short_sales_warning(earliest_sale: Date?, today: Date) -> Text {
-  claim if earliest_sale is some(date) and days_between(date, today) < 28 {
-    result.starts_with("WARNING: the sales only start at {date},")
-  } else {
-    result.is_empty()
-  }
-
-  earliest = earliest_sale else return ""
-  if days_between(earliest, today) >= days_of_history { return "" }
-  "WARNING: the sales only start at {earliest}, so forecasts may be too low.\n"
-}
-
-fn future_sales_warning(latest_future_sale: Date?) -> Text {
-  claim if latest_future_sale is some(date) {
-    result.starts_with("WARNING: sales dated after today, up to {date},")
-  } else {
-    result.is_empty()
-  }
-
-  latest = latest_future_sale else return ""
-  "WARNING: sales dated after today, up to {latest}, are not counted.\n"
-}
-
-// Whether `text` is the first planned day that an order of `ordered` leaves short, or a dash.
-spec fn is_first_short(text: Str, outlook: Outlook, ordered: Int, today: Date) -> Bool {
-  if every day in 0..outlook.planned_days { shortage_on(outlook, ordered, day) == 0 } {
-    return text == "-"
-  }
-
-  any date: Date {
-    first = days_between(today, date)
-    text == "{date}"
-      and 0 <= first < outlook.planned_days
-      and shortage_on(outlook, ordered, first) > 0
-      and every day in 0..first { shortage_on(outlook, ordered, day) == 0 }
-  }
-}
-
-spec fn is_cell_for(text: Str, column: Column, item: Item, advice: Advice, today: Date) -> Bool {
-  ordered = advice.choice.quantity
-  planned = advice.outlook.days[..advice.outlook.planned_days]
-  match column {
-    :item => text == item.sku
-    :through => today.plus_days(planned.size - 1) is some(through) and text == "{through}"
-    :forecast => text == "{planned.sum(day => day.demand)}"
-    :safety => text == "{advice.outlook.safety_stock}"
-    :old_order => text == "{advice.old_quantity}"
-    :new_order => text == "{ordered}"
-    :packs => text == "{ordered / item.terms.pack_size}"
-    :runs_short => is_first_short(text, advice.outlook, 0, today)
-    :still_short => is_first_short(text, advice.outlook, ordered, today)
-  }
-}
-
-spec fn is_row_for(
-  row: [Text],
-  shows_safety: Bool,
-  item: Item,
-  advice: Advice,
-  today: Date,
-) -> Bool {
-  row.size == Column.all.size - (if shows_safety { 0 } else { 1 }) and every at, text in row {
-    position = if shows_safety or at < Int(Column.safety) { at } else { at + 1 }
-    is_cell_for(text, Column.all[position], item, advice, today)
-  }
-}
-
-fn row_for(shows_safety: Bool, item: Item, advice: Advice, today: Date) -> List<Text> {
-  proved require is_advice_for(advice, item, today)
-  claim is_row_for(result, shows_safety, item, advice, today)
-
-  columns(shows_safety).map(column => cell(column, item, advice, today))
-}
-
-fn cell(column: Column, item: Item, advice: Advice, today: Date) -> Text {
-  proved require is_advice_for(advice, item, today)
-  claim is_cell_for(result, column, item, advice, today)
-
-  outlook = advice.outlook
-  match column {
-    :item => item.sku
-    :through => "{date_of(today, outlook.planned_days - 1)}"
-    :forecast => "{outlook.days[..outlook.planned_days].sum(day => day.demand)}"
-    :safety => "{outlook.safety_stock}"
-    :old_order => "{advice.old_quantity}"
-    :new_order => "{advice.choice.quantity}"
-    :packs => "{advice.choice.quantity / item.terms.pack_size}"
-    :runs_short => first_date(advice.shortages_without_order)
-    :still_short => first_date(advice.shortages_with_order)
-  }
-}
-
-fn first_date(shortages: [Shortage]) -> Text {
-  if shortages.first() is some(first) { "{first.date}" } else { "-" }
 }
 
 // Whether the line has the warning's figures.
