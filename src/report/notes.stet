@@ -1,0 +1,264 @@
+// Puts an item's notes into words. Each `tells_of_...` says what the notes have to contain, and is
+// followed by the function that writes those lines.
+import time { Date, days_between }
+import ../advice { Advice, date_of, is_advice_for }
+import ../explanation { Reason, explain, late_deliveries }
+import ../items { Item }
+import ../projection { shortage_on }
+import ../warnings {
+  Cause, Low, Overfill, Warning, days_without_sales, empty_days, excess_on, is_accurate, is_lowest,
+  is_overfill, is_worst_overfill, low_stock, may_have_lost_sales, overdue_deliveries, overdue_fits,
+  overdue_overfill, overfills, runs_low, shortage_warnings, spans,
+}
+
+pub spec fn tells_all(lines: [Text], item: Item, advice: Advice, today: Date) -> Bool {
+  tells_of_change(lines, advice)
+    and tells_of_shortages(lines, item, advice, today)
+    and tells_of_low_stock(lines, item, advice, today)
+    and tells_of_overfills(lines, item, advice, today)
+    and tells_of_overdue(lines, item, today)
+    and tells_of_overdue_overfill(lines, item, advice, today)
+    and tells_of_empty_shelf(lines, item, today)
+}
+
+pub fn lines_for(item: Item, advice: Advice, today: Date) -> List<Text> {
+  proved require is_advice_for(advice, item, today)
+  claim tells_all(result, item, advice, today)
+
+  change_lines(item, advice, today)
+    + shortage_lines(item, advice, today)
+    + low_lines(item, advice, today)
+    + overfull_lines(item, advice, today)
+    + overdue_lines(item, today)
+    + overdue_overfill_lines(item, advice, today)
+    + empty_shelf_lines(item, today)
+}
+
+spec fn tells_of_change(lines: [Text], advice: Advice) -> Bool {
+  ordered = advice.choice.quantity
+  ordered == advice.old_quantity or lines.has("Changed from {advice.old_quantity} to {ordered}:")
+}
+
+fn change_lines(item: Item, advice: Advice, today: Date) -> List<Text> {
+  proved require is_advice_for(advice, item, today)
+  claim tells_of_change(result, advice) and never_says_empty(result)
+
+  steps = explain(item, advice, today)
+  if steps.is_empty() { return [] }
+
+  var lines: List<Text> = ["Changed from {advice.old_quantity} to {advice.choice.quantity}:"]
+  for step in steps {
+    change = if step.change > 0 { "+{step.change}" } else { "{step.change}" }
+    lines.push("{change.pad_start(6)} {describe_reason(step.reason, item, advice, today)}")
+  }
+
+  lines
+}
+
+fn describe_reason(reason: Reason, item: Item, advice: Advice, today: Date) -> Text {
+  proved require is_advice_for(advice, item, today)
+
+  match reason {
+    :late_deliveries => describe_late_deliveries(item, advice, today)
+    :before_arrival => "for demand that comes before this order could arrive"
+    :safety_stock => "to keep a safety stock of {advice.outlook.safety_stock}"
+    :minimum => "to reach the supplier's minimum of {item.terms.minimum}"
+    :whole_packs => "to make whole packs of {item.terms.pack_size}"
+    :shelf_space => "to fit the shelf, which has room for {advice.choice.room}"
+    :nothing_fits =>
+      "since the shelf has room for {advice.choice.room}, less than the supplier will sell"
+  }
+}
+
+fn describe_late_deliveries(item: Item, advice: Advice, today: Date) -> Text {
+  proved require is_advice_for(advice, item, today)
+
+  late = late_deliveries(item, advice, today)
+  overdue = late.filter(due => due < today)
+  later = late.filter(due => due >= today)
+  if overdue.is_empty() { return blame_later(later, item, advice, today) }
+
+  var text = "for not counting what's overdue: {list_deliveries(overdue, item)}"
+  if not later.is_empty() { text.add("; and {blame_later(later, item, advice, today)}") }
+  text
+}
+
+fn blame_later(dates: [Date], item: Item, advice: Advice, today: Date) -> Text {
+  // The words are true: with no order, some day from today on is short before each one is due.
+  proved require every due in dates {
+    any day in 0..days_between(today, due) { shortage_on(advice.outlook, 0, day) > 0 }
+  }
+
+  "for demand that comes before these deliveries: {list_deliveries(dates, item)}"
+}
+
+fn list_deliveries(dates: [Date], item: Item) -> Text {
+  dates.map(due => "{item.deliveries[due]} due on {due}").join(", ")
+}
+
+// Whether each short day of the plan is within the dates of a SHORT line whose figures and cause
+// are true.
+spec fn tells_of_shortages(lines: [Text], item: Item, advice: Advice, today: Date) -> Bool {
+  every day in 0..advice.outlook.planned_days {
+    shortage_on(advice.outlook, advice.choice.quantity, day) == 0 or any warning: Warning {
+      spans(warning, today, day)
+        and is_accurate(warning, advice, item.terms, today)
+        and any line in lines {
+          states(line, warning) and gives_cause(line, warning.cause, item, today)
+        }
+    }
+  }
+}
+
+fn shortage_lines(item: Item, advice: Advice, today: Date) -> List<Text> {
+  proved require is_advice_for(advice, item, today)
+  claim tells_of_shortages(result, item, advice, today) and never_says_empty(result)
+
+  shortage_warnings(item, advice, today).map(warning => shortage_line(warning, item, today))
+}
+
+// Whether the line has the warning's figures.
+spec fn states(line: Str, warning: Warning) -> Bool {
+  Warning { units, short_days, first, last, .. } = warning
+  if short_days == 1 { return line.starts_with("SHORT by {units} on {first}. ") }
+  line.starts_with("SHORT by {units} on {short_days} days from {first} to {last}. ")
+}
+
+fn shortage_line(warning: Warning, item: Item, today: Date) -> Text {
+  claim states(result, warning) and gives_cause(result, warning.cause, item, today)
+
+  dates = if warning.short_days == 1 {
+    "{warning.first}"
+  } else {
+    "{warning.short_days} days from {warning.first} to {warning.last}"
+  }
+
+  "SHORT by {warning.units} on {dates}. {describe_cause(warning.cause, item, today)}"
+}
+
+spec fn gives_cause(line: Str, cause: Cause, item: Item, today: Date) -> Bool {
+  match cause {
+    :before_arrival => today.plus_days(item.lead_days) is some(arrival)
+      and line.ends_with("No order can arrive before {arrival}.")
+    :shelf_space => line.ends_with("The shelf has no room for a larger order.")
+    :later_delivery(units, due) =>
+      line.ends_with("A larger order would leave no room for the {units} due on {due}.")
+    :passing_dip => line.ends_with("Listed deliveries restore it.")
+  }
+}
+
+fn describe_cause(cause: Cause, item: Item, today: Date) -> Text {
+  match cause {
+    :before_arrival => "No order can arrive before {date_of(today, item.lead_days)}."
+    :shelf_space => "The shelf has no room for a larger order."
+    :later_delivery(units, due) =>
+      "A larger order would leave no room for the {units} due on {due}."
+    :passing_dip => "Listed deliveries restore it."
+  }
+}
+
+// Whether a watched day that closes under the safety stock brings a LOW line, whose figures and
+// cause are true.
+spec fn tells_of_low_stock(lines: [Text], item: Item, advice: Advice, today: Date) -> Bool {
+  not runs_low(advice) or any low: Low {
+    is_lowest(low, advice, item.terms, today) and any line in lines {
+      states_low(line, low, advice.outlook.safety_stock)
+        and gives_cause(line, low.cause, item, today)
+    }
+  }
+}
+
+fn low_lines(item: Item, advice: Advice, today: Date) -> List<Text> {
+  proved require is_advice_for(advice, item, today)
+  claim tells_of_low_stock(result, item, advice, today) and never_says_empty(result)
+  claim result.size == if runs_low(advice) { 1 } else { 0 }
+
+  low = low_stock(item, advice, today) else return []
+  [low_line(low, advice.outlook.safety_stock, item, today)]
+}
+
+spec fn states_low(line: Str, low: Low, safety_stock: Int) -> Bool {
+  line.starts_with(
+    "LOW: down to {low.close} on {low.date}, under the safety stock of {safety_stock}. "
+  )
+}
+
+fn low_line(low: Low, safety_stock: Size, item: Item, today: Date) -> Text {
+  claim states_low(result, low, safety_stock) and gives_cause(result, low.cause, item, today)
+
+  cause = describe_cause(low.cause, item, today)
+  "LOW: down to {low.close} on {low.date}, under the safety stock of {safety_stock}. {cause}"
+}
+
+// Whether each planned day that a delivery leaves overfull has its line, with true figures.
+spec fn tells_of_overfills(lines: [Text], item: Item, advice: Advice, today: Date) -> Bool {
+  every day in 0..advice.outlook.planned_days {
+    advice.outlook.days[day].due == 0 or excess_on(item, advice, day) <= 0 or any full: Overfill {
+      days_between(today, full.date) == day
+        and is_overfill(full, item, advice, today)
+        and lines.has(
+          "OVERFULL by {full.excess} on {full.date}, with the {full.units} due that day."
+        )
+    }
+  }
+}
+
+fn overfull_lines(item: Item, advice: Advice, today: Date) -> List<Text> {
+  claim tells_of_overfills(result, item, advice, today) and never_says_empty(result)
+
+  overfills(item, advice, today)
+    .map(full => "OVERFULL by {full.excess} on {full.date}, with the {full.units} due that day.")
+}
+
+spec fn tells_of_overdue(lines: [Text], item: Item, today: Date) -> Bool {
+  every due, units in item.deliveries {
+    days_between(today, due) >= 0
+      or any line in lines { line.starts_with("OVERDUE: {units} due on {due},") }
+  }
+}
+
+fn overdue_lines(item: Item, today: Date) -> List<Text> {
+  claim tells_of_overdue(result, item, today) and never_says_empty(result)
+
+  overdue_deliveries(item, today).map(
+    due => "OVERDUE: {item.deliveries[due]} due on {due}, not counted until it has a new date."
+  )
+}
+
+spec fn tells_of_overdue_overfill(lines: [Text], item: Item, advice: Advice, today: Date) -> Bool {
+  overdue_fits(item, advice, today) or any full: Overfill {
+    is_worst_overfill(full, item, advice, today)
+      and lines.has(
+        "If what's overdue comes, the shelf could be overfull by {full.excess} on {full.date}."
+      )
+  }
+}
+
+fn overdue_overfill_lines(item: Item, advice: Advice, today: Date) -> List<Text> {
+  claim tells_of_overdue_overfill(result, item, advice, today) and never_says_empty(result)
+
+  full = overdue_overfill(item, advice, today) else return []
+  ["If what's overdue comes, the shelf could be overfull by {full.excess} on {full.date}."]
+}
+
+spec fn never_says_empty(lines: [Text]) -> Bool {
+  every line in lines { not line.starts_with("EMPTY") }
+}
+
+// Whether the last line is an EMPTY line with the right count, or else no line is an EMPTY line.
+spec fn tells_of_empty_shelf(lines: [Text], item: Item, today: Date) -> Bool {
+  if not may_have_lost_sales(item, today) { return never_says_empty(lines) }
+  days = days_without_sales(item, today)
+  lines.last() is some(last)
+    and last.starts_with("EMPTY: none on hand, and no sales on {days} of the last 28 days,")
+    and never_says_empty(lines[..lines.size - 1])
+}
+
+fn empty_shelf_lines(item: Item, today: Date) -> List<Text> {
+  claim tells_of_empty_shelf(result, item, today)
+
+  days = empty_days(item, today) else return []
+  [
+    "EMPTY: none on hand, and no sales on {days} of the last 28 days, so the forecast may be too low.",
+  ]
+}
