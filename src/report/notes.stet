@@ -34,6 +34,12 @@ pub fn lines_for(item: Item, advice: Advice, today: Date) -> List<Text> {
     + empty_shelf_lines(item, today)
 }
 
+// A line's kind is told by the label that it starts with. Each function claims its own label, which
+// proves that no other line can pass for an EMPTY line, as `tells_of_empty_shelf` requires.
+spec fn all_start_with(lines: [Text], label: Str) -> Bool {
+  every line in lines { line.starts_with(label) }
+}
+
 spec fn tells_of_change(lines: [Text], advice: Advice) -> Bool {
   ordered = advice.choice.quantity
   ordered == advice.old_quantity or lines.has("Changed from {advice.old_quantity} to {ordered}:")
@@ -41,7 +47,8 @@ spec fn tells_of_change(lines: [Text], advice: Advice) -> Bool {
 
 fn change_lines(item: Item, advice: Advice, today: Date) -> List<Text> {
   proved require is_advice_for(advice, item, today)
-  claim tells_of_change(result, advice) and never_says_empty(result)
+  claim tells_of_change(result, advice)
+  claim never_says_empty(result)  // A reason starts with its amount, so these have no label.
 
   steps = explain(item, advice, today)
   if steps.is_empty() { return [] }
@@ -112,7 +119,8 @@ spec fn tells_of_shortages(lines: [Text], item: Item, advice: Advice, today: Dat
 
 fn shortage_lines(item: Item, advice: Advice, today: Date) -> List<Text> {
   proved require is_advice_for(advice, item, today)
-  claim tells_of_shortages(result, item, advice, today) and never_says_empty(result)
+  claim tells_of_shortages(result, item, advice, today)
+  claim all_start_with(result, "SHORT")
 
   shortage_warnings(item, advice, today).map(warning => shortage_line(warning, item, today))
 }
@@ -170,7 +178,8 @@ spec fn tells_of_low_stock(lines: [Text], item: Item, advice: Advice, today: Dat
 
 fn low_lines(item: Item, advice: Advice, today: Date) -> List<Text> {
   proved require is_advice_for(advice, item, today)
-  claim tells_of_low_stock(result, item, advice, today) and never_says_empty(result)
+  claim tells_of_low_stock(result, item, advice, today)
+  claim all_start_with(result, "LOW")
   claim result.size == if runs_low(advice) { 1 } else { 0 }
 
   low = low_stock(item, advice, today) else return []
@@ -204,7 +213,8 @@ spec fn tells_of_overfills(lines: [Text], item: Item, advice: Advice, today: Dat
 }
 
 fn overfull_lines(item: Item, advice: Advice, today: Date) -> List<Text> {
-  claim tells_of_overfills(result, item, advice, today) and never_says_empty(result)
+  claim tells_of_overfills(result, item, advice, today)
+  claim all_start_with(result, "OVERFULL")
 
   overfills(item, advice, today)
     .map(full => "OVERFULL by {full.excess} on {full.date}, with the {full.units} due that day.")
@@ -218,7 +228,8 @@ spec fn tells_of_overdue(lines: [Text], item: Item, today: Date) -> Bool {
 }
 
 fn overdue_lines(item: Item, today: Date) -> List<Text> {
-  claim tells_of_overdue(result, item, today) and never_says_empty(result)
+  claim tells_of_overdue(result, item, today)
+  claim all_start_with(result, "OVERDUE")
 
   overdue_deliveries(item, today).map(
     due => "OVERDUE: {item.deliveries[due]} due on {due}, not counted until it has a new date."
@@ -235,7 +246,8 @@ spec fn tells_of_overdue_overfill(lines: [Text], item: Item, advice: Advice, tod
 }
 
 fn overdue_overfill_lines(item: Item, advice: Advice, today: Date) -> List<Text> {
-  claim tells_of_overdue_overfill(result, item, advice, today) and never_says_empty(result)
+  claim tells_of_overdue_overfill(result, item, advice, today)
+  claim all_start_with(result, "If what's overdue")
 
   full = overdue_overfill(item, advice, today) else return []
   ["If what's overdue comes, the shelf could be overfull by {full.excess} on {full.date}."]
