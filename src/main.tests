@@ -8,12 +8,35 @@ const sample_sales: [u8] = embed "../sample/sales.csv"
 const sample_deliveries: [u8] = embed "../sample/deliveries.csv"
 const sample_report: [u8] = embed "../sample/report.txt"
 
-const items_header = "sku,on_hand,lead_days,pack_size,minimum,shelf_space\n"
+const items_header = "sku,on_hand,lead_days,pack_size,minimum,shelf_space"
+const safety_header = "{items_header},safety_stock"
+const sales_header = "sku,date,sold"
+const deliveries_header = "sku,due,quantity"
+
 const command = "items sales deliveries --today 2027-01-06"
 
 fn with_sample(scene: fn()) {
   files = [("items", sample_items), ("sales", sample_sales), ("deliveries", sample_deliveries)]
   scenarios.run(main, autostart: false, files: files, scene)
+}
+
+// Runs the command on a whole items file, and on rows of sales and deliveries with no header.
+fn run_on(
+  items: Str,
+  sales: Str = "",
+  deliveries: Str = "",
+  options: Str = "",
+  today: Str = "2027-01-06",
+) -> CommandResult {
+  var ran = CommandResult {}
+  with_sample(() => {
+    write_file("items", items)
+    write_file("sales", "{sales_header}\n{sales}")
+    write_file("deliveries", "{deliveries_header}\n{deliveries}")
+    ran = run_command("items sales deliveries --today {today} {options}")
+  })
+
+  ran
 }
 
 fn refusal(message: Str) -> CommandResult {
@@ -28,7 +51,7 @@ test "the sample's report" with scenarios {
 
 test "an item that has never sold still gets its row and its notes" with scenarios {
   with_sample(() => {
-    write_file("sales", "sku,date,sold")
+    write_file("sales", sales_header)
     expect run_command(command).stdout == """
       Orders for 2027-01-06
       WARNING: no sales are dated before today, so every forecast is 0.
@@ -57,10 +80,10 @@ test "today is the local date unless it's given" with scenarios {
 
 test "a bad file is named, with its line, and nothing is printed" with scenarios {
   (file, text, problem) = each(
-    ("items", "{items_header}tape,1,2,0,4,5", "pack_size: must be 1 to 1000000000000"),
-    ("sales", "sku,date,sold\nglue,2027-01-01,1", `"glue" isn't in the items file`),
-    ("sales", "sku,date,sold\ntape,0000-01-01,1", "date: can't be in the year 0"),
-    ("deliveries", "sku,due,quantity\ntape,2027-01-09,1.5", "quantity: must be a whole number"),
+    ("items", "{items_header}\ntape,1,2,0,4,5", "pack_size: must be 1 to 1000000000000"),
+    ("sales", "{sales_header}\nglue,2027-01-01,1", `"glue" isn't in the items file`),
+    ("sales", "{sales_header}\ntape,0000-01-01,1", "date: can't be in the year 0"),
+    ("deliveries", "{deliveries_header}\ntape,2027-01-09,1.5", "quantity: must be a whole number"),
   )
   with_sample(() => {
     write_file(file, text)
@@ -107,9 +130,9 @@ test "a bad option exits with 2" with scenarios {
 
 test "an item's name can't forge a line of the report" with scenarios {
   with_sample(() => {
-    write_file("items", "{items_header}\"a\rb\u{1b}\",0,2,1,0,9")
-    write_file("sales", "sku,date,sold\n\"a\rb\u{1b}\",2026-12-30,4")
-    write_file("deliveries", "sku,due,quantity")
+    write_file("items", "{items_header}\n\"a\rb\u{1b}\",0,2,1,0,9")
+    write_file("sales", "{sales_header}\n\"a\rb\u{1b}\",2026-12-30,4")
+    write_file("deliveries", deliveries_header)
     expect run_command(command).stdout.count("\na\u{fffd}b\u{fffd}") == 2
   })
 }
@@ -118,15 +141,15 @@ test "ditto marks in two rows running stop the run, at the first of them" with s
   (file, text, line) = each(
     (
       "deliveries",
-      "sku,due,quantity,supplier\ntape,2027-01-06,5,Acme\ntape,2027-01-07,5,\"\ntape,2027-01-08,25,\"\n",
+      "{deliveries_header},supplier\ntape,2027-01-06,5,Acme\ntape,2027-01-07,5,\"\ntape,2027-01-08,25,\"\n",
       3,
     ),
     (
       "items",
-      "{items_header.trim()},supplier\ntape,0,0,1,0,100,Acme\nglue,0,0,1,0,100,\"\npens,0,0,1,0,100,\"\n",
+      "{items_header},supplier\ntape,0,0,1,0,100,Acme\nglue,0,0,1,0,100,\"\npens,0,0,1,0,100,\"\n",
       3,
     ),
-    ("sales", "sku,date,sold,till\ntape,2027-01-04,20,\"\ntape,2027-01-05,20,\"\n", 2),
+    ("sales", "{sales_header},till\ntape,2027-01-04,20,\"\ntape,2027-01-05,20,\"\n", 2),
   )
   with_sample(() => {
     write_file(file, text)
@@ -146,14 +169,14 @@ test "a spreadsheet's empty rows are skipped in each file" with scenarios {
 test "an empty row counts in line numbers" with scenarios {
   with_sample(() => {
     rows = "tape,0,0,1,0,100,Acme\n,,,,,,\nglue,0,0,1,0,100,\"\npens,0,0,1,0,100,\"\n"
-    write_file("items", "{items_header.trim()},supplier\n{rows}")
+    write_file("items", "{items_header},supplier\n{rows}")
     expect run_command(command) == refusal("items: a quote isn't closed, on line 4")
   })
 }
 
 // The same sales on each of the last seven days, which make a forecast of `a_day`.
 fn steady_sales(skus: [Str], a_day: Int = 5) -> Text {
-  var text = "sku,date,sold\n"
+  var text = ""
   for sku in skus {
     for day in -7..0 { text.add("{sku},{on_day(day)},{4 * a_day}\n") }
   }
@@ -161,40 +184,29 @@ fn steady_sales(skus: [Str], a_day: Int = 5) -> Text {
   text
 }
 
-fn expect_report(items: Str, sales: Str, deliveries: Str, report: Str) {
-  with_sample(() => {
-    write_file("items", "{items_header}{items}")
-    write_file("sales", sales)
-    write_file("deliveries", "sku,due,quantity\n{deliveries}")
-    expect run_command(command) == CommandResult { stdout: report }
-  })
-}
-
 test "a name with a direction mark is the same in the table and the notes" with scenarios {
   sku = "a\u{200e}1"
-  items = "{sku},0,0,10,0,100\n,,,,,\n,,,,,\n"
-  expect_report(
-    items,
-    "{steady_sales([sku])} , ,\n",
-    ",,\n  \n{sku},2027-01-08,10\n",
+  items = "{items_header}\n{sku},0,0,10,0,100\n,,,,,\n,,,,,\n"
+  sales = "{steady_sales([sku])} , ,\n"
+  deliveries = ",,\n  \n{sku},2027-01-08,10\n"
+  report = """
+    Orders for 2027-01-06
+    WARNING: the sales only start at 2026-12-30, so forecasts may be too low.
+
+    Item  Through     Forecast  Old  New  Packs  Runs short  Still short
+    a1    2027-01-12        35   25   30      3  2027-01-06  -
+
+    a1
+      Changed from 25 to 30:
+          +5 to make whole packs of 10
+      EMPTY: none on hand, and no sales on 21 of the last 28 days, so the forecast may be too low.
+
     """
-      Orders for 2027-01-06
-      WARNING: the sales only start at 2026-12-30, so forecasts may be too low.
-
-      Item  Through     Forecast  Old  New  Packs  Runs short  Still short
-      a1    2027-01-12        35   25   30      3  2027-01-06  -
-
-      a1
-        Changed from 25 to 30:
-            +5 to make whole packs of 10
-        EMPTY: none on hand, and no sales on 21 of the last 28 days, so the forecast may be too low.
-
-      """,
-  )
+  expect run_on(items, sales, deliveries) == CommandResult { stdout: report }
 }
 
 test "a shortage names the delivery that takes the room" with scenarios {
-  items = "later,10,2,50,0,100\nsmall,10,2,10,0,25\nsome,10,2,10,0,60\n"
+  items = "{items_header}\nlater,10,2,50,0,100\nsmall,10,2,10,0,25\nsome,10,2,10,0,60\n"
   sales = steady_sales(["later", "small", "some"])
   deliveries = "later,2027-01-16,100\nsmall,2027-01-16,25\nsome,2027-01-13,5\nsome,2027-01-14,60\n"
   report = """
@@ -224,11 +236,11 @@ test "a shortage names the delivery that takes the room" with scenarios {
       SHORT by 5 on 2027-01-12. A larger order would leave no room for the 60 due on 2027-01-14.
 
     """
-  expect_report(items, sales, deliveries, report)
+  expect run_on(items, sales, deliveries) == CommandResult { stdout: report }
 }
 
 test "a delivery that overfills the shelf during the plan is pointed out" with scenarios {
-  items = "flood,0,0,1,0,50\nexact,20,2,1,0,50\nheap,80,2,1,0,50\n"
+  items = "{items_header}\nflood,0,0,1,0,50\nexact,20,2,1,0,50\nheap,80,2,1,0,50\n"
   sales = steady_sales(["flood", "exact", "heap"])
   deliveries = """
     flood,2027-01-06,500
@@ -251,11 +263,11 @@ test "a delivery that overfills the shelf during the plan is pointed out" with s
       EMPTY: none on hand, and no sales on 21 of the last 28 days, so the forecast may be too low.
 
     """
-  expect_report(items, sales, deliveries, report)
+  expect run_on(items, sales, deliveries) == CommandResult { stdout: report }
 }
 
 test "overdue deliveries that wouldn't fit are pointed out" with scenarios {
-  items = "late,0,0,1,0,50\nfits,0,0,1,0,50\ntwo,30,3,1,0,50\n"
+  items = "{items_header}\nlate,0,0,1,0,50\nfits,0,0,1,0,50\ntwo,30,3,1,0,50\n"
   sales = steady_sales(["late", "fits", "two"])
   deliveries = """
     late,2027-01-05,50
@@ -293,13 +305,12 @@ test "overdue deliveries that wouldn't fit are pointed out" with scenarios {
       If what's overdue comes, the shelf could be overfull by 10 on 2027-01-09.
 
     """
-  expect_report(items, sales, deliveries, report)
+  expect run_on(items, sales, deliveries) == CommandResult { stdout: report }
 }
 
 test "an old sales file is pointed out, by its latest row before today" with scenarios {
-  items = "tape,10,0,1,0,50\n"
-  sales = "sku,date,sold\ntape,2026-12-23,28\ntape,2026-12-29,0\ntape,2027-01-06,9\n"
-  deliveries = ""
+  items = "{items_header}\ntape,10,0,1,0,50\n"
+  sales = "tape,2026-12-23,28\ntape,2026-12-29,0\ntape,2027-01-06,9\n"
   report = """
     Orders for 2027-01-06
     WARNING: the sales stop at 2026-12-29, so forecasts may be too low.
@@ -309,13 +320,12 @@ test "an old sales file is pointed out, by its latest row before today" with sce
     tape  2027-01-12         7    0    0      0  -           -
 
     """
-  expect_report(items, sales, deliveries, report)
+  expect run_on(items, sales) == CommandResult { stdout: report }
 }
 
 test "a sales file with no row before today is pointed out" with scenarios {
-  items = "tape,10,0,1,0,50\n"
-  sales = "sku,date,sold\ntape,2027-01-06,9\n"
-  deliveries = ""
+  items = "{items_header}\ntape,10,0,1,0,50\n"
+  sales = "tape,2027-01-06,9\n"
   report = """
     Orders for 2027-01-06
     WARNING: no sales are dated before today, so every forecast is 0.
@@ -324,7 +334,7 @@ test "a sales file with no row before today is pointed out" with scenarios {
     tape  2027-01-12         0    0    0      0  -           -
 
     """
-  expect_report(items, sales, deliveries, report)
+  expect run_on(items, sales) == CommandResult { stdout: report }
 }
 
 test "sales are old after seven days, and any item's row counts" with scenarios {
@@ -337,33 +347,20 @@ test "sales are old after seven days, and any item's row counts" with scenarios 
   future = "WARNING: sales dated after today, up to 9999-12-31, are not counted.\n"
   with_sample(() => {
     rows = "tape,{on_day(-400)},1\nboxes,{on_day(day)},0\nboxes,0001-01-01,1\nlabels,9999-12-31,1"
-    write_file("sales", "sku,date,sold\n{rows}")
+    write_file("sales", "{sales_header}\n{rows}")
     expect run_command(command).stdout.starts_with("Orders for 2027-01-06\n{line}{future}\n")
   })
 }
 
-fn run_on(items: Str, sales: Str, deliveries: Str, options: Str = "") -> CommandResult {
-  var ran = CommandResult {}
-  with_sample(() => {
-    write_file("items", items)
-    write_file("sales", sales)
-    write_file("deliveries", "sku,due,quantity\n{deliveries}")
-    ran = run_command("{command} {options}")
-  })
-
-  ran
-}
-
 test "an item's cell gives it a safety stock, even if it never sells" with scenarios {
   items = """
-    sku,on_hand,lead_days,pack_size,minimum,shelf_space,safety_stock
+    {safety_header}
     tape,50,2,1,0,200,20
     labels,50,2,1,0,200,
     fuses,1,2,2,0,20,4
     twine,110,2,1,0,200,20
     """
   sales = steady_sales(["tape", "labels", "twine"], a_day: 10)
-  deliveries = ""
   report = """
     Orders for 2027-01-06
     WARNING: the sales only start at 2026-12-30, so forecasts may be too low.
@@ -384,19 +381,18 @@ test "an item's cell gives it a safety stock, even if it never sells" with scena
           +1 to make whole packs of 2
 
     """
-  expect run_on(items, sales, deliveries) == CommandResult { stdout: report }
+  expect run_on(items, sales) == CommandResult { stdout: report }
 }
 
 test "the option is for items whose cell is blank" with scenarios {
   items = """
-    sku,on_hand,lead_days,pack_size,minimum,shelf_space,safety_stock
+    {safety_header}
     tape,50,2,1,0,200,
     labels,50,2,1,0,200,0
     ink,4,2,1,0,50,2D
     """
   sales = steady_sales(["tape", "labels"], a_day: 10)
     + "ink,2026-12-08,90\nink,2026-12-09,3\nink,2027-01-05,12\nink,2027-01-06,90\n"
-  deliveries = ""
   report = """
     Orders for 2027-01-06
 
@@ -414,18 +410,17 @@ test "the option is for items whose cell is blank" with scenarios {
           +2 to keep a safety stock of 2
 
     """
-  expect run_on(items, sales, deliveries, "--safety-stock 3d") == CommandResult { stdout: report }
+  expect run_on(items, sales, options: "--safety-stock 3d") == CommandResult { stdout: report }
 }
 
 test "auto keeps more of uneven sellers" with scenarios {
   items = """
-    sku,on_hand,lead_days,pack_size,minimum,shelf_space
+    {items_header}
     bread,30,2,1,0,200
     paint,10,2,1,0,200
     brushes,10,0,1,0,200
     """
   sales = """
-    sku,date,sold
     bread,2026-12-12,12
     bread,2026-12-19,12
     bread,2026-12-26,12
@@ -433,7 +428,6 @@ test "auto keeps more of uneven sellers" with scenarios {
     paint,2027-01-02,20
     brushes,2027-01-02,6
     """
-  deliveries = ""
   report = """
     Orders for 2027-01-06
     WARNING: the sales only start at 2026-12-12, so forecasts may be too low.
@@ -448,17 +442,16 @@ test "auto keeps more of uneven sellers" with scenarios {
          +18 to keep a safety stock of 23
 
     """
-  expect run_on(items, sales, deliveries, "--safety-stock auto") == CommandResult { stdout: report }
+  expect run_on(items, sales, options: "--safety-stock auto") == CommandResult { stdout: report }
 }
 
 test "the minimum and the packs come after the safety stock" with scenarios {
   items = """
-    sku,on_hand,lead_days,pack_size,minimum,shelf_space,safety_stock
+    {safety_header}
     gloves,12,5,12,100,300,10
     bags,5,2,25,0,300,15
     """
-  sales = steady_sales(["gloves"], a_day: 4)
-    + steady_sales(["bags"], a_day: 10).trim_prefix("sku,date,sold\n")
+  sales = steady_sales(["gloves"], a_day: 4) + steady_sales(["bags"], a_day: 10)
   deliveries = """
     bags,2027-01-04,30
     bags,2027-01-18,40
@@ -492,12 +485,10 @@ test "the minimum and the packs come after the safety stock" with scenarios {
   expect run_on(items, sales, deliveries) == CommandResult { stdout: report }
 }
 
-const safety_header = "sku,on_hand,lead_days,pack_size,minimum,shelf_space,safety_stock\n"
-
 test "a bad safety stock is named, with its line" with scenarios {
-  items = "{safety_header}tape,50,2,1,0,200,20\nlabels,50,2,1,0,200,366d\n"
+  items = "{safety_header}\ntape,50,2,1,0,200,20\nlabels,50,2,1,0,200,366d\n"
   problem = "must be 0 to 1000000000000 units, 0d to 365d, or auto"
-  expect run_on(items, steady_sales(["tape"], a_day: 10), "")
+  expect run_on(items, steady_sales(["tape"], a_day: 10))
     == refusal("items: safety_stock: {problem}, on line 3")
 }
 
@@ -510,19 +501,18 @@ test "the table has a Safety column just when the option is given or a cell is f
     ("", "--safety-stock AUTO", true),
     ("", "", false),
   )
-  ran = run_on("{safety_header}{rows}", "sku,date,sold", "", options)
+  ran = run_on("{safety_header}\n{rows}", options: options)
   expect ran.exit_code == 0 and ran.stdout.contains("Safety") == is_shown
 }
 
 test "a shelf that's too small for the safety stock is pointed out" with scenarios {
   items = """
-    sku,on_hand,lead_days,pack_size,minimum,shelf_space,safety_stock
+    {safety_header}
     boxes,20,2,1,0,74,20
     crates,20,2,25,0,60,20
     drums,95,2,10,100,150,20
     """
   sales = steady_sales(["boxes", "crates", "drums"], a_day: 10)
-  deliveries = ""
   report = """
     Orders for 2027-01-06
     WARNING: the sales only start at 2026-12-30, so forecasts may be too low.
@@ -550,12 +540,12 @@ test "a shelf that's too small for the safety stock is pointed out" with scenari
       LOW: down to 5 on 2027-01-14, under the safety stock of 20. The shelf has no room for a larger order.
 
     """
-  expect run_on(items, sales, deliveries) == CommandResult { stdout: report }
+  expect run_on(items, sales) == CommandResult { stdout: report }
 }
 
 test "a later delivery wins over the safety stock, even if the item never sells" with scenarios {
   items = """
-    sku,on_hand,lead_days,pack_size,minimum,shelf_space,safety_stock
+    {safety_header}
     tape,50,2,10,0,100,30
     fuses,1,2,1,0,10,5
     """
@@ -591,7 +581,7 @@ test "a later delivery wins over the safety stock, even if the item never sells"
 
 test "nothing is ordered just for a passing dip" with scenarios {
   items = """
-    sku,on_hand,lead_days,pack_size,minimum,shelf_space,safety_stock
+    {safety_header}
     tape,45,2,10,0,200,20
     labels,35,2,1,0,200,20
     twine,45,2,1,0,200,20
@@ -630,7 +620,7 @@ test "nothing is ordered just for a passing dip" with scenarios {
 test "--orders-only counts the items with nothing to order, and fits the columns to the rest"
     with scenarios {
   items = """
-    sku,on_hand,lead_days,pack_size,minimum,shelf_space
+    {items_header}
     corner protectors,500,2,1,0,900
     tape,50,2,10,0,200
     twine,110,2,1,0,200
@@ -638,8 +628,7 @@ test "--orders-only counts the items with nothing to order, and fits the columns
     fuses,3,2,1,0,20
     """
   sales = steady_sales(["corner protectors", "tape", "twine"], a_day: 10)
-    + steady_sales(["gloves"], a_day: 4).trim_prefix("sku,date,sold\n")
-  deliveries = ""
+    + steady_sales(["gloves"], a_day: 4)
   report = """
     Orders for 2027-01-06
     WARNING: the sales only start at 2026-12-30, so forecasts may be too low.
@@ -656,17 +645,16 @@ test "--orders-only counts the items with nothing to order, and fits the columns
       SHORT by 8 on 2 days from 2027-01-09 to 2027-01-10. No order can arrive before 2027-01-11.
 
     """
-  expect run_on(items, sales, deliveries, "--orders-only") == CommandResult { stdout: report }
+  expect run_on(items, sales, options: "--orders-only") == CommandResult { stdout: report }
 }
 
 test "--orders-only goes by New, and an OVERDUE line goes with its item" with scenarios {
   items = """
-    sku,on_hand,lead_days,pack_size,minimum,shelf_space
+    {items_header}
     tape,40,2,10,0,200
     labels,30,4,1,0,200
     """
-  sales = steady_sales(["tape"], a_day: 10)
-    + steady_sales(["labels"], a_day: 1).trim_prefix("sku,date,sold\n")
+  sales = steady_sales(["tape"], a_day: 10) + steady_sales(["labels"], a_day: 1)
   deliveries = "tape,2027-01-14,50\nlabels,2027-01-04,20\n"
   report = """
     Orders for 2027-01-06
@@ -686,12 +674,11 @@ test "--orders-only goes by New, and an OVERDUE line goes with its item" with sc
 
 test "--orders-only prints no count if nothing is left out" with scenarios {
   items = """
-    sku,on_hand,lead_days,pack_size,minimum,shelf_space
+    {items_header}
     tape,50,2,10,0,200
     twine,110,2,1,0,200
     """
   sales = steady_sales(["tape", "twine"], a_day: 10)
-  deliveries = ""
   report = """
     Orders for 2027-01-06
     WARNING: the sales only start at 2026-12-30, so forecasts may be too low.
@@ -709,19 +696,18 @@ test "--orders-only prints no count if nothing is left out" with scenarios {
          +10 to keep a safety stock of 30
 
     """
-  expect run_on(items, sales, deliveries, "--safety-stock 3d --orders-only")
+  expect run_on(items, sales, options: "--safety-stock 3d --orders-only")
     == CommandResult { stdout: report }
 }
 
 test "the count comes after the WARNING, and a table with no rows has its headings" with scenarios {
   items = """
-    sku,on_hand,lead_days,pack_size,minimum,shelf_space
+    {items_header}
     twine,110,2,1,0,200
     fuses,3,2,1,0,20
     """
-  var sales = "sku,date,sold\n"
+  var sales = ""
   for day in -14..-7 { sales.add("twine,{on_day(day)},40\n") }
-  deliveries = ""
   report = """
     Orders for 2027-01-06
     WARNING: the sales stop at 2026-12-29, so forecasts may be too low.
@@ -731,18 +717,17 @@ test "the count comes after the WARNING, and a table with no rows has its headin
     Item  Through  Forecast  Old  New  Packs  Runs short  Still short
 
     """
-  expect run_on(items, sales, deliveries, "--orders-only") == CommandResult { stdout: report }
+  expect run_on(items, sales, options: "--orders-only") == CommandResult { stdout: report }
 }
 
 test "the Safety column and the WARNING go by the items that are left out too" with scenarios {
   items = """
-    sku,on_hand,lead_days,pack_size,minimum,shelf_space,safety_stock
+    {safety_header}
     tape,50,2,10,0,200,
     twine,110,2,1,0,200,20
     """
   var sales = steady_sales(["twine"], a_day: 10)
   for day in -21..-14 { sales.add("tape,{on_day(day)},40\n") }
-  deliveries = ""
   report = """
     Orders for 2027-01-06
     WARNING: the sales only start at 2026-12-16, so forecasts may be too low.
@@ -752,17 +737,16 @@ test "the Safety column and the WARNING go by the items that are left out too" w
     tape  2027-01-14        90       0   40   40      4  2027-01-11  -
 
     """
-  expect run_on(items, sales, deliveries, "--orders-only") == CommandResult { stdout: report }
+  expect run_on(items, sales, options: "--orders-only") == CommandResult { stdout: report }
 }
 
 test "without --orders-only, an item with nothing to order has its row" with scenarios {
   items = """
-    sku,on_hand,lead_days,pack_size,minimum,shelf_space
+    {items_header}
     tape,50,2,10,0,200
     twine,110,2,1,0,200
     """
   sales = steady_sales(["tape", "twine"], a_day: 10)
-  deliveries = ""
   report = """
     Orders for 2027-01-06
     WARNING: the sales only start at 2026-12-30, so forecasts may be too low.
@@ -772,18 +756,18 @@ test "without --orders-only, an item with nothing to order has its row" with sce
     twine  2027-01-14        90    0    0      0  -           -
 
     """
-  expect run_on(items, sales, deliveries) == CommandResult { stdout: report }
+  expect run_on(items, sales) == CommandResult { stdout: report }
 }
 
 test "a bad row stops the run, even if its item would be left out" with scenarios {
-  items = "{safety_header}tape,50,2,10,0,200,5\ntwine,110,2,1,0,200\n"
-  ran = run_on(items, steady_sales(["tape", "twine"], a_day: 10), "", "--orders-only")
+  items = "{safety_header}\ntape,50,2,10,0,200,5\ntwine,110,2,1,0,200\n"
+  ran = run_on(items, steady_sales(["tape", "twine"], a_day: 10), options: "--orders-only")
   expect ran.exit_code == 1 and ran.stdout == "" and ran.stderr.contains("line 3")
 }
 
 test "--orders-only hides no shortage, changed order, low stock or overfull shelf" with scenarios {
   items = """
-    sku,on_hand,lead_days,pack_size,minimum,shelf_space,safety_stock
+    {safety_header}
     early,5,2,1,0,50,
     drums,40,2,1,100,50,
     dip,20,2,1,0,50,10
@@ -837,7 +821,7 @@ test "--orders-only hides no shortage, changed order, low stock or overfull shel
 
 // Rows that sell 10 on each of the days in `from..to`.
 fn ten_a_day(skus: [Str], from: Int = -28, to: Int = 0) -> Text {
-  var text = "sku,date,sold\n"
+  var text = ""
   for sku in skus {
     for day in from..to { text.add("{sku},{on_day(day)},10\n") }
   }
@@ -846,7 +830,7 @@ fn ten_a_day(skus: [Str], from: Int = -28, to: Int = 0) -> Text {
 }
 
 test "an overdue delivery has its own reason, before any later ones" with scenarios {
-  items = "{items_header}tape,50,2,10,0,200\ntwine,50,2,10,0,200\nlabels,50,2,10,0,200\n"
+  items = "{items_header}\ntape,50,2,10,0,200\ntwine,50,2,10,0,200\nlabels,50,2,10,0,200\n"
   sales = ten_a_day(["tape", "twine", "labels"])
   deliveries = """
     tape,2027-01-04,50
@@ -884,7 +868,7 @@ test "an overdue delivery has its own reason, before any later ones" with scenar
 
 test "a heading may have spaces, hyphens or neither in place of an underscore" with scenarios {
   header = each(
-    "{items_header.trim()},Safety Stock,note",
+    "{items_header},Safety Stock,note",
     "SKU,On Hand,lead-days,PackSize,Minimum,shelf_space,Safety Stock,Safety Stock Notes",
   )
   items = "{header}\ntape,100,2,10,0,200,30,agreed\n"
@@ -899,19 +883,19 @@ test "a heading may have spaces, hyphens or neither in place of an underscore" w
          +20 to keep a safety stock of 30
 
     """
-  expect run_on(items, ten_a_day(["tape"]), "") == CommandResult { stdout: report }
+  expect run_on(items, ten_a_day(["tape"])) == CommandResult { stdout: report }
 }
 
 test "two spellings of one column stop the run, as a repeat does" with scenarios {
   heading = each("safety_stock", "Safety-Stock")
-  items = "{safety_header.trim()},{heading}\ntape,100,2,10,0,200,30,5\n"
-  expect run_on(items, ten_a_day(["tape"]), "")
+  items = "{safety_header},{heading}\ntape,100,2,10,0,200,30,5\n"
+  expect run_on(items, ten_a_day(["tape"]))
     == refusal("items: two columns have the same name, on line 1")
 }
 
 test "an empty shelf keeps its item in --orders-only, unless it has no space" with scenarios {
   items = """
-    sku,on_hand,lead_days,pack_size,minimum,shelf_space
+    {items_header}
     tape,0,2,10,300,200
     twine,100,2,10,0,200
     dropped,0,2,10,0,0
@@ -929,11 +913,11 @@ test "an empty shelf keeps its item in --orders-only, unless it has no space" wi
       EMPTY: none on hand, and no sales on 28 of the last 28 days, so the forecast may be too low.
 
     """
-  expect run_on(items, sales, "", "--orders-only") == CommandResult { stdout: report }
+  expect run_on(items, sales, options: "--orders-only") == CommandResult { stdout: report }
 }
 
 test "an EMPTY line takes one day with no sales, whatever is due, and comes last" with scenarios {
-  items = "{items_header}tape,0,2,10,0,200\ntwine,0,2,10,0,200\n"
+  items = "{items_header}\ntape,0,2,10,0,200\ntwine,0,2,10,0,200\n"
   sales = ten_a_day(["tape", "twine"], to: -1)
     + "tape,2027-01-05,10\ntwine,2027-01-05,0\ntwine,2027-01-06,5\n"
   deliveries = "twine,2027-01-05,20\ntwine,2027-01-06,90\n"
@@ -958,7 +942,7 @@ test "an EMPTY line takes one day with no sales, whatever is due, and comes last
 }
 
 test "a sales file of one week is pointed out, even if no item is shown" with scenarios {
-  items = "{items_header}tape,50,2,10,0,200\n"
+  items = "{items_header}\ntape,50,2,10,0,200\n"
   sales = ten_a_day(["tape"], from: -7)
   report = """
     Orders for 2027-01-06
@@ -968,7 +952,7 @@ test "a sales file of one week is pointed out, even if no item is shown" with sc
     Item  Through  Forecast  Old  New  Packs  Runs short  Still short
 
     """
-  expect run_on(items, sales, "", "--orders-only") == CommandResult { stdout: report }
+  expect run_on(items, sales, options: "--orders-only") == CommandResult { stdout: report }
 }
 
 test "a sales file is short under 28 days, and any item's row counts" with scenarios {
@@ -979,13 +963,13 @@ test "a sales file is short under 28 days, and any item's row counts" with scena
     (0, "WARNING: the sales only start at 2027-01-05, so forecasts may be too low.\n"),
   )
   with_sample(() => {
-    write_file("sales", "sku,date,sold\ntape,{on_day(-1)},1\nboxes,{on_day(day)},0")
+    write_file("sales", "{sales_header}\ntape,{on_day(-1)},1\nboxes,{on_day(day)},0")
     expect run_command(command).stdout.starts_with("Orders for 2027-01-06\n{line}\n")
   })
 }
 
 test "sales with a mistyped year are pointed out, by the latest that's above 0" with scenarios {
-  items = "{items_header}tape,50,2,10,0,200\nfuses,50,2,10,0,200\n"
+  items = "{items_header}\ntape,50,2,10,0,200\nfuses,50,2,10,0,200\n"
   sales =
     ten_a_day(["tape"]).replace("2026-12", "2027-12") + "tape,2028-01-05,0\nfuses,2026-12-09,0\n"
   report = """
@@ -997,11 +981,11 @@ test "sales with a mistyped year are pointed out, by the latest that's above 0" 
     fuses  2027-01-14         0    0    0      0  -           -
 
     """
-  expect run_on(items, sales, "") == CommandResult { stdout: report }
+  expect run_on(items, sales) == CommandResult { stdout: report }
 }
 
 test "all three warnings come in order, and go by an item that's left out too" with scenarios {
-  items = "{items_header}tape,20,2,10,0,200\nfuses,50,2,10,0,200\n"
+  items = "{items_header}\ntape,20,2,10,0,200\nfuses,50,2,10,0,200\n"
   sales = ten_a_day(["tape"], from: -21, to: -7) + "fuses,2026-12-10,0\nfuses,2027-01-07,1\n"
   report = """
     Orders for 2027-01-06
@@ -1018,11 +1002,11 @@ test "all three warnings come in order, and go by an item that's left out too" w
           +5 to make whole packs of 10
 
     """
-  expect run_on(items, sales, "", "--orders-only") == CommandResult { stdout: report }
+  expect run_on(items, sales, options: "--orders-only") == CommandResult { stdout: report }
 }
 
 test "a file with only future sales isn't also called short" with scenarios {
-  ran = run_on("{items_header}tape,50,2,10,0,200\n", ten_a_day(["tape"], from: 0, to: 3), "")
+  ran = run_on("{items_header}\ntape,50,2,10,0,200\n", ten_a_day(["tape"], from: 0, to: 3))
   expect ran.stdout.cut_text("\n\n").0 == """
     Orders for 2027-01-06
     WARNING: no sales are dated before today, so every forecast is 0.
@@ -1031,8 +1015,8 @@ test "a file with only future sales isn't also called short" with scenarios {
 }
 
 test "a longer review runs over a leap day" with scenarios {
+  items = "{items_header}\nbread,20,3,6,0,100\nfuses,1,3,5,0,20\n"
   sales = """
-    sku,date,sold
     bread,2028-01-29,12
     bread,2028-02-05,12
     bread,2028-02-12,12
@@ -1055,18 +1039,13 @@ test "a longer review runs over a leap day" with scenarios {
           +3 to make whole packs of 5
 
     """
-  with_sample(() => {
-    write_file("items", "{items_header}bread,20,3,6,0,100\nfuses,1,3,5,0,20\n")
-    write_file("sales", sales)
-    write_file("deliveries", "sku,due,quantity\n")
-    expect run_command("items sales deliveries --today 2028-02-23 --review-days 14")
-      == CommandResult { stdout: report }
-  })
+  expect run_on(items, sales, options: "--review-days 14", today: "2028-02-23")
+    == CommandResult { stdout: report }
 }
 
 test "--orders-only shows an order that fell to 0, and a shelf that's over by one" with scenarios {
   items = """
-    sku,on_hand,lead_days,pack_size,minimum,shelf_space,safety_stock
+    {safety_header}
     drums,80,2,10,300,200,
     early,10,2,10,0,200,
     dip,45,2,10,0,200,20
@@ -1119,7 +1098,7 @@ test "--orders-only shows an order that fell to 0, and a shelf that's over by on
 }
 
 test "one item can have every kind of note, in order" with scenarios {
-  items = "{safety_header}tape,0,2,4,0,100,20\n"
+  items = "{safety_header}\ntape,0,2,4,0,100,20\n"
   sales = ten_a_day(["tape"], to: -1)
   deliveries = "tape,2027-01-04,15\ntape,2027-01-11,105\n"
   report = """
@@ -1148,7 +1127,7 @@ test "one item can have every kind of note, in order" with scenarios {
 }
 
 test "a placeholder date only takes the room of a safety stock that never sells" with scenarios {
-  items = "{safety_header}fuses,2,2,1,0,20,10\ntape,50,2,10,0,200,10\n"
+  items = "{safety_header}\nfuses,2,2,1,0,20,10\ntape,50,2,10,0,200,10\n"
   sales = ten_a_day(["tape"])
   deliveries = "fuses,9999-12-31,15\ntape,9999-12-31,200\n"
   report = """
@@ -1208,7 +1187,7 @@ test "all three files are read as a spreadsheet saves them" with scenarios {
 }
 
 test "two reasons that cancel out are given only if the order changes" with scenarios {
-  items = "{items_header}same,15,2,1,0,200\npacked,15,2,12,0,200\n"
+  items = "{items_header}\nsame,15,2,1,0,200\npacked,15,2,12,0,200\n"
   sales = ten_a_day(["same", "packed"])
   deliveries = "same,2027-01-18,5\npacked,2027-01-18,5\n"
   report = """
@@ -1233,14 +1212,14 @@ test "two reasons that cancel out are given only if the order changes" with scen
 }
 
 test "even a delivery of 0 has to be of a listed item" with scenarios {
-  items = "{items_header}tape,50,2,10,0,200\n"
+  items = "{items_header}\ntape,50,2,10,0,200\n"
   deliveries = "tape,2027-01-08,10\nTape,2027-01-09,0\n"
   expect run_on(items, ten_a_day(["tape"]), deliveries)
     == refusal(`deliveries: "Tape" isn't in the items file, on line 3`)
 }
 
 test "a bad option is named, and nothing is printed" with scenarios {
-  items = "{items_header}tape,50,2,10,0,200\n"
-  ran = run_on(items, ten_a_day(["tape"]), "", "--review-days 0")
+  items = "{items_header}\ntape,50,2,10,0,200\n"
+  ran = run_on(items, ten_a_day(["tape"]), options: "--review-days 0")
   expect ran.exit_code == 2 and ran.stdout == "" and ran.stderr.contains("--review-days")
 }
