@@ -174,24 +174,24 @@ test "an empty row counts in line numbers" with scenarios {
   })
 }
 
-// The same sales on each of the last seven days, which make a forecast of `a_day`.
-fn steady_sales(skus: [Str], a_day: Int = 5) -> Text {
-  var text = ""
+// Returns rows that sell `a_day` on each of the days in `from..to`. By default those are the last
+// four weeks, which makes a forecast of `a_day` and brings no WARNING.
+fn steady_sales(skus: [Str], a_day: Int, from: Int = -28, to: Int = 0) -> Text {
+  var rows = ""
   for sku in skus {
-    for day in -7..0 { text.add("{sku},{on_day(day)},{4 * a_day}\n") }
+    for day in from..to { rows.add("{sku},{on_day(day)},{a_day}\n") }
   }
 
-  text
+  rows
 }
 
 test "a name with a direction mark is the same in the table and the notes" with scenarios {
   sku = "a\u{200e}1"
   items = "{items_header}\n{sku},0,0,10,0,100\n,,,,,\n,,,,,\n"
-  sales = "{steady_sales([sku])} , ,\n"
+  sales = "{steady_sales([sku], a_day: 5)} , ,\n"
   deliveries = ",,\n  \n{sku},2027-01-08,10\n"
   report = """
     Orders for 2027-01-06
-    WARNING: the sales only start at 2026-12-30, so forecasts may be too low.
 
     Item  Through     Forecast  Old  New  Packs  Runs short  Still short
     a1    2027-01-12        35   25   30      3  2027-01-06  -
@@ -199,7 +199,6 @@ test "a name with a direction mark is the same in the table and the notes" with 
     a1
       Changed from 25 to 30:
           +5 to make whole packs of 10
-      EMPTY: none on hand, and no sales on 21 of the last 28 days, so the forecast may be too low.
 
     """
   expect run_on(items, sales, deliveries) == CommandResult { stdout: report }
@@ -207,11 +206,10 @@ test "a name with a direction mark is the same in the table and the notes" with 
 
 test "a shortage names the delivery that takes the room" with scenarios {
   items = "{items_header}\nlater,10,2,50,0,100\nsmall,10,2,10,0,25\nsome,10,2,10,0,60\n"
-  sales = steady_sales(["later", "small", "some"])
+  sales = steady_sales(["later", "small", "some"], a_day: 5)
   deliveries = "later,2027-01-16,100\nsmall,2027-01-16,25\nsome,2027-01-13,5\nsome,2027-01-14,60\n"
   report = """
     Orders for 2027-01-06
-    WARNING: the sales only start at 2026-12-30, so forecasts may be too low.
 
     Item   Through     Forecast  Old  New  Packs  Runs short  Still short
     later  2027-01-14        45    0    0      0  2027-01-08  2027-01-08
@@ -241,7 +239,7 @@ test "a shortage names the delivery that takes the room" with scenarios {
 
 test "a delivery that overfills the shelf during the plan is pointed out" with scenarios {
   items = "{items_header}\nflood,0,0,1,0,50\nexact,20,2,1,0,50\nheap,80,2,1,0,50\n"
-  sales = steady_sales(["flood", "exact", "heap"])
+  sales = steady_sales(["flood", "exact", "heap"], a_day: 5)
   deliveries = """
     flood,2027-01-06,500
     flood,2027-01-09,10
@@ -250,7 +248,6 @@ test "a delivery that overfills the shelf during the plan is pointed out" with s
     """
   report = """
     Orders for 2027-01-06
-    WARNING: the sales only start at 2026-12-30, so forecasts may be too low.
 
     Item   Through     Forecast  Old  New  Packs  Runs short  Still short
     flood  2027-01-12        35    0    0      0  -           -
@@ -260,7 +257,6 @@ test "a delivery that overfills the shelf during the plan is pointed out" with s
     flood
       OVERFULL by 450 on 2027-01-06, with the 500 due that day.
       OVERFULL by 445 on 2027-01-09, with the 10 due that day.
-      EMPTY: none on hand, and no sales on 21 of the last 28 days, so the forecast may be too low.
 
     """
   expect run_on(items, sales, deliveries) == CommandResult { stdout: report }
@@ -268,7 +264,7 @@ test "a delivery that overfills the shelf during the plan is pointed out" with s
 
 test "overdue deliveries that wouldn't fit are pointed out" with scenarios {
   items = "{items_header}\nlate,0,0,1,0,50\nfits,0,0,1,0,50\ntwo,30,3,1,0,50\n"
-  sales = steady_sales(["late", "fits", "two"])
+  sales = steady_sales(["late", "fits", "two"], a_day: 5)
   deliveries = """
     late,2027-01-05,50
     fits,2027-01-05,15
@@ -277,7 +273,6 @@ test "overdue deliveries that wouldn't fit are pointed out" with scenarios {
     """
   report = """
     Orders for 2027-01-06
-    WARNING: the sales only start at 2026-12-30, so forecasts may be too low.
 
     Item  Through     Forecast  Old  New  Packs  Runs short  Still short
     late  2027-01-12        35    0   35     35  2027-01-06  -
@@ -289,13 +284,11 @@ test "overdue deliveries that wouldn't fit are pointed out" with scenarios {
          +35 for not counting what's overdue: 50 due on 2027-01-05
       OVERDUE: 50 due on 2027-01-05, not counted until it has a new date.
       If what's overdue comes, the shelf could be overfull by 35 on 2027-01-06.
-      EMPTY: none on hand, and no sales on 21 of the last 28 days, so the forecast may be too low.
 
     fits
       Changed from 20 to 35:
          +15 for not counting what's overdue: 15 due on 2027-01-05
       OVERDUE: 15 due on 2027-01-05, not counted until it has a new date.
-      EMPTY: none on hand, and no sales on 21 of the last 28 days, so the forecast may be too low.
 
     two
       Changed from 0 to 20:
@@ -363,7 +356,6 @@ test "an item's cell gives it a safety stock, even if it never sells" with scena
   sales = steady_sales(["tape", "labels", "twine"], a_day: 10)
   report = """
     Orders for 2027-01-06
-    WARNING: the sales only start at 2026-12-30, so forecasts may be too low.
 
     Item    Through     Forecast  Safety  Old  New  Packs  Runs short  Still short
     tape    2027-01-14        90      20   40   60     60  2027-01-11  -
@@ -458,7 +450,6 @@ test "the minimum and the packs come after the safety stock" with scenarios {
     """
   report = """
     Orders for 2027-01-06
-    WARNING: the sales only start at 2026-12-30, so forecasts may be too low.
 
     Item    Through     Forecast  Safety  Old  New  Packs  Runs short  Still short
     gloves  2027-01-17        48      10   36  108      9  2027-01-09  2027-01-09
@@ -515,7 +506,6 @@ test "a shelf that's too small for the safety stock is pointed out" with scenari
   sales = steady_sales(["boxes", "crates", "drums"], a_day: 10)
   report = """
     Orders for 2027-01-06
-    WARNING: the sales only start at 2026-12-30, so forecasts may be too low.
 
     Item    Through     Forecast  Safety  Old  New  Packs  Runs short  Still short
     boxes   2027-01-14        90      20   70   74     74  2027-01-08  -
@@ -556,7 +546,6 @@ test "a later delivery wins over the safety stock, even if the item never sells"
     """
   report = """
     Orders for 2027-01-06
-    WARNING: the sales only start at 2026-12-30, so forecasts may be too low.
 
     Item   Through     Forecast  Safety  Old  New  Packs  Runs short  Still short
     tape   2027-01-14        90      30    0   50      5  2027-01-11  -
@@ -594,7 +583,6 @@ test "nothing is ordered just for a passing dip" with scenarios {
     """
   report = """
     Orders for 2027-01-06
-    WARNING: the sales only start at 2026-12-30, so forecasts may be too low.
 
     Item    Through     Forecast  Safety  Old  New  Packs  Runs short  Still short
     tape    2027-01-14        90      20    0    0      0  -           -
@@ -631,7 +619,6 @@ test "--orders-only counts the items with nothing to order, and fits the columns
     + steady_sales(["gloves"], a_day: 4)
   report = """
     Orders for 2027-01-06
-    WARNING: the sales only start at 2026-12-30, so forecasts may be too low.
     Not shown: 3 items with nothing to order.
 
     Item    Through     Forecast  Old  New  Packs  Runs short  Still short
@@ -658,7 +645,6 @@ test "--orders-only goes by New, and an OVERDUE line goes with its item" with sc
   deliveries = "tape,2027-01-14,50\nlabels,2027-01-04,20\n"
   report = """
     Orders for 2027-01-06
-    WARNING: the sales only start at 2026-12-30, so forecasts may be too low.
     Not shown: 1 item with nothing to order.
 
     Item  Through     Forecast  Old  New  Packs  Runs short  Still short
@@ -681,7 +667,6 @@ test "--orders-only prints no count if nothing is left out" with scenarios {
   sales = steady_sales(["tape", "twine"], a_day: 10)
   report = """
     Orders for 2027-01-06
-    WARNING: the sales only start at 2026-12-30, so forecasts may be too low.
 
     Item   Through     Forecast  Safety  Old  New  Packs  Runs short  Still short
     tape   2027-01-14        90      30   40   70      7  2027-01-11  -
@@ -706,8 +691,7 @@ test "the count comes after the WARNING, and a table with no rows has its headin
     twine,110,2,1,0,200
     fuses,3,2,1,0,20
     """
-  var sales = ""
-  for day in -14..-7 { sales.add("twine,{on_day(day)},40\n") }
+  sales = steady_sales(["twine"], a_day: 40, from: -14, to: -7)
   report = """
     Orders for 2027-01-06
     WARNING: the sales stop at 2026-12-29, so forecasts may be too low.
@@ -720,17 +704,16 @@ test "the count comes after the WARNING, and a table with no rows has its headin
   expect run_on(items, sales, options: "--orders-only") == CommandResult { stdout: report }
 }
 
+// Tape's sales alone would be both old and short.
 test "the Safety column and the WARNING go by the items that are left out too" with scenarios {
   items = """
     {safety_header}
     tape,50,2,10,0,200,
     twine,110,2,1,0,200,20
     """
-  var sales = steady_sales(["twine"], a_day: 10)
-  for day in -21..-14 { sales.add("tape,{on_day(day)},40\n") }
+  sales = steady_sales(["twine"], a_day: 10) + steady_sales(["tape"], a_day: 40, from: -21, to: -14)
   report = """
     Orders for 2027-01-06
-    WARNING: the sales only start at 2026-12-16, so forecasts may be too low.
     Not shown: 1 item with nothing to order.
 
     Item  Through     Forecast  Safety  Old  New  Packs  Runs short  Still short
@@ -749,7 +732,6 @@ test "without --orders-only, an item with nothing to order has its row" with sce
   sales = steady_sales(["tape", "twine"], a_day: 10)
   report = """
     Orders for 2027-01-06
-    WARNING: the sales only start at 2026-12-30, so forecasts may be too low.
 
     Item   Through     Forecast  Old  New  Packs  Runs short  Still short
     tape   2027-01-14        90   40   40      4  2027-01-11  -
@@ -776,7 +758,7 @@ test "--orders-only hides no shortage, changed order, low stock or overfull shel
     fits,45,2,1,0,50,
     heap,80,2,1,0,50,
     """
-  sales = steady_sales(["early", "drums", "dip", "flood", "late", "fits", "heap"])
+  sales = steady_sales(["early", "drums", "dip", "flood", "late", "fits", "heap"], a_day: 5)
   deliveries = """
     early,2027-01-08,40
     dip,2027-01-09,40
@@ -786,7 +768,6 @@ test "--orders-only hides no shortage, changed order, low stock or overfull shel
     """
   report = """
     Orders for 2027-01-06
-    WARNING: the sales only start at 2026-12-30, so forecasts may be too low.
     Not shown: 2 items with nothing to order.
 
     Item   Through     Forecast  Safety  Old  New  Packs  Runs short  Still short
@@ -819,19 +800,9 @@ test "--orders-only hides no shortage, changed order, low stock or overfull shel
   expect run_on(items, sales, deliveries, "--orders-only") == CommandResult { stdout: report }
 }
 
-// Rows that sell 10 on each of the days in `from..to`.
-fn ten_a_day(skus: [Str], from: Int = -28, to: Int = 0) -> Text {
-  var text = ""
-  for sku in skus {
-    for day in from..to { text.add("{sku},{on_day(day)},10\n") }
-  }
-
-  text
-}
-
 test "an overdue delivery has its own reason, before any later ones" with scenarios {
   items = "{items_header}\ntape,50,2,10,0,200\ntwine,50,2,10,0,200\nlabels,50,2,10,0,200\n"
-  sales = ten_a_day(["tape", "twine", "labels"])
+  sales = steady_sales(["tape", "twine", "labels"], a_day: 10)
   deliveries = """
     tape,2027-01-04,50
     twine,2027-01-14,50
@@ -883,13 +854,13 @@ test "a heading may have spaces, hyphens or neither in place of an underscore" w
          +20 to keep a safety stock of 30
 
     """
-  expect run_on(items, ten_a_day(["tape"])) == CommandResult { stdout: report }
+  expect run_on(items, steady_sales(["tape"], a_day: 10)) == CommandResult { stdout: report }
 }
 
 test "two spellings of one column stop the run, as a repeat does" with scenarios {
   heading = each("safety_stock", "Safety-Stock")
   items = "{safety_header},{heading}\ntape,100,2,10,0,200,30,5\n"
-  expect run_on(items, ten_a_day(["tape"]))
+  expect run_on(items, steady_sales(["tape"], a_day: 10))
     == refusal("items: two columns have the same name, on line 1")
 }
 
@@ -901,7 +872,8 @@ test "an empty shelf keeps its item in --orders-only, unless it has no space" wi
     dropped,0,2,10,0,0
     fuses,1,2,10,0,200
     """
-  sales = ten_a_day(["twine"]) + "tape,2026-12-06,10\ntape,2026-12-07,10\ntape,2026-12-08,10\n"
+  sales = steady_sales(["twine"], a_day: 10)
+    + "tape,2026-12-06,10\ntape,2026-12-07,10\ntape,2026-12-08,10\n"
   report = """
     Orders for 2027-01-06
     Not shown: 3 items with nothing to order.
@@ -918,7 +890,7 @@ test "an empty shelf keeps its item in --orders-only, unless it has no space" wi
 
 test "an EMPTY line takes one day with no sales, whatever is due, and comes last" with scenarios {
   items = "{items_header}\ntape,0,2,10,0,200\ntwine,0,2,10,0,200\n"
-  sales = ten_a_day(["tape", "twine"], to: -1)
+  sales = steady_sales(["tape", "twine"], a_day: 10, to: -1)
     + "tape,2027-01-05,10\ntwine,2027-01-05,0\ntwine,2027-01-06,5\n"
   deliveries = "twine,2027-01-05,20\ntwine,2027-01-06,90\n"
   report = """
@@ -943,7 +915,7 @@ test "an EMPTY line takes one day with no sales, whatever is due, and comes last
 
 test "a sales file of one week is pointed out, even if no item is shown" with scenarios {
   items = "{items_header}\ntape,50,2,10,0,200\n"
-  sales = ten_a_day(["tape"], from: -7)
+  sales = steady_sales(["tape"], a_day: 10, from: -7)
   report = """
     Orders for 2027-01-06
     WARNING: the sales only start at 2026-12-30, so forecasts may be too low.
@@ -970,8 +942,8 @@ test "a sales file is short under 28 days, and any item's row counts" with scena
 
 test "sales with a mistyped year are pointed out, by the latest that's above 0" with scenarios {
   items = "{items_header}\ntape,50,2,10,0,200\nfuses,50,2,10,0,200\n"
-  sales =
-    ten_a_day(["tape"]).replace("2026-12", "2027-12") + "tape,2028-01-05,0\nfuses,2026-12-09,0\n"
+  sales = steady_sales(["tape"], a_day: 10).replace("2026-12", "2027-12")
+    + "tape,2028-01-05,0\nfuses,2026-12-09,0\n"
   report = """
     Orders for 2027-01-06
     WARNING: sales dated after today, up to 2027-12-31, are not counted.
@@ -986,7 +958,8 @@ test "sales with a mistyped year are pointed out, by the latest that's above 0" 
 
 test "all three warnings come in order, and go by an item that's left out too" with scenarios {
   items = "{items_header}\ntape,20,2,10,0,200\nfuses,50,2,10,0,200\n"
-  sales = ten_a_day(["tape"], from: -21, to: -7) + "fuses,2026-12-10,0\nfuses,2027-01-07,1\n"
+  sales = steady_sales(["tape"], a_day: 10, from: -21, to: -7)
+    + "fuses,2026-12-10,0\nfuses,2027-01-07,1\n"
   report = """
     Orders for 2027-01-06
     WARNING: the sales stop at 2026-12-29, so forecasts may be too low.
@@ -1006,7 +979,10 @@ test "all three warnings come in order, and go by an item that's left out too" w
 }
 
 test "a file with only future sales isn't also called short" with scenarios {
-  ran = run_on("{items_header}\ntape,50,2,10,0,200\n", ten_a_day(["tape"], from: 0, to: 3))
+  ran = run_on(
+    "{items_header}\ntape,50,2,10,0,200\n",
+    steady_sales(["tape"], a_day: 10, from: 0, to: 3),
+  )
   expect ran.stdout.cut_text("\n\n").0 == """
     Orders for 2027-01-06
     WARNING: no sales are dated before today, so every forecast is 0.
@@ -1053,7 +1029,7 @@ test "--orders-only shows an order that fell to 0, and a shelf that's over by on
     late,100,2,10,0,200,
     fits,100,2,10,0,200,
     """
-  sales = ten_a_day(["drums", "early", "dip", "flood", "late", "fits"])
+  sales = steady_sales(["drums", "early", "dip", "flood", "late", "fits"], a_day: 10)
   deliveries = """
     early,2027-01-08,70
     dip,2027-01-10,70
@@ -1099,7 +1075,7 @@ test "--orders-only shows an order that fell to 0, and a shelf that's over by on
 
 test "one item can have every kind of note, in order" with scenarios {
   items = "{safety_header}\ntape,0,2,4,0,100,20\n"
-  sales = ten_a_day(["tape"], to: -1)
+  sales = steady_sales(["tape"], a_day: 10, to: -1)
   deliveries = "tape,2027-01-04,15\ntape,2027-01-11,105\n"
   report = """
     Orders for 2027-01-06
@@ -1128,7 +1104,7 @@ test "one item can have every kind of note, in order" with scenarios {
 
 test "a placeholder date only takes the room of a safety stock that never sells" with scenarios {
   items = "{safety_header}\nfuses,2,2,1,0,20,10\ntape,50,2,10,0,200,10\n"
-  sales = ten_a_day(["tape"])
+  sales = steady_sales(["tape"], a_day: 10)
   deliveries = "fuses,9999-12-31,15\ntape,9999-12-31,200\n"
   report = """
     Orders for 2027-01-06
@@ -1188,7 +1164,7 @@ test "all three files are read as a spreadsheet saves them" with scenarios {
 
 test "two reasons that cancel out are given only if the order changes" with scenarios {
   items = "{items_header}\nsame,15,2,1,0,200\npacked,15,2,12,0,200\n"
-  sales = ten_a_day(["same", "packed"])
+  sales = steady_sales(["same", "packed"], a_day: 10)
   deliveries = "same,2027-01-18,5\npacked,2027-01-18,5\n"
   report = """
     Orders for 2027-01-06
@@ -1214,12 +1190,12 @@ test "two reasons that cancel out are given only if the order changes" with scen
 test "even a delivery of 0 has to be of a listed item" with scenarios {
   items = "{items_header}\ntape,50,2,10,0,200\n"
   deliveries = "tape,2027-01-08,10\nTape,2027-01-09,0\n"
-  expect run_on(items, ten_a_day(["tape"]), deliveries)
+  expect run_on(items, steady_sales(["tape"], a_day: 10), deliveries)
     == refusal(`deliveries: "Tape" isn't in the items file, on line 3`)
 }
 
 test "a bad option is named, and nothing is printed" with scenarios {
   items = "{items_header}\ntape,50,2,10,0,200\n"
-  ran = run_on(items, ten_a_day(["tape"]), options: "--review-days 0")
+  ran = run_on(items, steady_sales(["tape"], a_day: 10), options: "--review-days 0")
   expect ran.exit_code == 2 and ran.stdout == "" and ran.stderr.contains("--review-days")
 }
