@@ -1,5 +1,5 @@
 import glue
-import ./examples { on_day, steady_item }
+import ./helpers { on_day, steady_item }
 import ./ordering { Terms }
 
 fn short(day: Int, units: Units) -> Shortage { Shortage { date: on_day(day), units } }

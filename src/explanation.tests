@@ -1,5 +1,5 @@
 import ./advice { advise }
-import ./examples { on_day, steady_item }
+import ./helpers { on_day, steady_item }
 import ./ordering { Terms }
 
 // With two days' lead, this plans for days 0 to 5.

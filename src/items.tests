@@ -1,4 +1,4 @@
-import ./examples { on_day }
+import ./helpers { on_day }
 
 const header = "sku,on_hand,lead_days,pack_size,minimum,shelf_space\n"
 

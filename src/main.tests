@@ -1,7 +1,7 @@
 // These run the real main, and the real Python module, on a simulated machine.
 import time
 import server/scenarios { CommandResult, run_command, write_file }
-import ./examples { on_day }
+import ./helpers { on_day }
 
 const sample_items: [u8] = embed "../sample/items.csv"
 const sample_sales: [u8] = embed "../sample/sales.csv"

@@ -2,7 +2,7 @@
 // The model shares no code with the program, and finds each figure by search.
 import random { Rng }
 import server/scenarios { CommandResult, run_command, write_file }
-import ./examples { on_day }
+import ./helpers { on_day }
 import ./main
 
 type Small = Int where 0 <= it <= 9

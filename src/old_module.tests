@@ -1,5 +1,5 @@
 // These call the real Python module. test/legacy.py has the tests of its own rules.
-import ./examples { on_day }
+import ./helpers { on_day }
 import ./units { max_units }
 
 test "the forecast comes from Python" {

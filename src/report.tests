@@ -1,5 +1,5 @@
 import ./advice { advise }
-import ./examples { on_day, steady_item }
+import ./helpers { on_day, steady_item }
 import ./ordering { Terms }
 import ./units { Units, max_units }
 

@@ -1,4 +1,4 @@
-import ./examples { on_day }
+import ./helpers { on_day }
 import ./units { max_units }
 
 // Each sale is a day and a quantity.
