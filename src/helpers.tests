@@ -4,6 +4,11 @@ import ./items { Item }
 import ./ordering { Terms }
 import ./units { Units }
 
+pub const items_header = "sku,on_hand,lead_days,pack_size,minimum,shelf_space"
+pub const safety_header = "{items_header},safety_stock"
+pub const sales_header = "sku,date,sold"
+pub const deliveries_header = "sku,due,quantity"
+
 // Returns the date that's `offset` days after the tests' today, which is Wednesday 2027-01-06.
 pub fn on_day(offset: Int) -> Date {
   today = Date { year: 2027, month: 1, day: 6 }

@@ -1,47 +1,8 @@
-// These run the real main, and the real Python module, on a simulated machine.
+// The sample and the options. The command's other tests are in end_to_end/, by subject.
 import time
 import server/scenarios { CommandResult, run_command, write_file }
-import ./helpers { on_day }
-
-const sample_items: [u8] = embed "../sample/items.csv"
-const sample_sales: [u8] = embed "../sample/sales.csv"
-const sample_deliveries: [u8] = embed "../sample/deliveries.csv"
-const sample_report: [u8] = embed "../sample/report.txt"
-
-const items_header = "sku,on_hand,lead_days,pack_size,minimum,shelf_space"
-const safety_header = "{items_header},safety_stock"
-const sales_header = "sku,date,sold"
-const deliveries_header = "sku,due,quantity"
-
-const command = "items sales deliveries --today 2027-01-06"
-
-fn with_sample(scene: fn()) {
-  files = [("items", sample_items), ("sales", sample_sales), ("deliveries", sample_deliveries)]
-  scenarios.run(main, autostart: false, files: files, scene)
-}
-
-// Runs the command on a whole items file, and on rows of sales and deliveries with no header.
-fn run_on(
-  items: Str,
-  sales: Str = "",
-  deliveries: Str = "",
-  options: Str = "",
-  today: Str = "2027-01-06",
-) -> CommandResult {
-  var ran = CommandResult {}
-  with_sample(() => {
-    write_file("items", items)
-    write_file("sales", "{sales_header}\n{sales}")
-    write_file("deliveries", "{deliveries_header}\n{deliveries}")
-    ran = run_command("items sales deliveries --today {today} {options}")
-  })
-
-  ran
-}
-
-fn refusal(message: Str) -> CommandResult {
-  CommandResult { exit_code: 1, stderr: "reorder: {message}\n" }
-}
+import ./helpers { items_header, on_day, safety_header, sales_header }
+import ./end_to_end/running { command, run_on, sample_report, steady_sales, with_sample }
 
 test "the sample's report" with scenarios {
   with_sample(() => {
@@ -78,38 +39,33 @@ test "today is the local date unless it's given" with scenarios {
   })
 }
 
-test "a bad file is named, with its line, and nothing is printed" with scenarios {
-  (file, text, problem) = each(
-    ("items", "{items_header}\ntape,1,2,0,4,5", "pack_size: must be 1 to 1000000000000"),
-    ("sales", "{sales_header}\nglue,2027-01-01,1", `"glue" isn't in the items file`),
-    ("sales", "{sales_header}\ntape,0000-01-01,1", "date: can't be in the year 0"),
-    ("deliveries", "{deliveries_header}\ntape,2027-01-09,1.5", "quantity: must be a whole number"),
-  )
-  with_sample(() => {
-    write_file(file, text)
-    expect run_command(command) == refusal("{file}: {problem}, on line 2")
-  })
-}
+test "a longer review runs over a leap day" with scenarios {
+  items = "{items_header}\nbread,20,3,6,0,100\nfuses,1,3,5,0,20\n"
+  sales = """
+    bread,2028-01-29,12
+    bread,2028-02-05,12
+    bread,2028-02-12,12
+    bread,2028-02-19,12
+    fuses,2028-01-26,3
+    """
+  report = """
+    Orders for 2028-02-23
 
-test "a missing file is named" with scenarios {
-  with_sample(() => {
-    expect run_command("items gone deliveries --today 2027-01-06")
-      == refusal(`"gone": no such file or folder`)
-  })
-}
+    Item   Through     Forecast  Old  New  Packs  Runs short  Still short
+    bread  2028-03-10        24    4    6      1  2028-03-04  -
+    fuses  2028-03-10         3    2    5      1  2028-03-01  -
 
-test "a plan has to end inside the calendar" with scenarios {
-  with_sample(() => {
-    expect run_command("{command} --review-days 3000000")
-      == refusal(`"tape": the plan would run past 9999-12-31`)
-  })
-}
+    bread
+      Changed from 4 to 6:
+          +2 to make whole packs of 6
 
-test "nothing is printed if a later item has no advice" with scenarios {
-  with_sample(() => {
-    write_file("items", "{sample_items.utf8_lossy()}glue,0,3000000,1,0,9")
-    expect run_command(command) == refusal(`"glue": the plan would run past 9999-12-31`)
-  })
+    fuses
+      Changed from 2 to 5:
+          +3 to make whole packs of 5
+
+    """
+  expect run_on(items, sales, options: "--review-days 14", today: "2028-02-23")
+    == CommandResult { stdout: report }
 }
 
 test "a bad option exits with 2" with scenarios {
@@ -126,82 +82,6 @@ test "a bad option exits with 2" with scenarios {
   with_sample(() => {
     expect run_command("items sales deliveries {options}").exit_code == 2
   })
-}
-
-test "an item's name can't forge a line of the report" with scenarios {
-  with_sample(() => {
-    write_file("items", "{items_header}\n\"a\rb\u{1b}\",0,2,1,0,9")
-    write_file("sales", "{sales_header}\n\"a\rb\u{1b}\",2026-12-30,4")
-    write_file("deliveries", deliveries_header)
-    expect run_command(command).stdout.count("\na\u{fffd}b\u{fffd}") == 2
-  })
-}
-
-test "ditto marks in two rows running stop the run, at the first of them" with scenarios {
-  (file, text, line) = each(
-    (
-      "deliveries",
-      "{deliveries_header},supplier\ntape,2027-01-06,5,Acme\ntape,2027-01-07,5,\"\ntape,2027-01-08,25,\"\n",
-      3,
-    ),
-    (
-      "items",
-      "{items_header},supplier\ntape,0,0,1,0,100,Acme\nglue,0,0,1,0,100,\"\npens,0,0,1,0,100,\"\n",
-      3,
-    ),
-    ("sales", "{sales_header},till\ntape,2027-01-04,20,\"\ntape,2027-01-05,20,\"\n", 2),
-  )
-  with_sample(() => {
-    write_file(file, text)
-    expect run_command(command) == refusal("{file}: a quote isn't closed, on line {line}")
-  })
-}
-
-test "a spreadsheet's empty rows are skipped in each file" with scenarios {
-  with_sample(() => {
-    write_file("items", "{sample_items.utf8_lossy()},,,,,\n,,,,,\n")
-    write_file("sales", "{sample_sales.utf8_lossy()} , ,\r\n")
-    write_file("deliveries", sample_deliveries.utf8_lossy().replace("\n", "\n,,\n  \n"))
-    expect run_command(command) == CommandResult { stdout: sample_report.utf8_lossy() }
-  })
-}
-
-test "an empty row counts in line numbers" with scenarios {
-  with_sample(() => {
-    rows = "tape,0,0,1,0,100,Acme\n,,,,,,\nglue,0,0,1,0,100,\"\npens,0,0,1,0,100,\"\n"
-    write_file("items", "{items_header},supplier\n{rows}")
-    expect run_command(command) == refusal("items: a quote isn't closed, on line 4")
-  })
-}
-
-// Returns rows that sell `a_day` on each of the days in `from..to`. By default those are the last
-// four weeks, which makes a forecast of `a_day` and brings no WARNING.
-fn steady_sales(skus: [Str], a_day: Int, from: Int = -28, to: Int = 0) -> Text {
-  var rows = ""
-  for sku in skus {
-    for day in from..to { rows.add("{sku},{on_day(day)},{a_day}\n") }
-  }
-
-  rows
-}
-
-test "a name with a direction mark is the same in the table and the notes" with scenarios {
-  sku = "a\u{200e}1"
-  items = "{items_header}\n{sku},0,0,10,0,100\n,,,,,\n,,,,,\n"
-  sales = "{steady_sales([sku], a_day: 5)} , ,\n"
-  deliveries = ",,\n  \n{sku},2027-01-08,10\n"
-  report = """
-    Orders for 2027-01-06
-
-    Item  Through     Forecast  Old  New  Packs  Runs short  Still short
-    a1    2027-01-12        35   25   30      3  2027-01-06  -
-
-    a1
-      Changed from 25 to 30:
-          +5 to make whole packs of 10
-
-    """
-  expect run_on(items, sales, deliveries) == CommandResult { stdout: report }
 }
 
 test "a shortage names the delivery that takes the room" with scenarios {
@@ -476,13 +356,6 @@ test "the minimum and the packs come after the safety stock" with scenarios {
   expect run_on(items, sales, deliveries) == CommandResult { stdout: report }
 }
 
-test "a bad safety stock is named, with its line" with scenarios {
-  items = "{safety_header}\ntape,50,2,1,0,200,20\nlabels,50,2,1,0,200,366d\n"
-  problem = "must be 0 to 1000000000000 units, 0d to 365d, or auto"
-  expect run_on(items, steady_sales(["tape"], a_day: 10))
-    == refusal("items: safety_stock: {problem}, on line 3")
-}
-
 test "the table has a Safety column just when the option is given or a cell is filled"
     with scenarios {
   (rows, options, is_shown) = each(
@@ -741,12 +614,6 @@ test "without --orders-only, an item with nothing to order has its row" with sce
   expect run_on(items, sales) == CommandResult { stdout: report }
 }
 
-test "a bad row stops the run, even if its item would be left out" with scenarios {
-  items = "{safety_header}\ntape,50,2,10,0,200,5\ntwine,110,2,1,0,200\n"
-  ran = run_on(items, steady_sales(["tape", "twine"], a_day: 10), options: "--orders-only")
-  expect ran.exit_code == 1 and ran.stdout == "" and ran.stderr.contains("line 3")
-}
-
 test "--orders-only hides no shortage, changed order, low stock or overfull shelf" with scenarios {
   items = """
     {safety_header}
@@ -835,33 +702,6 @@ test "an overdue delivery has its own reason, before any later ones" with scenar
 
     """
   expect run_on(items, sales, deliveries) == CommandResult { stdout: report }
-}
-
-test "a heading may have spaces, hyphens or neither in place of an underscore" with scenarios {
-  header = each(
-    "{items_header},Safety Stock,note",
-    "SKU,On Hand,lead-days,PackSize,Minimum,shelf_space,Safety Stock,Safety Stock Notes",
-  )
-  items = "{header}\ntape,100,2,10,0,200,30,agreed\n"
-  report = """
-    Orders for 2027-01-06
-
-    Item  Through     Forecast  Safety  Old  New  Packs  Runs short  Still short
-    tape  2027-01-14        90      30    0   20      2  -           -
-
-    tape
-      Changed from 0 to 20:
-         +20 to keep a safety stock of 30
-
-    """
-  expect run_on(items, steady_sales(["tape"], a_day: 10)) == CommandResult { stdout: report }
-}
-
-test "two spellings of one column stop the run, as a repeat does" with scenarios {
-  heading = each("safety_stock", "Safety-Stock")
-  items = "{safety_header},{heading}\ntape,100,2,10,0,200,30,5\n"
-  expect run_on(items, steady_sales(["tape"], a_day: 10))
-    == refusal("items: two columns have the same name, on line 1")
 }
 
 test "an empty shelf keeps its item in --orders-only, unless it has no space" with scenarios {
@@ -990,35 +830,6 @@ test "a file with only future sales isn't also called short" with scenarios {
     """
 }
 
-test "a longer review runs over a leap day" with scenarios {
-  items = "{items_header}\nbread,20,3,6,0,100\nfuses,1,3,5,0,20\n"
-  sales = """
-    bread,2028-01-29,12
-    bread,2028-02-05,12
-    bread,2028-02-12,12
-    bread,2028-02-19,12
-    fuses,2028-01-26,3
-    """
-  report = """
-    Orders for 2028-02-23
-
-    Item   Through     Forecast  Old  New  Packs  Runs short  Still short
-    bread  2028-03-10        24    4    6      1  2028-03-04  -
-    fuses  2028-03-10         3    2    5      1  2028-03-01  -
-
-    bread
-      Changed from 4 to 6:
-          +2 to make whole packs of 6
-
-    fuses
-      Changed from 2 to 5:
-          +3 to make whole packs of 5
-
-    """
-  expect run_on(items, sales, options: "--review-days 14", today: "2028-02-23")
-    == CommandResult { stdout: report }
-}
-
 test "--orders-only shows an order that fell to 0, and a shelf that's over by one" with scenarios {
   items = """
     {safety_header}
@@ -1128,40 +939,6 @@ test "a placeholder date only takes the room of a safety stock that never sells"
   expect run_on(items, sales, deliveries) == CommandResult { stdout: report }
 }
 
-// A spreadsheet saves a byte-order mark, and ends each line with CR LF.
-fn write_as_spreadsheet(file: Str, text: Str) {
-  write_file(file, "\u{feff}" + "{text}\n".replace("\n", "\r\n"))
-}
-
-test "all three files are read as a spreadsheet saves them" with scenarios {
-  items = """
-    Shelf Space,Supplier,SKU,Minimum,Pack Size,Lead Days,On Hand
-    200,Acme, "tape, red" ,0,10,2,50
-    """
-  var sales = "Date,Sold,SKU"
-  for day in -28..-1 { sales.add("\n{on_day(day)},10,\"tape, red\"") }
-  for sold in [4, 6] { sales.add("\n{on_day(-1)},{sold},\"tape, red\"") }
-  deliveries = """
-    Quantity,Note,Due,note,SKU
-    15,,2027-01-08,,"tape, red"
-    0,cancelled,2027-01-02,,"tape, red"
-    15,,2027-01-08,,"tape, red"
-    """
-  report = """
-    Orders for 2027-01-06
-
-    Item       Through     Forecast  Old  New  Packs  Runs short  Still short
-    tape, red  2027-01-14        90   10   10      1  2027-01-14  -
-
-    """
-  with_sample(() => {
-    write_as_spreadsheet("items", items)
-    write_as_spreadsheet("sales", sales)
-    write_as_spreadsheet("deliveries", deliveries)
-    expect run_command(command) == CommandResult { stdout: report }
-  })
-}
-
 test "two reasons that cancel out are given only if the order changes" with scenarios {
   items = "{items_header}\nsame,15,2,1,0,200\npacked,15,2,12,0,200\n"
   sales = steady_sales(["same", "packed"], a_day: 10)
@@ -1185,13 +962,6 @@ test "two reasons that cancel out are given only if the order changes" with scen
 
     """
   expect run_on(items, sales, deliveries) == CommandResult { stdout: report }
-}
-
-test "even a delivery of 0 has to be of a listed item" with scenarios {
-  items = "{items_header}\ntape,50,2,10,0,200\n"
-  deliveries = "tape,2027-01-08,10\nTape,2027-01-09,0\n"
-  expect run_on(items, steady_sales(["tape"], a_day: 10), deliveries)
-    == refusal(`deliveries: "Tape" isn't in the items file, on line 3`)
 }
 
 test "a bad option is named, and nothing is printed" with scenarios {
