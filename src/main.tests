@@ -1,32 +1,12 @@
 // The sample and the options. The command's other tests are in end_to_end/, by subject.
 import time
-import server/scenarios { CommandResult, run_command, write_file }
-import ./helpers { items_header, on_day, safety_header, sales_header }
+import server/scenarios { CommandResult, run_command }
+import ./helpers { items_header, safety_header }
 import ./end_to_end/running { command, run_on, sample_report, steady_sales, with_sample }
 
 test "the sample's report" with scenarios {
   with_sample(() => {
     expect run_command(command) == CommandResult { stdout: sample_report.utf8_lossy() }
-  })
-}
-
-test "an item that has never sold still gets its row and its notes" with scenarios {
-  with_sample(() => {
-    write_file("sales", sales_header)
-    expect run_command(command).stdout == """
-      Orders for 2027-01-06
-      WARNING: no sales are dated before today, so every forecast is 0.
-
-      Item    Through     Forecast  Old  New  Packs  Runs short  Still short
-      tape    2027-01-15         0    0    0      0  -           -
-      gloves  2027-01-17         0    0    0      0  -           -
-      boxes   2027-01-14         0    0    0      0  -           -
-      labels  2027-01-16         0    0    0      0  -           -
-
-      labels
-        OVERDUE: 20 due on 2027-01-04, not counted until it has a new date.
-
-      """
   })
 }
 
@@ -81,147 +61,6 @@ test "a bad option exits with 2" with scenarios {
   )
   with_sample(() => {
     expect run_command("items sales deliveries {options}").exit_code == 2
-  })
-}
-
-test "a shortage names the delivery that takes the room" with scenarios {
-  items = "{items_header}\nlater,10,2,50,0,100\nsmall,10,2,10,0,25\nsome,10,2,10,0,60\n"
-  sales = steady_sales(["later", "small", "some"], a_day: 5)
-  deliveries = "later,2027-01-16,100\nsmall,2027-01-16,25\nsome,2027-01-13,5\nsome,2027-01-14,60\n"
-  report = """
-    Orders for 2027-01-06
-
-    Item   Through     Forecast  Old  New  Packs  Runs short  Still short
-    later  2027-01-14        45    0    0      0  2027-01-08  2027-01-08
-    small  2027-01-14        45   10   20      2  2027-01-08  2027-01-12
-    some   2027-01-14        45    0   20      2  2027-01-08  2027-01-12
-
-    later
-      SHORT by 35 on 7 days from 2027-01-08 to 2027-01-14. A larger order would leave no room for the 100 due on 2027-01-16.
-
-    small
-      Changed from 10 to 20:
-         +25 for demand that comes before these deliveries: 25 due on 2027-01-16
-          +5 to make whole packs of 10
-         -20 to fit the shelf, which has room for 25
-      SHORT by 15 on 3 days from 2027-01-12 to 2027-01-14. The shelf has no room for a larger order.
-
-    some
-      Changed from 0 to 20:
-         +25 for demand that comes before these deliveries: 5 due on 2027-01-13, 60 due on 2027-01-14
-          +5 to make whole packs of 10
-         -10 to fit the shelf, which has room for 25
-      SHORT by 5 on 2027-01-12. A larger order would leave no room for the 60 due on 2027-01-14.
-
-    """
-  expect run_on(items, sales, deliveries) == CommandResult { stdout: report }
-}
-
-test "a delivery that overfills the shelf during the plan is pointed out" with scenarios {
-  items = "{items_header}\nflood,0,0,1,0,50\nexact,20,2,1,0,50\nheap,80,2,1,0,50\n"
-  sales = steady_sales(["flood", "exact", "heap"], a_day: 5)
-  deliveries = """
-    flood,2027-01-06,500
-    flood,2027-01-09,10
-    flood,2027-01-13,10
-    exact,2027-01-08,40
-    """
-  report = """
-    Orders for 2027-01-06
-
-    Item   Through     Forecast  Old  New  Packs  Runs short  Still short
-    flood  2027-01-12        35    0    0      0  -           -
-    exact  2027-01-14        45    0    0      0  -           -
-    heap   2027-01-14        45    0    0      0  -           -
-
-    flood
-      OVERFULL by 450 on 2027-01-06, with the 500 due that day.
-      OVERFULL by 445 on 2027-01-09, with the 10 due that day.
-
-    """
-  expect run_on(items, sales, deliveries) == CommandResult { stdout: report }
-}
-
-test "overdue deliveries that wouldn't fit are pointed out" with scenarios {
-  items = "{items_header}\nlate,0,0,1,0,50\nfits,0,0,1,0,50\ntwo,30,3,1,0,50\n"
-  sales = steady_sales(["late", "fits", "two"], a_day: 5)
-  deliveries = """
-    late,2027-01-05,50
-    fits,2027-01-05,15
-    two,2027-01-03,10
-    two,2027-01-04,15
-    """
-  report = """
-    Orders for 2027-01-06
-
-    Item  Through     Forecast  Old  New  Packs  Runs short  Still short
-    late  2027-01-12        35    0   35     35  2027-01-06  -
-    fits  2027-01-12        35   20   35     35  2027-01-06  -
-    two   2027-01-15        50    0   20     20  2027-01-12  -
-
-    late
-      Changed from 0 to 35:
-         +35 for not counting what's overdue: 50 due on 2027-01-05
-      OVERDUE: 50 due on 2027-01-05, not counted until it has a new date.
-      If what's overdue comes, the shelf could be overfull by 35 on 2027-01-06.
-
-    fits
-      Changed from 20 to 35:
-         +15 for not counting what's overdue: 15 due on 2027-01-05
-      OVERDUE: 15 due on 2027-01-05, not counted until it has a new date.
-
-    two
-      Changed from 0 to 20:
-         +20 for not counting what's overdue: 10 due on 2027-01-03, 15 due on 2027-01-04
-      OVERDUE: 10 due on 2027-01-03, not counted until it has a new date.
-      OVERDUE: 15 due on 2027-01-04, not counted until it has a new date.
-      If what's overdue comes, the shelf could be overfull by 10 on 2027-01-09.
-
-    """
-  expect run_on(items, sales, deliveries) == CommandResult { stdout: report }
-}
-
-test "an old sales file is pointed out, by its latest row before today" with scenarios {
-  items = "{items_header}\ntape,10,0,1,0,50\n"
-  sales = "tape,2026-12-23,28\ntape,2026-12-29,0\ntape,2027-01-06,9\n"
-  report = """
-    Orders for 2027-01-06
-    WARNING: the sales stop at 2026-12-29, so forecasts may be too low.
-    WARNING: the sales only start at 2026-12-23, so forecasts may be too low.
-
-    Item  Through     Forecast  Old  New  Packs  Runs short  Still short
-    tape  2027-01-12         7    0    0      0  -           -
-
-    """
-  expect run_on(items, sales) == CommandResult { stdout: report }
-}
-
-test "a sales file with no row before today is pointed out" with scenarios {
-  items = "{items_header}\ntape,10,0,1,0,50\n"
-  sales = "tape,2027-01-06,9\n"
-  report = """
-    Orders for 2027-01-06
-    WARNING: no sales are dated before today, so every forecast is 0.
-
-    Item  Through     Forecast  Old  New  Packs  Runs short  Still short
-    tape  2027-01-12         0    0    0      0  -           -
-
-    """
-  expect run_on(items, sales) == CommandResult { stdout: report }
-}
-
-test "sales are old after seven days, and any item's row counts" with scenarios {
-  (day, line) = each(
-    (-1, ""),
-    (-7, ""),
-    (-8, "WARNING: the sales stop at 2026-12-29, so forecasts may be too low.\n"),
-    (1, "WARNING: the sales stop at 2025-12-02, so forecasts may be too low.\n"),
-  )
-  future = "WARNING: sales dated after today, up to 9999-12-31, are not counted.\n"
-  with_sample(() => {
-    rows = "tape,{on_day(-400)},1\nboxes,{on_day(day)},0\nboxes,0001-01-01,1\nlabels,9999-12-31,1"
-    write_file("sales", "{sales_header}\n{rows}")
-    expect run_command(command).stdout.starts_with("Orders for 2027-01-06\n{line}{future}\n")
   })
 }
 
@@ -667,43 +506,6 @@ test "--orders-only hides no shortage, changed order, low stock or overfull shel
   expect run_on(items, sales, deliveries, "--orders-only") == CommandResult { stdout: report }
 }
 
-test "an overdue delivery has its own reason, before any later ones" with scenarios {
-  items = "{items_header}\ntape,50,2,10,0,200\ntwine,50,2,10,0,200\nlabels,50,2,10,0,200\n"
-  sales = steady_sales(["tape", "twine", "labels"], a_day: 10)
-  deliveries = """
-    tape,2027-01-04,50
-    twine,2027-01-14,50
-    twine,2027-01-04,15
-    twine,2027-01-01,5
-    labels,2027-01-14,50
-    """
-  report = """
-    Orders for 2027-01-06
-
-    Item    Through     Forecast  Old  New  Packs  Runs short  Still short
-    tape    2027-01-14        90    0   40      4  2027-01-11  -
-    twine   2027-01-14        90    0   30      3  2027-01-11  -
-    labels  2027-01-14        90    0   30      3  2027-01-11  -
-
-    tape
-      Changed from 0 to 40:
-         +40 for not counting what's overdue: 50 due on 2027-01-04
-      OVERDUE: 50 due on 2027-01-04, not counted until it has a new date.
-
-    twine
-      Changed from 0 to 30:
-         +30 for not counting what's overdue: 5 due on 2027-01-01, 15 due on 2027-01-04; and for demand that comes before these deliveries: 50 due on 2027-01-14
-      OVERDUE: 5 due on 2027-01-01, not counted until it has a new date.
-      OVERDUE: 15 due on 2027-01-04, not counted until it has a new date.
-
-    labels
-      Changed from 0 to 30:
-         +30 for demand that comes before these deliveries: 50 due on 2027-01-14
-
-    """
-  expect run_on(items, sales, deliveries) == CommandResult { stdout: report }
-}
-
 test "an empty shelf keeps its item in --orders-only, unless it has no space" with scenarios {
   items = """
     {items_header}
@@ -726,108 +528,6 @@ test "an empty shelf keeps its item in --orders-only, unless it has no space" wi
 
     """
   expect run_on(items, sales, options: "--orders-only") == CommandResult { stdout: report }
-}
-
-test "an EMPTY line takes one day with no sales, whatever is due, and comes last" with scenarios {
-  items = "{items_header}\ntape,0,2,10,0,200\ntwine,0,2,10,0,200\n"
-  sales = steady_sales(["tape", "twine"], a_day: 10, to: -1)
-    + "tape,2027-01-05,10\ntwine,2027-01-05,0\ntwine,2027-01-06,5\n"
-  deliveries = "twine,2027-01-05,20\ntwine,2027-01-06,90\n"
-  report = """
-    Orders for 2027-01-06
-
-    Item   Through     Forecast  Old  New  Packs  Runs short  Still short
-    tape   2027-01-14        90   90   70      7  2027-01-06  2027-01-06
-    twine  2027-01-14        88    0    0      0  -           -
-
-    tape
-      Changed from 90 to 70:
-         -20 for demand that comes before this order could arrive
-      SHORT by 20 on 2 days from 2027-01-06 to 2027-01-07. No order can arrive before 2027-01-08.
-
-    twine
-      OVERDUE: 20 due on 2027-01-05, not counted until it has a new date.
-      EMPTY: none on hand, and no sales on 1 of the last 28 days, so the forecast may be too low.
-
-    """
-  expect run_on(items, sales, deliveries) == CommandResult { stdout: report }
-}
-
-test "a sales file of one week is pointed out, even if no item is shown" with scenarios {
-  items = "{items_header}\ntape,50,2,10,0,200\n"
-  sales = steady_sales(["tape"], a_day: 10, from: -7)
-  report = """
-    Orders for 2027-01-06
-    WARNING: the sales only start at 2026-12-30, so forecasts may be too low.
-    Not shown: 1 item with nothing to order.
-
-    Item  Through  Forecast  Old  New  Packs  Runs short  Still short
-
-    """
-  expect run_on(items, sales, options: "--orders-only") == CommandResult { stdout: report }
-}
-
-test "a sales file is short under 28 days, and any item's row counts" with scenarios {
-  (day, line) = each(
-    (-400, ""),
-    (-28, ""),
-    (-27, "WARNING: the sales only start at 2026-12-10, so forecasts may be too low.\n"),
-    (0, "WARNING: the sales only start at 2027-01-05, so forecasts may be too low.\n"),
-  )
-  with_sample(() => {
-    write_file("sales", "{sales_header}\ntape,{on_day(-1)},1\nboxes,{on_day(day)},0")
-    expect run_command(command).stdout.starts_with("Orders for 2027-01-06\n{line}\n")
-  })
-}
-
-test "sales with a mistyped year are pointed out, by the latest that's above 0" with scenarios {
-  items = "{items_header}\ntape,50,2,10,0,200\nfuses,50,2,10,0,200\n"
-  sales = steady_sales(["tape"], a_day: 10).replace("2026-12", "2027-12")
-    + "tape,2028-01-05,0\nfuses,2026-12-09,0\n"
-  report = """
-    Orders for 2027-01-06
-    WARNING: sales dated after today, up to 2027-12-31, are not counted.
-
-    Item   Through     Forecast  Old  New  Packs  Runs short  Still short
-    tape   2027-01-14        13    0    0      0  -           -
-    fuses  2027-01-14         0    0    0      0  -           -
-
-    """
-  expect run_on(items, sales) == CommandResult { stdout: report }
-}
-
-test "all three warnings come in order, and go by an item that's left out too" with scenarios {
-  items = "{items_header}\ntape,20,2,10,0,200\nfuses,50,2,10,0,200\n"
-  sales = steady_sales(["tape"], a_day: 10, from: -21, to: -7)
-    + "fuses,2026-12-10,0\nfuses,2027-01-07,1\n"
-  report = """
-    Orders for 2027-01-06
-    WARNING: the sales stop at 2026-12-29, so forecasts may be too low.
-    WARNING: the sales only start at 2026-12-10, so forecasts may be too low.
-    WARNING: sales dated after today, up to 2027-01-07, are not counted.
-    Not shown: 1 item with nothing to order.
-
-    Item  Through     Forecast  Old  New  Packs  Runs short  Still short
-    tape  2027-01-14        45   25   30      3  2027-01-10  -
-
-    tape
-      Changed from 25 to 30:
-          +5 to make whole packs of 10
-
-    """
-  expect run_on(items, sales, options: "--orders-only") == CommandResult { stdout: report }
-}
-
-test "a file with only future sales isn't also called short" with scenarios {
-  ran = run_on(
-    "{items_header}\ntape,50,2,10,0,200\n",
-    steady_sales(["tape"], a_day: 10, from: 0, to: 3),
-  )
-  expect ran.stdout.cut_text("\n\n").0 == """
-    Orders for 2027-01-06
-    WARNING: no sales are dated before today, so every forecast is 0.
-    WARNING: sales dated after today, up to 2027-01-08, are not counted.
-    """
 }
 
 test "--orders-only shows an order that fell to 0, and a shelf that's over by one" with scenarios {
@@ -884,35 +584,6 @@ test "--orders-only shows an order that fell to 0, and a shelf that's over by on
   expect run_on(items, sales, deliveries, "--orders-only") == CommandResult { stdout: report }
 }
 
-test "one item can have every kind of note, in order" with scenarios {
-  items = "{safety_header}\ntape,0,2,4,0,100,20\n"
-  sales = steady_sales(["tape"], a_day: 10, to: -1)
-  deliveries = "tape,2027-01-04,15\ntape,2027-01-11,105\n"
-  report = """
-    Orders for 2027-01-06
-
-    Item  Through     Forecast  Safety  Old  New  Packs  Runs short  Still short
-    tape  2027-01-14        88      20    0   28      7  2027-01-06  2027-01-06
-
-    tape
-      Changed from 0 to 28:
-         +50 for not counting what's overdue: 15 due on 2027-01-04; and for demand that comes before these deliveries: 105 due on 2027-01-11
-         -20 for demand that comes before this order could arrive
-         +20 to keep a safety stock of 20
-          +2 to make whole packs of 4
-         -24 to fit the shelf, which has room for 30
-      SHORT by 20 on 2 days from 2027-01-06 to 2027-01-07. No order can arrive before 2027-01-08.
-      SHORT by 2 on 2027-01-10. A larger order would leave no room for the 105 due on 2027-01-11.
-      LOW: down to 0 on 2027-01-10, under the safety stock of 20. A larger order would leave no room for the 105 due on 2027-01-11.
-      OVERFULL by 5 on 2027-01-11, with the 105 due that day.
-      OVERDUE: 15 due on 2027-01-04, not counted until it has a new date.
-      If what's overdue comes, the shelf could be overfull by 20 on 2027-01-11.
-      EMPTY: none on hand, and no sales on 1 of the last 28 days, so the forecast may be too low.
-
-    """
-  expect run_on(items, sales, deliveries) == CommandResult { stdout: report }
-}
-
 test "a placeholder date only takes the room of a safety stock that never sells" with scenarios {
   items = "{safety_header}\nfuses,2,2,1,0,20,10\ntape,50,2,10,0,200,10\n"
   sales = steady_sales(["tape"], a_day: 10)
@@ -934,31 +605,6 @@ test "a placeholder date only takes the room of a safety stock that never sells"
       Changed from 0 to 50:
          +40 for demand that comes before these deliveries: 200 due on 9999-12-31
          +10 to keep a safety stock of 10
-
-    """
-  expect run_on(items, sales, deliveries) == CommandResult { stdout: report }
-}
-
-test "two reasons that cancel out are given only if the order changes" with scenarios {
-  items = "{items_header}\nsame,15,2,1,0,200\npacked,15,2,12,0,200\n"
-  sales = steady_sales(["same", "packed"], a_day: 10)
-  deliveries = "same,2027-01-18,5\npacked,2027-01-18,5\n"
-  report = """
-    Orders for 2027-01-06
-
-    Item    Through     Forecast  Old  New  Packs  Runs short  Still short
-    same    2027-01-14        90   70   70     70  2027-01-07  2027-01-07
-    packed  2027-01-14        90   70   72      6  2027-01-07  2027-01-07
-
-    same
-      SHORT by 5 on 2027-01-07. No order can arrive before 2027-01-08.
-
-    packed
-      Changed from 70 to 72:
-          +5 for demand that comes before these deliveries: 5 due on 2027-01-18
-          -5 for demand that comes before this order could arrive
-          +2 to make whole packs of 12
-      SHORT by 5 on 2027-01-07. No order can arrive before 2027-01-08.
 
     """
   expect run_on(items, sales, deliveries) == CommandResult { stdout: report }
