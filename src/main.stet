@@ -12,7 +12,7 @@ import ./items { Items, add_deliveries, add_sales, read_items }
 import ./old_module { PythonDate }
 import ./report { Report }
 import ./safety_stock { SafetyStock }
-import ./warnings { are_sales_dates, sales_dates }
+import ./sales_dates { are_sales_dates, sales_dates }
 
 // Suggests today's purchase orders, beside those of the old formula.
 data Options {

@@ -14,9 +14,10 @@ import ./report/rows { columns, is_row_for, row_for }
 import ./report/title {
   future_sales_warning, left_out_line, old_sales_warning, sales_warnings, short_sales_warning,
 }
+import ./sales_dates { SalesDates }
 import ./sales_history { sold_ago }
 import ./warnings {
-  SalesDates, empty_days, excess_on, low_stock, may_have_lost_sales, overdue_fits, overdue_overfill,
+  empty_days, excess_on, low_stock, may_have_lost_sales, overdue_fits, overdue_overfill,
   overdue_units, overfills, runs_low,
 }
 

@@ -1,12 +1,12 @@
-// Sums up what the buyer has to be warned of: the shortages that are left, low stock, overdue
-// deliveries, shelves that are too full or empty, and sales that may be missing.
+// Sums up what an item's notes have to tell: the shortages that are left, low stock, overdue
+// deliveries, and shelves that are too full or empty.
 part proofs/warnings
 
 import time { Date, days_between }
 import ./advice { Advice, Shortage, date_of, is_advice_for, lists_shortages_in }
-import ./items { Item, Items }
+import ./items { Item }
 import ./ordering {
-  Terms, first_day_without_room, fits, is_permitted, lasts, needs_no_order, runs_out_of_room_on,
+  Terms, first_day_without_room, is_permitted, lasts, needs_no_order, runs_out_of_room_on,
 }
 import ./projection {
   Outlook, close_on, project, shortage_in, shortage_on, shortage_splits, stock_on,
@@ -325,69 +325,4 @@ pub fn empty_days(item: Item, today: Date) -> Size? {
   if item.on_hand > 0 or item.terms.shelf_space == 0 { return none }
   days = recent_sales(item.sales, today).count(sold => sold == 0)
   if days > 0 { days } else { none }
-}
-
-// The dates in the sales file, of any item, that show whether it's complete.
-pub data SalesDates { earliest: Date?, latest: Date?, latest_future: Date? }
-
-pub spec fn are_sales_dates(dates: SalesDates, items: Items, today: Date) -> Bool {
-  is_earliest_sale(dates.earliest, items, today)
-    and is_latest_sale(dates.latest, items, today)
-    and is_latest_future_sale(dates.latest_future, items, today)
-}
-
-// Whether `earliest` is the date of the earliest row of sales before today, even if it has 0 sold,
-// or is none if there's no such row.
-spec fn is_earliest_sale(earliest: Date?, items: Items, today: Date) -> Bool {
-  (earliest is not some(date)
-      or date < today and any _, item in items { item.sales.keys().has(date) })
-    and every _, item in items {
-      every sold_on, _ in item.sales {
-        sold_on >= today or earliest is some(first) and sold_on >= first
-      }
-    }
-}
-
-// Whether `latest` is the date of the latest row of sales before today, even if it has 0 sold, or
-// is none if there's no such row.
-spec fn is_latest_sale(latest: Date?, items: Items, today: Date) -> Bool {
-  (latest is not some(date)
-      or date < today and any _, item in items { item.sales.keys().has(date) })
-    and every _, item in items {
-      every sold_on, _ in item.sales {
-        sold_on >= today or latest is some(last) and sold_on <= last
-      }
-    }
-}
-
-// Whether `latest` is the latest date after today on which anything was sold, or is none if there's
-// no such date.
-spec fn is_latest_future_sale(latest: Date?, items: Items, today: Date) -> Bool {
-  (latest is not some(date)
-      or date > today and any _, item in items {
-        any sold_on, sold in item.sales { sold_on == date and sold > 0 }
-      })
-    and every _, item in items {
-      every sold_on, sold in item.sales {
-        sold_on <= today or sold == 0 or latest is some(last) and sold_on <= last
-      }
-    }
-}
-
-pub fn sales_dates(items: Items, today: Date) -> SalesDates {
-  claim are_sales_dates(result, items, today)
-
-  var earliest: Date? = none, latest: Date? = none, latest_future: Date? = none
-  for _, item in items {
-    for date, sold in item.sales {
-      if date < today {
-        if earliest is not some(first) or date < first { earliest = date }
-        if latest is not some(last) or date > last { latest = date }
-      } else if date > today and sold > 0 {
-        if latest_future is not some(last) or date > last { latest_future = date }
-      }
-    }
-  }
-
-  SalesDates { earliest, latest, latest_future }
 }

@@ -1,6 +1,6 @@
 // The lines under the report's title: the WARNINGs, and the count of the items that are left out.
 import time { Date, days_between }
-import ../warnings { SalesDates }
+import ../sales_dates { SalesDates }
 
 pub fn sales_warnings(dates: SalesDates, today: Date) -> Text {
   old_sales_warning(dates.latest, today)
