@@ -21,26 +21,32 @@ pub type Cause =
   | passing_dip                              // The stock is only low until a delivery comes.
 
 // The short days that have one cause. Some of the days between the first and last may not be short.
-pub data Warning { cause: Cause, units: Int, short_days: Size, first: Date, last: Date }
+pub data ShortageSummary { cause: Cause, units: Int, short_days: Size, first: Date, last: Date }
 
-pub spec fn spans(warning: Warning, today: Date, day: Int) -> Bool {
-  days_between(today, warning.first) <= day <= days_between(today, warning.last)
+pub spec fn shortage_spans(summary: ShortageSummary, today: Date, day: Int) -> Bool {
+  days_between(today, summary.first) <= day <= days_between(today, summary.last)
 }
 
-// Whether the warning has the dates, the number and the total of the short days in `from..to`.
-spec fn sums_up(warning: Warning, advice: Advice, today: Date, from: Int, to: Int) -> Bool {
+// Whether the summary has the dates, the number and the total of the short days in `from..to`.
+spec fn sums_up_shortages(
+  summary: ShortageSummary,
+  advice: Advice,
+  today: Date,
+  from: Int,
+  to: Int,
+) -> Bool {
   outlook = advice.outlook
   ordered = advice.choice.quantity
-  first = days_between(today, warning.first)
-  last = days_between(today, warning.last)
+  first = days_between(today, summary.first)
+  last = days_between(today, summary.last)
   from <= first <= last < to
     and shortage_on(outlook, ordered, first) > 0
     and shortage_on(outlook, ordered, last) > 0
     and every day in from..to {
       shortage_on(outlook, ordered, day) == 0 or first <= day <= last
     }
-    and warning.units == shortage_in(outlook, ordered, from, to)
-    and warning.short_days
+    and summary.units == shortage_in(outlook, ordered, from, to)
+    and summary.short_days
       == range_list(from, to).count(day => shortage_on(outlook, ordered, day) > 0)
 }
 
@@ -70,30 +76,35 @@ spec fn is_largest_permitted(advice: Advice, terms: Terms) -> Bool {
   }
 }
 
-// Whether a warning's figures and its cause are true. The shelf or a delivery is only blamed if
+// Whether a summary's figures and its cause are true. The shelf or a delivery is only blamed if
 // there's no room for any larger order that the supplier would accept.
-pub spec fn is_accurate(warning: Warning, advice: Advice, terms: Terms, today: Date) -> Bool {
+pub spec fn is_true_shortage_summary(
+  summary: ShortageSummary,
+  advice: Advice,
+  terms: Terms,
+  today: Date,
+) -> Bool {
   outlook = advice.outlook
-  if warning.cause is :before_arrival {
-    return sums_up(warning, advice, today, 0, outlook.lead_days)
+  if summary.cause is :before_arrival {
+    return sums_up_shortages(summary, advice, today, 0, outlook.lead_days)
   }
 
-  sums_up(warning, advice, today, outlook.lead_days, outlook.planned_days)
+  sums_up_shortages(summary, advice, today, outlook.lead_days, outlook.planned_days)
     and is_largest_permitted(advice, terms)
-    and takes_the_room(warning.cause, advice, terms, today)
+    and takes_the_room(summary.cause, advice, terms, today)
 }
 
-pub fn shortage_warnings(item: Item, advice: Advice, today: Date) -> List<Warning> {
+pub fn shortage_summaries(item: Item, advice: Advice, today: Date) -> List<ShortageSummary> {
   proved require is_advice_for(advice, item, today)
-  claim every warning in result { is_accurate(warning, advice, item.terms, today) }
+  claim every summary in result { is_true_shortage_summary(summary, advice, item.terms, today) }
   claim every day in 0..advice.outlook.planned_days {
     if shortage_on(advice.outlook, advice.choice.quantity, day) > 0 {
-      any warning in result { spans(warning, today, day) }
+      any summary in result { shortage_spans(summary, today, day) }
     }
   }
 
   // No shortage is told twice.
-  claim result.sum(warning => warning.units)
+  claim result.sum(summary => summary.units)
     == shortage_in(advice.outlook, advice.choice.quantity, 0, advice.outlook.planned_days)
 
   outlook = advice.outlook
@@ -102,17 +113,17 @@ pub fn shortage_warnings(item: Item, advice: Advice, today: Date) -> List<Warnin
   // This is why the shelf can be blamed for any shortage after the order's arrival.
   proof short_after_arrival_means_full(advice, item, today)
 
-  var warnings = List<Warning>()
-  if summarize(advice, today, 0, outlook.lead_days, :before_arrival) is some(warning) {
-    warnings.push(warning)
+  var summaries = List<ShortageSummary>()
+  if summarize(advice, today, 0, outlook.lead_days, :before_arrival) is some(summary) {
+    summaries.push(summary)
   }
 
   if summarize(advice, today, outlook.lead_days, outlook.planned_days, :shelf_space)
-      is some(warning) {
-    warnings.push(Warning { ..warning, cause: what_takes_the_room(item, advice, today) })
+      is some(summary) {
+    summaries.push(ShortageSummary { ..summary, cause: what_takes_the_room(item, advice, today) })
   }
 
-  warnings
+  summaries
 }
 
 fn what_takes_the_room(item: Item, advice: Advice, today: Date) -> Cause {
@@ -129,11 +140,17 @@ fn what_takes_the_room(item: Item, advice: Advice, today: Date) -> Cause {
 }
 
 // Sums up the shortages on the days in `from..to`, if there are any.
-fn summarize(advice: Advice, today: Date, from: Size, to: Size, cause: Cause) -> Warning? {
+fn summarize(advice: Advice, today: Date, from: Size, to: Size, cause: Cause) -> ShortageSummary? {
   proved require from <= to <= advice.outlook.planned_days
-  proved require lists(advice.shortages_with_order, advice, today, 0, advice.outlook.planned_days)
-  claim if result is some(warning) {
-    warning.cause == cause and sums_up(warning, advice, today, from, to)
+  proved require lists_shortages_with_order(
+    advice.shortages_with_order,
+    advice,
+    today,
+    0,
+    advice.outlook.planned_days,
+  )
+  claim if result is some(summary) {
+    summary.cause == cause and sums_up_shortages(summary, advice, today, from, to)
   } else {
     shortage_in(advice.outlook, advice.choice.quantity, from, to) == 0 and every day in from..to {
       shortage_on(advice.outlook, advice.choice.quantity, day) == 0
@@ -146,7 +163,7 @@ fn summarize(advice: Advice, today: Date, from: Size, to: Size, cause: Cause) ->
   first = try shortages.first()
   last = try shortages.last()
   units = shortages.sum(shortage => shortage.units)
-  Warning { cause, units, short_days: shortages.size, first: first.date, last: last.date }
+  ShortageSummary { cause, units, short_days: shortages.size, first: first.date, last: last.date }
 }
 
 // The lowest close of the watched days, which is under the safety stock.
@@ -227,8 +244,8 @@ pub fn overdue_deliveries(item: Item, today: Date) -> List<Date> {
   item.deliveries.keys().filter(due => due < today).sorted()
 }
 
-// A morning's stock is `excess` above the shelf space, with the `units` that come then.
-pub data Overfill { date: Date, excess: Int, units: Int }
+// A morning's stock is `excess` above the shelf space, with the `units_due` that come that day.
+pub data Overfill { date: Date, excess: Int, units_due: Int }
 
 // How far a morning's stock is above the shelf space, with the new order.
 pub spec fn excess_on(item: Item, advice: Advice, day: Int) -> Int {
@@ -239,7 +256,7 @@ pub spec fn excess_on(item: Item, advice: Advice, day: Int) -> Int {
 pub spec fn is_overfill(full: Overfill, item: Item, advice: Advice, today: Date) -> Bool {
   day = days_between(today, full.date)
   0 <= day < advice.outlook.planned_days
-    and 0 < full.units == advice.outlook.days[day].due
+    and 0 < full.units_due == advice.outlook.days[day].due
     and 0 < full.excess == excess_on(item, advice, day)
 }
 
@@ -255,15 +272,19 @@ pub fn overfills(item: Item, advice: Advice, today: Date) -> List<Overfill> {
   outcomes = project(outlook, advice.choice.quantity)
   var found = List<Overfill>()
   for day in 0..outlook.planned_days {
-    units = outlook.days[day].due
+    units_due = outlook.days[day].due
     excess = outcomes[day].stock - item.terms.shelf_space
-    if units > 0 and excess > 0 {
-      found.push(Overfill { date: date_of(today, day), excess, units })
+    if units_due > 0 and excess > 0 {
+      found.push(Overfill { date: date_of(today, day), excess, units_due })
     }
   }
 
   found
 }
+
+// A morning's stock would be `excess` above the shelf space, if all that's overdue had come by
+// then.
+pub data OverdueOverfill { date: Date, excess: Int }
 
 pub spec fn overdue_units(item: Item, today: Date) -> Int {
   item.deliveries.entry_list()
@@ -278,11 +299,15 @@ pub spec fn overdue_fits(item: Item, advice: Advice, today: Date) -> Bool {
 }
 
 // Whether this is all that's overdue, added to the earliest of the plan's fullest mornings.
-pub spec fn is_worst_overfill(full: Overfill, item: Item, advice: Advice, today: Date) -> Bool {
+pub spec fn is_worst_overfill(
+  full: OverdueOverfill,
+  item: Item,
+  advice: Advice,
+  today: Date,
+) -> Bool {
   fullest = days_between(today, full.date)
   0 <= fullest < advice.outlook.planned_days
-    and full.units == overdue_units(item, today)
-    and full.excess == excess_on(item, advice, fullest) + full.units
+    and full.excess == excess_on(item, advice, fullest) + overdue_units(item, today)
     and every day in 0..fullest {
       excess_on(item, advice, day) < excess_on(item, advice, fullest)
     }
@@ -291,7 +316,7 @@ pub spec fn is_worst_overfill(full: Overfill, item: Item, advice: Advice, today:
     }
 }
 
-pub fn overdue_overfill(item: Item, advice: Advice, today: Date) -> Overfill? {
+pub fn overdue_overfill(item: Item, advice: Advice, today: Date) -> OverdueOverfill? {
   claim (result is none) == overdue_fits(item, advice, today)
   claim if result is some(full) { is_worst_overfill(full, item, advice, today) }
 
@@ -305,7 +330,7 @@ pub fn overdue_overfill(item: Item, advice: Advice, today: Date) -> Overfill? {
   }
 
   excess = outcomes[fullest].stock + units - item.terms.shelf_space
-  if excess > 0 { Overfill { date: date_of(today, fullest), excess, units } } else { none }
+  if excess > 0 { OverdueOverfill { date: date_of(today, fullest), excess } } else { none }
 }
 
 pub spec fn days_without_sales(item: Item, today: Date) -> Int {

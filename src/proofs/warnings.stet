@@ -1,8 +1,14 @@
-// Why a warning's cause is true, and why a part of the list of shortages is enough to sum up a part
+// Why a summary's cause is true, and why a part of the list of shortages is enough to sum up a part
 // of the plan.
 part of warnings
 
-spec fn lists(shortages: [Shortage], advice: Advice, today: Date, from: Int, to: Int) -> Bool {
+spec fn lists_shortages_with_order(
+  shortages: [Shortage],
+  advice: Advice,
+  today: Date,
+  from: Int,
+  to: Int,
+) -> Bool {
   lists_shortages_in(shortages, advice.outlook, advice.choice.quantity, today, from, to)
 }
 
@@ -30,7 +36,7 @@ proof fn only_a_delivery_restores(outlook: Outlook, low: Int, later: Int) {
 }
 
 proof fn summary_is_true(shortages: [Shortage], advice: Advice, today: Date, from: Int, to: Int) {
-  require from <= to and lists(shortages, advice, today, from, to)
+  require from <= to and lists_shortages_with_order(shortages, advice, today, from, to)
   claim shortages.sum(shortage => shortage.units)
     == shortage_in(advice.outlook, advice.choice.quantity, from, to)
   claim shortages.size == range_list(from, to)

@@ -6,9 +6,10 @@ import ../explanation { Reason, explain, late_deliveries }
 import ../items { Item }
 import ../projection { shortage_on }
 import ../warnings {
-  Cause, Low, Overfill, Warning, days_without_sales, empty_days, excess_on, is_accurate, is_lowest,
-  is_overfill, is_worst_overfill, low_stock, may_have_lost_sales, overdue_deliveries, overdue_fits,
-  overdue_overfill, overfills, runs_low, shortage_warnings, spans,
+  Cause, Low, OverdueOverfill, Overfill, ShortageSummary, days_without_sales, empty_days, excess_on,
+  is_lowest, is_overfill, is_true_shortage_summary, is_worst_overfill, low_stock,
+  may_have_lost_sales, overdue_deliveries, overdue_fits, overdue_overfill, overfills, runs_low,
+  shortage_spans, shortage_summaries,
 }
 
 pub spec fn tells_all(lines: [Text], item: Item, advice: Advice, today: Date) -> Bool {
@@ -107,11 +108,11 @@ fn list_deliveries(dates: [Date], item: Item) -> Text {
 // are true.
 spec fn tells_of_shortages(lines: [Text], item: Item, advice: Advice, today: Date) -> Bool {
   every day in 0..advice.outlook.planned_days {
-    shortage_on(advice.outlook, advice.choice.quantity, day) == 0 or any warning: Warning {
-      spans(warning, today, day)
-        and is_accurate(warning, advice, item.terms, today)
+    shortage_on(advice.outlook, advice.choice.quantity, day) == 0 or any summary: ShortageSummary {
+      shortage_spans(summary, today, day)
+        and is_true_shortage_summary(summary, advice, item.terms, today)
         and any line in lines {
-          states(line, warning) and gives_cause(line, warning.cause, item, today)
+          states_shortage(line, summary) and gives_cause(line, summary.cause, item, today)
         }
     }
   }
@@ -122,26 +123,26 @@ fn shortage_lines(item: Item, advice: Advice, today: Date) -> List<Text> {
   claim tells_of_shortages(result, item, advice, today)
   claim all_start_with(result, "SHORT")
 
-  shortage_warnings(item, advice, today).map(warning => shortage_line(warning, item, today))
+  shortage_summaries(item, advice, today).map(summary => shortage_line(summary, item, today))
 }
 
-// Whether the line has the warning's figures.
-spec fn states(line: Str, warning: Warning) -> Bool {
-  Warning { units, short_days, first, last, .. } = warning
+// Whether the line has the summary's figures.
+spec fn states_shortage(line: Str, summary: ShortageSummary) -> Bool {
+  ShortageSummary { units, short_days, first, last, .. } = summary
   if short_days == 1 { return line.starts_with("SHORT by {units} on {first}. ") }
   line.starts_with("SHORT by {units} on {short_days} days from {first} to {last}. ")
 }
 
-fn shortage_line(warning: Warning, item: Item, today: Date) -> Text {
-  claim states(result, warning) and gives_cause(result, warning.cause, item, today)
+fn shortage_line(summary: ShortageSummary, item: Item, today: Date) -> Text {
+  claim states_shortage(result, summary) and gives_cause(result, summary.cause, item, today)
 
-  dates = if warning.short_days == 1 {
-    "{warning.first}"
+  dates = if summary.short_days == 1 {
+    "{summary.first}"
   } else {
-    "{warning.short_days} days from {warning.first} to {warning.last}"
+    "{summary.short_days} days from {summary.first} to {summary.last}"
   }
 
-  "SHORT by {warning.units} on {dates}. {describe_cause(warning.cause, item, today)}"
+  "SHORT by {summary.units} on {dates}. {describe_cause(summary.cause, item, today)}"
 }
 
 spec fn gives_cause(line: Str, cause: Cause, item: Item, today: Date) -> Bool {
@@ -206,7 +207,7 @@ spec fn tells_of_overfills(lines: [Text], item: Item, advice: Advice, today: Dat
       days_between(today, full.date) == day
         and is_overfill(full, item, advice, today)
         and lines.has(
-          "OVERFULL by {full.excess} on {full.date}, with the {full.units} due that day."
+          "OVERFULL by {full.excess} on {full.date}, with the {full.units_due} due that day."
         )
     }
   }
@@ -216,8 +217,9 @@ fn overfull_lines(item: Item, advice: Advice, today: Date) -> List<Text> {
   claim tells_of_overfills(result, item, advice, today)
   claim all_start_with(result, "OVERFULL")
 
-  overfills(item, advice, today)
-    .map(full => "OVERFULL by {full.excess} on {full.date}, with the {full.units} due that day.")
+  overfills(item, advice, today).map(
+    full => "OVERFULL by {full.excess} on {full.date}, with the {full.units_due} due that day."
+  )
 }
 
 spec fn tells_of_overdue(lines: [Text], item: Item, today: Date) -> Bool {
@@ -237,7 +239,7 @@ fn overdue_lines(item: Item, today: Date) -> List<Text> {
 }
 
 spec fn tells_of_overdue_overfill(lines: [Text], item: Item, advice: Advice, today: Date) -> Bool {
-  overdue_fits(item, advice, today) or any full: Overfill {
+  overdue_fits(item, advice, today) or any full: OverdueOverfill {
     is_worst_overfill(full, item, advice, today)
       and lines.has(
         "If what's overdue comes, the shelf could be overfull by {full.excess} on {full.date}."
