@@ -5,11 +5,14 @@ import ../advice { Advice, date_of, is_advice_for }
 import ../explanation { Reason, explain, late_deliveries }
 import ../items { Item }
 import ../projection { shortage_on }
+import ../risks/empty_shelf { days_without_sales, empty_days, may_have_lost_sales }
+import ../risks/overfills {
+  OverdueOverfill, Overfill, excess_on, is_overfill, is_worst_overfill, overdue_fits,
+  overdue_overfill, overfills,
+}
 import ../warnings {
-  Cause, Low, OverdueOverfill, Overfill, ShortageSummary, days_without_sales, empty_days, excess_on,
-  is_lowest, is_overfill, is_true_shortage_summary, is_worst_overfill, low_stock,
-  may_have_lost_sales, overdue_deliveries, overdue_fits, overdue_overfill, overfills, runs_low,
-  shortage_spans, shortage_summaries,
+  Cause, Low, ShortageSummary, is_lowest, is_true_shortage_summary, low_stock, overdue_deliveries,
+  runs_low, shortage_spans, shortage_summaries,
 }
 
 pub spec fn tells_all(lines: [Text], item: Item, advice: Advice, today: Date) -> Bool {
