@@ -360,3 +360,11 @@ pub fn date_of(today: Date, day: Int) -> Date {
 
   today.plus_days(day) else panic("advise refuses a plan that runs past the end of the calendar")
 }
+
+pub fn overdue_deliveries(item: Item, today: Date) -> List<Date> {
+  claim every due: Date {
+    result.has(due) == (item.deliveries.has(due) and days_between(today, due) < 0)
+  }
+
+  item.deliveries.keys().filter(due => due < today).sorted()
+}

@@ -15,10 +15,10 @@ import ./report/title {
   future_sales_warning, left_out_line, old_sales_warning, sales_warnings, short_sales_warning,
 }
 import ./risks/empty_shelf { empty_days, may_have_lost_sales }
+import ./risks/low_stock { low_stock, runs_low }
 import ./risks/overfills { excess_on, overdue_fits, overdue_overfill, overdue_units, overfills }
 import ./sales_dates { SalesDates }
 import ./sales_history { sold_ago }
-import ./warnings { low_stock, runs_low }
 
 // What was added to a report for one item. Only proofs keep these.
 pub data Entry { item: Item, advice: Advice, row: List<Text>, lines: List<Text>, is_shown: Bool }

@@ -1,18 +1,19 @@
 // Puts an item's notes into words. Each `tells_of_...` says what the notes have to contain, and is
 // followed by the function that writes those lines.
 import time { Date, days_between }
-import ../advice { Advice, date_of, is_advice_for }
+import ../advice { Advice, date_of, is_advice_for, overdue_deliveries }
 import ../explanation { Reason, explain, late_deliveries }
 import ../items { Item }
 import ../projection { shortage_on }
+import ../risks/causes { Cause }
 import ../risks/empty_shelf { days_without_sales, empty_days, may_have_lost_sales }
+import ../risks/low_stock { Low, is_lowest, low_stock, runs_low }
 import ../risks/overfills {
   OverdueOverfill, Overfill, excess_on, is_overfill, is_worst_overfill, overdue_fits,
   overdue_overfill, overfills,
 }
-import ../warnings {
-  Cause, Low, ShortageSummary, is_lowest, is_true_shortage_summary, low_stock, overdue_deliveries,
-  runs_low, shortage_spans, shortage_summaries,
+import ../risks/shortages {
+  ShortageSummary, is_true_shortage_summary, shortage_spans, shortage_summaries,
 }
 
 pub spec fn tells_all(lines: [Text], item: Item, advice: Advice, today: Date) -> Bool {
