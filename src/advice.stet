@@ -2,6 +2,7 @@
 part proofs/advice
 
 import time { Date, days_between }
+import ./deliveries { Delivery, lists_overdue, overdue_deliveries }
 import ./items { Item }
 import ./old_module { OldModule, PythonDate }
 import ./ordering {
@@ -23,6 +24,7 @@ pub data Advice {
   choice: Choice,
   shortages_without_order: List<Shortage>,
   shortages_with_order: List<Shortage>,
+  overdue: List<Delivery>,  // the deliveries that the outlook doesn't count, oldest first
 }
 
 pub data PastEndOfCalendar {}
@@ -112,6 +114,7 @@ pub spec fn is_advice_for(advice: Advice, item: Item, today: Date) -> Bool {
     and is_cut_only_to_fit(choice, item.terms)
     and lists_shortages(advice.shortages_without_order, outlook, 0, today)
     and lists_shortages(advice.shortages_with_order, outlook, choice.quantity, today)
+    and lists_overdue(advice.overdue, item, today)
 }
 
 // Where the outlook stops makes no difference. However much further the item is followed, with all
@@ -242,7 +245,8 @@ pub fn advise(
   choice = choose(outlook, item.terms)
   shortages_without_order = shortages(outlook, 0, today)
   shortages_with_order = shortages(outlook, choice.quantity, today)
-  Advice { outlook, old_quantity, choice, shortages_without_order, shortages_with_order }
+  overdue = overdue_deliveries(item, today)
+  Advice { outlook, old_quantity, choice, shortages_without_order, shortages_with_order, overdue }
 }
 
 // The order has to leave room for the deliveries that are due after the plan, but only until it has
@@ -359,12 +363,4 @@ pub fn date_of(today: Date, day: Int) -> Date {
   claim today.plus_days(day) == result and days_between(today, result) == day
 
   today.plus_days(day) else panic("advise refuses a plan that runs past the end of the calendar")
-}
-
-pub fn overdue_deliveries(item: Item, today: Date) -> List<Date> {
-  claim every due: Date {
-    result.has(due) == (item.deliveries.has(due) and days_between(today, due) < 0)
-  }
-
-  item.deliveries.keys().filter(due => due < today).sorted()
 }

@@ -3,6 +3,7 @@ part proofs/explanation
 
 import time { Date, days_between }
 import ./advice { Advice, is_advice_for }
+import ./deliveries { Delivery, deliveries_where, is_outstanding }
 import ./items { Item }
 import ./ordering { Terms, supplier_accepts }
 import ./projection { Outlook, shortage_in, shortage_on, shortage_splits }
@@ -74,19 +75,24 @@ spec fn is_late(outlook: Outlook, day: Int) -> Bool {
       or every later in day..outlook.planned_days { shortage_on(outlook, 0, later) == 0 })
 }
 
-// Returns the dates of the deliveries that hid a shortage from the old formula. One that's due by
-// the last short day is all sold by then, so only later ones and overdue ones can have.
-pub fn late_deliveries(item: Item, advice: Advice, today: Date) -> List<Date> {
+// The deliveries that hid a shortage from the old formula. One that's due by the last short day is
+// all sold by then, so only overdue ones and later ones can have.
+pub data LateDeliveries { overdue: List<Delivery> = [], later: List<Delivery> = [] }
+
+pub fn late_deliveries(item: Item, advice: Advice, today: Date) -> LateDeliveries {
   proved require is_advice_for(advice, item, today)
-  claim every due: Date {
-    result.has(due)
-      == (item.deliveries.has(due) and is_late(advice.outlook, days_between(today, due)))
+  claim every delivery: Delivery {
+    day = days_between(today, delivery.due)
+    is_blamed = is_outstanding(delivery, item) and is_late(advice.outlook, day)
+    result.overdue.has(delivery) == (is_blamed and day < 0)
+      and result.later.has(delivery) == (is_blamed and day >= 0)
   }
 
-  last_short = advice.shortages_without_order.last() else return []
+  last_short = advice.shortages_without_order.last() else return LateDeliveries {}
   prove every day: Int {
     is_late(advice.outlook, day) == (day < 0 or day > days_between(today, last_short.date))
   }
 
-  item.deliveries.keys().filter(due => due < today or due > last_short.date).sorted()
+  later = deliveries_where(item, due => due > last_short.date)
+  LateDeliveries { overdue: advice.overdue, later }
 }

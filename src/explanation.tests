@@ -42,5 +42,8 @@ test "an order that stays the same needs no reasons, even if they cancel out" {
 test "only deliveries that are overdue or come after the last short day are called late" {
   item = steady_item(7, [(20, 1), (5, 50), (3, 2), (-2, 9)])
   advice = advise(item, on_day(0), review_days: 4)
-  expect late_deliveries(item, advice, on_day(0)) == [on_day(-2), on_day(5), on_day(20)]
+  expect late_deliveries(item, advice, on_day(0)) == LateDeliveries {
+    overdue: [Delivery { due: on_day(-2), units: 9 }],
+    later: [Delivery { due: on_day(5), units: 50 }, Delivery { due: on_day(20), units: 1 }],
+  }
 }

@@ -4,6 +4,7 @@
 import time { Date }
 import unicode
 import ./advice { Advice, is_advice_for }
+import ./deliveries { overdue_units }
 import ./items { Item }
 import ./projection {
   Outlook, arriving_on, extra_units, has_extra_deliveries, overdue_deliveries_hide_no_shortage,
@@ -16,7 +17,7 @@ import ./report/title {
 }
 import ./risks/empty_shelf { empty_days, may_have_lost_sales }
 import ./risks/low_stock { low_stock, runs_low }
-import ./risks/overfills { excess_on, overdue_fits, overdue_overfill, overdue_units, overfills }
+import ./risks/overfills { excess_on, overdue_fits, overdue_overfill, overfills }
 import ./sales_dates { SalesDates }
 import ./sales_history { sold_ago }
 

@@ -1,8 +1,9 @@
 // Puts an item's notes into words. Each `tells_of_...` says what the notes have to contain, and is
 // followed by the function that writes those lines.
 import time { Date, days_between }
-import ../advice { Advice, date_of, is_advice_for, overdue_deliveries }
-import ../explanation { Reason, explain, late_deliveries }
+import ../advice { Advice, date_of, is_advice_for }
+import ../deliveries { Delivery, lists_overdue }
+import ../explanation { LateDeliveries, Reason, explain, late_deliveries }
 import ../items { Item }
 import ../projection { shortage_on }
 import ../risks/causes { Cause }
@@ -34,7 +35,7 @@ pub fn lines_for(item: Item, advice: Advice, today: Date) -> List<Text> {
     + shortage_lines(item, advice, today)
     + low_lines(item, advice, today)
     + overfull_lines(item, advice, today)
-    + overdue_lines(item, today)
+    + overdue_lines(item, advice, today)
     + overdue_overfill_lines(item, advice, today)
     + empty_shelf_lines(item, today)
 }
@@ -85,27 +86,25 @@ fn describe_reason(reason: Reason, item: Item, advice: Advice, today: Date) -> T
 fn describe_late_deliveries(item: Item, advice: Advice, today: Date) -> Text {
   proved require is_advice_for(advice, item, today)
 
-  late = late_deliveries(item, advice, today)
-  overdue = late.filter(due => due < today)
-  later = late.filter(due => due >= today)
-  if overdue.is_empty() { return blame_later(later, item, advice, today) }
+  LateDeliveries { overdue, later } = late_deliveries(item, advice, today)
+  if overdue.is_empty() { return blame_later(later, advice, today) }
 
-  var text = "for not counting what's overdue: {list_deliveries(overdue, item)}"
-  if not later.is_empty() { text.add("; and {blame_later(later, item, advice, today)}") }
+  var text = "for not counting what's overdue: {list_deliveries(overdue)}"
+  if not later.is_empty() { text.add("; and {blame_later(later, advice, today)}") }
   text
 }
 
-fn blame_later(dates: [Date], item: Item, advice: Advice, today: Date) -> Text {
+fn blame_later(later: [Delivery], advice: Advice, today: Date) -> Text {
   // The words are true: with no order, some day from today on is short before each one is due.
-  proved require every due in dates {
-    any day in 0..days_between(today, due) { shortage_on(advice.outlook, 0, day) > 0 }
+  proved require every delivery in later {
+    any day in 0..days_between(today, delivery.due) { shortage_on(advice.outlook, 0, day) > 0 }
   }
 
-  "for demand that comes before these deliveries: {list_deliveries(dates, item)}"
+  "for demand that comes before these deliveries: {list_deliveries(later)}"
 }
 
-fn list_deliveries(dates: [Date], item: Item) -> Text {
-  dates.map(due => "{item.deliveries[due]} due on {due}").join(", ")
+fn list_deliveries(deliveries: [Delivery]) -> Text {
+  deliveries.map(delivery => "{delivery.units} due on {delivery.due}").join(", ")
 }
 
 // Whether each short day of the plan is within the dates of a SHORT line whose figures and cause
@@ -233,12 +232,17 @@ spec fn tells_of_overdue(lines: [Text], item: Item, today: Date) -> Bool {
   }
 }
 
-fn overdue_lines(item: Item, today: Date) -> List<Text> {
+fn overdue_lines(item: Item, advice: Advice, today: Date) -> List<Text> {
+  proved require lists_overdue(advice.overdue, item, today)
   claim tells_of_overdue(result, item, today)
   claim all_start_with(result, "OVERDUE")
 
-  overdue_deliveries(item, today).map(
-    due => "OVERDUE: {item.deliveries[due]} due on {due}, not counted until it has a new date."
+  prove every due, units in item.deliveries {
+    days_between(today, due) >= 0 or advice.overdue.has(Delivery { due, units })
+  }
+
+  advice.overdue.map(
+    late => "OVERDUE: {late.units} due on {late.due}, not counted until it has a new date."
   )
 }
 
@@ -252,6 +256,7 @@ spec fn tells_of_overdue_overfill(lines: [Text], item: Item, advice: Advice, tod
 }
 
 fn overdue_overfill_lines(item: Item, advice: Advice, today: Date) -> List<Text> {
+  proved require is_advice_for(advice, item, today)
   claim tells_of_overdue_overfill(result, item, advice, today)
   claim all_start_with(result, "If what's overdue")
 

@@ -1,6 +1,7 @@
 // Finds the mornings on which a delivery overfills the shelf, or overdue ones could.
 import time { Date, days_between }
 import ../advice { Advice, date_of }
+import ../deliveries { lists_overdue, overdue_units }
 import ../items { Item }
 import ../projection { project, stock_on }
 
@@ -46,11 +47,6 @@ pub fn overfills(item: Item, advice: Advice, today: Date) -> List<Overfill> {
 // then.
 pub data OverdueOverfill { date: Date, excess: Int }
 
-pub spec fn overdue_units(item: Item, today: Date) -> Int {
-  item.deliveries.entry_list()
-    .sum(entry => if days_between(today, entry.key) < 0 { entry.value } else { 0 })
-}
-
 // Whether nothing is overdue, or all of it would fit on any morning of the plan.
 pub spec fn overdue_fits(item: Item, advice: Advice, today: Date) -> Bool {
   overdue_units(item, today) == 0 or every day in 0..advice.outlook.planned_days {
@@ -77,10 +73,11 @@ pub spec fn is_worst_overfill(
 }
 
 pub fn overdue_overfill(item: Item, advice: Advice, today: Date) -> OverdueOverfill? {
+  proved require lists_overdue(advice.overdue, item, today)
   claim (result is none) == overdue_fits(item, advice, today)
   claim if result is some(full) { is_worst_overfill(full, item, advice, today) }
 
-  units = item.deliveries.entry_list().sum(entry => if entry.key < today { entry.value } else { 0 })
+  units = advice.overdue.sum(delivery => delivery.units)
   if units == 0 { return none }
 
   outcomes = project(advice.outlook, advice.choice.quantity)
