@@ -1,10 +1,17 @@
 // These call the real Python module. test/legacy.py has the tests of its own rules.
 import ./helpers { on_day }
+import ./sales_history { days_of_history }
 import ./units { max_units }
 
 test "the forecast comes from Python" {
   sales = Map<PythonDate, Units>.of_pairs([(on_day(-5), 10), (on_day(-12), 30), (on_day(-7), 4)])
   expect OldModule.forecast(sales, on_day(0), 8) == [1, 0, 10, 0, 0, 0, 0, 1]
+}
+
+test "the forecast goes back just as far as the program's own history" {
+  (days_ago, is_counted) = each((days_of_history, true), (days_of_history + 1, false))
+  sales = Map<PythonDate, Units>.of_pairs([(on_day(-days_ago), 100)])
+  expect (OldModule.forecast(sales, on_day(0), 7).sum() > 0) == is_counted
 }
 
 test "the largest sales give a forecast that's in range" {

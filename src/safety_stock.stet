@@ -1,7 +1,7 @@
 // Reads a safety stock as it's given, and works out how many units it comes to.
 import time { Date }
 import ./old_module { PythonDate }
-import ./sales_history { recent_sales, sold_ago }
+import ./sales_history { days_of_history, recent_sales, sold_ago, weeks_of_history }
 import ./units { Units }
 
 pub type DaysOfSales = Int where 0 <= it <= 365
@@ -74,16 +74,20 @@ pub fn SafetyStock.in_units(
 
   match self {
     :units(units) => units
-    :days(days) => (recent_sales(sales, today).sum() * days).ceil_div(28)
+    :days(days) => (recent_sales(sales, today).sum() * days).ceil_div(days_of_history)
     :auto => for_uneven_sales(recent_sales(sales, today), planned_days)
   }
 }
+
+// The formula for `auto` is worked out for four weeks, and would need new figures for any other
+// number.
+claim weeks_of_history == 4
 
 // A weekday's average is a whole number of quarters, so this counts in those, and each square is 16
 // times too large. Doubling a root is the same as taking the root of four times as much, which
 // leaves 16 * 21 / 4 = 84 to divide by. Rounding that up doesn't change which squares reach it.
 fn for_uneven_sales(recent: [Units], planned_days: Size) -> Size {
-  require recent.size == 28
+  require recent.size == days_of_history
   claim covers_unevenness(result, recent, planned_days)
   claim not covers_unevenness(result - 1, recent, planned_days)
 

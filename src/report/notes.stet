@@ -16,6 +16,7 @@ import ../risks/overfills {
 import ../risks/shortages {
   ShortageSummary, is_true_shortage_summary, shortage_spans, shortage_summaries,
 }
+import ../sales_history { days_of_history }
 
 pub spec fn tells_all(lines: [Text], item: Item, advice: Advice, today: Date) -> Bool {
   tells_of_change(lines, advice)
@@ -282,6 +283,6 @@ fn empty_shelf_lines(item: Item, today: Date) -> List<Text> {
 
   days = empty_days(item, today) else return []
   [
-    "EMPTY: none on hand, and no sales on {days} of the last 28 days, so the forecast may be too low.",
+    "EMPTY: none on hand, and no sales on {days} of the last {days_of_history} days, so the forecast may be too low.",
   ]
 }

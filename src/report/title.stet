@@ -1,6 +1,7 @@
 // The lines under the report's title: the WARNINGs, and the count of the items that are left out.
 import time { Date, days_between }
 import ../sales_dates { SalesDates }
+import ../sales_history { days_of_history }
 
 pub fn sales_warnings(dates: SalesDates, today: Date) -> Text {
   old_sales_warning(dates.latest, today)
@@ -23,8 +24,6 @@ pub fn old_sales_warning(latest_sale: Date?, today: Date) -> Text {
   if days_between(latest, today) <= max_days_without_sales { return "" }
   "WARNING: the sales stop at {latest}, so forecasts may be too low.\n"
 }
-
-const days_of_history = 28
 
 pub fn short_sales_warning(earliest_sale: Date?, today: Date) -> Text {
   claim if earliest_sale is some(date) and days_between(date, today) < 28 {
