@@ -20,7 +20,7 @@ test "the largest sales give a forecast that's in range" {
   expect OldModule.forecast(sales, on_day(0), 2) == [max_units, max_units]
 }
 
-// advice.stet relies on this to skip the days of an item that never sells.
+// horizon.stet relies on this to skip the days of an item that never sells.
 test "an item with no demand for a week is never forecast to sell" {
   sales = Map<PythonDate, Units>.of_pairs([(on_day(each(-30..9)), each(0, 1))])
   demand = OldModule.forecast(sales, on_day(0), 400)

@@ -1,9 +1,10 @@
 // Puts an item's notes into words. Each `tells_of_...` says what the notes have to contain, and is
 // followed by the function that writes those lines.
 import time { Date, days_between }
-import ../advice { Advice, date_of, is_advice_for }
+import ../advice { Advice, is_advice_for }
 import ../deliveries { Delivery, lists_overdue }
 import ../explanation { LateDeliveries, Reason, explain, late_deliveries }
+import ../horizon { date_of }
 import ../items { Item }
 import ../projection { shortage_on }
 import ../risks/causes { Cause }

@@ -1,7 +1,8 @@
 // The report's table: its columns, and each item's row.
 import time { Date, days_between }
 import unicode { Align }
-import ../advice { Advice, Shortage, date_of, is_advice_for }
+import ../advice { Advice, Shortage, is_advice_for }
+import ../horizon { date_of }
 import ../items { Item }
 import ../projection { Outlook, shortage_on }
 

@@ -1,6 +1,7 @@
 // Why an item is still short or low with the new order.
 import time { Date, days_between }
-import ../advice { Advice, date_of }
+import ../advice { Advice }
+import ../horizon { date_of }
 import ../items { Item }
 import ../ordering { Terms, first_day_without_room, is_permitted, runs_out_of_room_on }
 import ../projection { Outlook }

@@ -1,6 +1,7 @@
 // Finds how far an item falls under its safety stock, for its LOW line.
 import time { Date, days_between }
-import ../advice { Advice, date_of, is_advice_for }
+import ../advice { Advice, is_advice_for }
+import ../horizon { date_of }
 import ../items { Item }
 import ../ordering { Terms, needs_no_order }
 import ../projection { Outlook, close_on, project }

@@ -1,7 +1,8 @@
 // Finds the mornings on which a delivery overfills the shelf, or overdue ones could.
 import time { Date, days_between }
-import ../advice { Advice, date_of }
+import ../advice { Advice }
 import ../deliveries { lists_overdue, overdue_units }
+import ../horizon { date_of }
 import ../items { Item }
 import ../projection { project, stock_on }
 
