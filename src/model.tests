@@ -127,7 +127,7 @@ fn orders_where(is_wanted: fn(Int) -> Bool) -> List<Int> {
   numbers_where(0, largest_order + 1, is_wanted)
 }
 
-fn Trial.is_sold(self, ordered: Int) -> Bool {
+fn Trial.is_accepted(self, ordered: Int) -> Bool {
   ordered % @product.pack_size == 0 and not 0 < ordered < @product.minimum
 }
 
@@ -170,14 +170,14 @@ fn Trial.dip_passes(self) -> Bool {
 fn Trial.best_order(self) -> Int {
   if @safety == 0 { return @order_for_demand() }
   if @dip_passes() { return 0 }
-  permitted = orders_where(n => @is_sold(n) and @fits(n))
+  permitted = orders_where(n => @is_accepted(n) and @fits(n))
   permitted.first_where(n => @is_safe(n)) else permitted[permitted.size - 1]
 }
 
 // With no safety stock, it's the smallest order that leaves the least shortage.
 fn Trial.order_for_demand(self) -> Int {
   var best = 0
-  for ordered in orders_where(n => @is_sold(n) and @fits(n)) {
+  for ordered in orders_where(n => @is_accepted(n) and @fits(n)) {
     if @missed(ordered, 0, @planned_days) < @missed(best, 0, @planned_days) { best = ordered }
   }
 
@@ -221,9 +221,9 @@ fn Trial.reasons(self) -> Text {
   needed = orders_where(n => @missed(n, @product.lead_days, @planned_days) == 0)[0]
   safe = if @dip_passes() { needed } else { orders_where(n => @is_safe(n))[0] }
   raised = orders_where(n => n >= safe and not 0 < n < @product.minimum)[0]
-  wanted = orders_where(n => n >= safe and @is_sold(n))[0]
+  wanted = orders_where(n => n >= safe and @is_accepted(n))[0]
   room = orders_where(n => not @fits(n))[0] - 1
-  shelf_reason = if orders_where(n => 0 < n <= room and @is_sold(n)).is_empty() {
+  shelf_reason = if orders_where(n => 0 < n <= room and @is_accepted(n)).is_empty() {
     "since the shelf has room for {room}, less than the supplier will sell"
   } else {
     "to fit the shelf, which has room for {room}"
@@ -261,7 +261,7 @@ fn Trial.shortage(self, from: Int, to: Int, cause: Str) -> Text {
 
 fn Trial.shelf_cause(self) -> Text {
   best = @best_order()
-  larger = orders_where(n => n > best and @is_sold(n))[0]
+  larger = orders_where(n => n > best and @is_accepted(n))[0]
   if @first_misfit(larger) is some(day) and day > @product.lead_days {
     "A larger order would leave no room for the {@product.due_on(day)} due on {on_day(day)}."
   } else {

@@ -1,4 +1,5 @@
-// Chooses how much of an item to order.
+// Chooses how much of an item to order. The supplier accepts an order, and then its units are sold
+// to customers.
 part proofs/ordering
 
 import ./projection {
@@ -15,7 +16,7 @@ pub data Terms { pack_size: PackSize, minimum: Units, shelf_space: Units }
 pub data Choice {
   needed: Int,  // what would be short from the order's arrival to the end of the plan
   target: Int,  // that, and what it takes to keep the safety stock
-  wanted: Int,  // the least that the supplier sells which covers that
+  wanted: Int,  // the least that the supplier accepts which covers that
   room: Units,  // the most that the shelf can take
   quantity: Units,
 }
@@ -120,8 +121,8 @@ pub fn choose(outlook: Outlook, terms: Terms) -> Choice {
   needed = units_needed(outlook, unaided, outlook.planned_days)
   room = shelf_room(outlook, terms, unaided)
   target = units_for_safety(outlook, unaided, needed)
-  wanted = least_sold(terms, target)
-  quantity = if wanted <= room { wanted } else { most_sold(terms, room) }
+  wanted = smallest_accepted(terms, target)
+  quantity = if wanted <= room { wanted } else { largest_accepted(terms, room) }
 
   prove every other: Units {
     if other < quantity and other < target { does_worse(outlook, other, quantity) }
@@ -156,17 +157,17 @@ spec fn does_worse(outlook: Outlook, one: Int, other: Int) -> Bool {
 }
 
 // Whether all of an order is sold within the outlook, on days that would otherwise be short.
-pub spec fn is_sold(outlook: Outlook, ordered: Int) -> Bool {
+pub spec fn is_sold_by_end(outlook: Outlook, ordered: Int) -> Bool {
   ordered <= shortage_in(outlook, 0, outlook.lead_days, outlook.days.size)
 }
 
 // Whether each order that might be chosen is sold before any later delivery needs its space.
 pub spec fn is_settled(choice: Choice, outlook: Outlook) -> Bool {
-  is_sold(outlook, min(choice.wanted, choice.room))
+  is_sold_by_end(outlook, min(choice.wanted, choice.room))
 }
 
 pub fn sells_by_end(outlook: Outlook, ordered: Int) -> Bool {
-  claim result == is_sold(outlook, ordered)
+  claim result == is_sold_by_end(outlook, ordered)
 
   ordered <= units_needed(outlook, project(outlook, 0), outlook.days.size)
 }
@@ -271,7 +272,7 @@ fn shelf_room(outlook: Outlook, terms: Terms, unaided: [Outcome]) -> Units {
   room
 }
 
-spec fn is_next_sold(terms: Terms, ordered: Int, larger: Int) -> Bool {
+spec fn is_next_accepted(terms: Terms, ordered: Int, larger: Int) -> Bool {
   larger > ordered and supplier_accepts(terms, larger) and every other: Int {
     if ordered < other < larger { not supplier_accepts(terms, other) }
   }
@@ -285,7 +286,7 @@ pub spec fn first_misfits_on(outlook: Outlook, terms: Terms, ordered: Int, day: 
 // Whether `day` is the first on which the next larger order that the supplier accepts wouldn't fit.
 pub spec fn runs_out_of_room_on(outlook: Outlook, terms: Terms, ordered: Int, day: Int) -> Bool {
   any larger: Int {
-    is_next_sold(terms, ordered, larger) and first_misfits_on(outlook, terms, larger, day)
+    is_next_accepted(terms, ordered, larger) and first_misfits_on(outlook, terms, larger, day)
   }
 }
 
@@ -301,7 +302,7 @@ pub fn first_day_without_room(outlook: Outlook, terms: Terms, ordered: Units) ->
   claim if result is some(day) { day == outlook.lead_days or outlook.days[day].due > 0 }
 
   // An order that's too large to be Units is too large for any shelf.
-  larger = Units.of(least_sold(terms, ordered + 1)) else return outlook.lead_days
+  larger = Units.of(smallest_accepted(terms, ordered + 1)) else return outlook.lead_days
   unaided = project(outlook, 0)
   for day, outcome in project(outlook, larger) {
     if outcome.stock > max(terms.shelf_space, unaided[day].stock) { return day }
@@ -311,7 +312,7 @@ pub fn first_day_without_room(outlook: Outlook, terms: Terms, ordered: Units) ->
 }
 
 // Returns the smallest order that the supplier accepts and that has at least `needed` units.
-fn least_sold(terms: Terms, needed: Int) -> Int {
+fn smallest_accepted(terms: Terms, needed: Int) -> Int {
   require needed >= 0
   claim result >= needed and supplier_accepts(terms, result)
   claim every other: Int {
@@ -322,7 +323,7 @@ fn least_sold(terms: Terms, needed: Int) -> Int {
 }
 
 // Returns the largest order that the supplier accepts and that has at most `room` units.
-fn most_sold(terms: Terms, room: Units) -> Units {
+fn largest_accepted(terms: Terms, room: Units) -> Units {
   claim result <= room and supplier_accepts(terms, result)
   claim every other: Int {
     if result < other <= room { not supplier_accepts(terms, other) }

@@ -90,7 +90,7 @@ proof fn lasts_if_it_covers_the_shortage(outlook: Outlook, ordered: Units, days:
 
 // Whether an order is gone by the end of the outlook, or no delivery comes after that.
 pub spec fn stays_fitting(longer: Outlook, outlook: Outlook, ordered: Int) -> Bool {
-  is_sold(outlook, ordered)
+  is_sold_by_end(outlook, ordered)
     or every day in outlook.days.size..longer.days.size { longer.days[day].due == 0 }
 }
 
@@ -98,7 +98,9 @@ proof fn fits_later(longer: Outlook, outlook: Outlook, terms: Terms, ordered: Un
   require extends(longer, outlook) and outlook.days.size <= day < longer.days.size
   require fits(outlook, terms, ordered) and stays_fitting(longer, outlook, ordered)
   claim fits_on(longer, terms, ordered, day)
-  claim if is_sold(outlook, ordered) { stock_on(longer, ordered, day) == stock_on(longer, 0, day) }
+  claim if is_sold_by_end(outlook, ordered) {
+    stock_on(longer, ordered, day) == stock_on(longer, 0, day)
+  }
 
   if day > outlook.days.size {
     fits_later(longer, outlook, terms, ordered, day - 1)
