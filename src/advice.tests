@@ -1,11 +1,8 @@
 import glue
-import ./helpers { on_day, steady_item }
+import ./helpers { Few, advice_for, on_day, steady_item }
 import ./ordering { Terms }
 
 fn short(day: Int, units: Units) -> Shortage { Shortage { date: on_day(day), units } }
-
-// With two days' lead, this plans for days 0 to 5.
-fn advice_for(item: Item) -> Advice { advise(item, on_day(0), review_days: 4) }
 
 test "the two formulas agree when no date, pack or limit matters" {
   advice = advice_for(steady_item(12, [(1, 6)]))
@@ -73,7 +70,6 @@ test "an item that sells once in four weeks isn't taken for one that never sells
 }
 
 type Small = Int where 0 <= it <= 40
-type Few<T> = List<T> where it.size <= 4
 
 // The work for an item grows with the days that are forecast. Once all its stock could have been
 // sold, no later day can matter, and for an item that doesn't sell, none after the plan can.

@@ -1,10 +1,8 @@
-import ./advice { advise }
-import ./helpers { on_day, steady_item }
+import ./helpers { advice_for, on_day, steady_item }
 import ./ordering { Terms }
 
-// With two days' lead, this plans for days 0 to 5.
 fn steps_for(item: Item) -> List<(Reason, Int)> {
-  advice = advise(item, on_day(0), review_days: 4)
+  advice = advice_for(item)
   explain(item, advice, on_day(0)).map(step => (step.reason, step.change))
 }
 
@@ -41,7 +39,7 @@ test "an order that stays the same needs no reasons, even if they cancel out" {
 
 test "only deliveries that are overdue or come after the last short day are called late" {
   item = steady_item(7, [(20, 1), (5, 50), (3, 2), (-2, 9)])
-  advice = advise(item, on_day(0), review_days: 4)
+  advice = advice_for(item)
   expect late_deliveries(item, advice, on_day(0)) == LateDeliveries {
     overdue: [Delivery { due: on_day(-2), units: 9 }],
     later: [Delivery { due: on_day(5), units: 50 }, Delivery { due: on_day(20), units: 1 }],

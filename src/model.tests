@@ -2,7 +2,7 @@
 // The model shares no code with the program, and finds each figure by search.
 import random { Rng }
 import server/scenarios { CommandResult, run_command, write_file }
-import ./helpers { on_day }
+import ./helpers { Few, on_day }
 import ./main
 
 type Small = Int where 0 <= it <= 9
@@ -10,7 +10,6 @@ type Positive = Int where 1 <= it <= 9
 type Amount = Int where 0 <= it <= 60
 type SaleDay = Int where -30 <= it <= 3
 type DueDay = Int where -2 <= it <= 20
-type Few<T> = List<T> where it.size <= 4
 type FewDays = Int where 0 <= it <= 4
 type Safety = units(Amount) | days(FewDays) | auto
 

@@ -1,18 +1,17 @@
-import ./advice { advise }
-import ./helpers { on_day, steady_item }
+import ./helpers { Few, advice_for, on_day, steady_item }
 import ./ordering { Terms }
 import ./units { Units, max_units }
 
-fn complete_sales() -> SalesDates {
-  SalesDates { earliest: on_day(-28), latest: on_day(-1), latest_future: none }
+fn printed_report(item: Item) -> Text {
+  complete_sales = SalesDates { earliest: on_day(-28), latest: on_day(-1), latest_future: none }
+  var report = Report.new(on_day(0), complete_sales)
+  report.add(item, advice_for(item))
+  report.text()
 }
 
-// Returns the printed lines below the item's name. With two days' lead, the plan is for days 0 to
-// 5, which are 2027-01-06 to 2027-01-11.
+// Returns the printed lines below the item's name.
 fn printed_notes(item: Item) -> List<Text> {
-  var report = Report.new(on_day(0), complete_sales())
-  report.add(item, advise(item, on_day(0), review_days: 4))
-  text = report.text()
+  text = printed_report(item)
   notes = text.cut_text("\n\ntape\n").1 else return []
   notes.lines().map(line => "{line.trim()}")
 }
@@ -36,7 +35,6 @@ test "every late delivery is named, and one that's in time isn't" {
 
 type Small = Int where 1 <= it <= 12
 type DueDay = Int where -3 <= it <= 8
-type Few<T> = List<T> where it.size <= 4
 
 // Returns the dates that the notes list after `words`.
 fn dates_after(words: Str, notes: [Text]) -> List<Text> {
@@ -87,9 +85,7 @@ test "a shortage is blamed on the shelf from the day that an order could arrive"
 test "any name is shown in the notes as the table shows it" (start: Text, end: Text) {
   middle = each("a", "\u{200e}", "\u{200f}", "\u{61c}", "\u{202e}", "\u{2028}", "\n", "\u{10ff80}")
   item = Item { ..steady_item(50, [(-1, 7)]), sku: "{start}{middle}{end}" }
-  var report = Report.new(on_day(0), complete_sales())
-  report.add(item, advise(item, on_day(0), review_days: 4))
-  text = report.text()
+  text = printed_report(item)
   [_, _, _, row, _, name, _] = text.lines() else panic("the name broke a line")
   expect row.strip_prefix(name) is some(rest) and rest.trim_start().starts_with("2027-01-11  ")
 }
