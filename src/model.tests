@@ -461,15 +461,6 @@ fn random_product(edit rng: Rng) -> Product {
   }
 }
 
-// Generated values lean toward the ends of their ranges, where limits seldom meet each other.
-test "the report agrees on a busy stockroom, whose figures are spread evenly" with scenarios {
-  set_time_limit(120s)
-  review_days = each(1, 4, 9)
-  var rng = random.new(review_days), products = List<Product>()
-  for _ in 0..100 { products.push(random_product(edit rng)) }
-  expect_agreement(products, review_days)
-}
-
 fn random_safety(edit rng: Rng) -> Safety? {
   match rng.below(5) {
     0 => none
@@ -479,35 +470,45 @@ fn random_safety(edit rng: Rng) -> Safety? {
   }
 }
 
+fn random_product_with_safety(edit rng: Rng) -> Product {
+  Product { ..random_product(edit rng), safety: random_safety(edit rng) }
+}
+
+fn random_unsold_product(edit rng: Rng) -> Product {
+  Product { ..random_product(edit rng), week: [0; 7], other_sales: [] }
+}
+
+fn stockroom(seed: Int, draw: fn(edit Rng) -> Product) -> List<Product> {
+  var rng = random.new(seed), products = List<Product>()
+  for _ in 0..100 { products.push(draw(edit rng)) }
+  products
+}
+
+// Generated values lean toward the ends of their ranges, where limits seldom meet each other.
+test "the report agrees on a busy stockroom, whose figures are spread evenly" with scenarios {
+  set_time_limit(120s)
+  review_days = each(1, 4, 9)
+  products = stockroom(seed: review_days, draw: random_product)
+  expect_agreement(products, review_days)
+}
+
 test "the report agrees on a busy stockroom that keeps safety stocks" with scenarios {
   set_time_limit(120s)
   review_days = each(1, 4, 9)
-  var rng = random.new(10 + review_days), products = List<Product>()
-  for _ in 0..100 {
-    products.push(Product { ..random_product(edit rng), safety: random_safety(edit rng) })
-  }
-
+  products = stockroom(seed: 10 + review_days, draw: random_product_with_safety)
   expect_agreement(products, review_days, :days(2))
 }
 
 test "the report agrees on a stockroom where nothing sells" with scenarios {
   set_time_limit(120s)
   review_days = each(1, 4)
-  var rng = random.new(20 + review_days), products = List<Product>()
-  for _ in 0..100 {
-    products.push(Product { ..random_product(edit rng), week: [0; 7], other_sales: [] })
-  }
-
+  products = stockroom(seed: 20 + review_days, draw: random_unsold_product)
   expect_agreement(products, review_days, :units(25))
 }
 
 test "the report of orders only agrees on a busy stockroom" with scenarios {
   set_time_limit(120s)
   review_days = each(1, 4)
-  var rng = random.new(30 + review_days), products = List<Product>()
-  for _ in 0..100 {
-    products.push(Product { ..random_product(edit rng), safety: random_safety(edit rng) })
-  }
-
+  products = stockroom(seed: 30 + review_days, draw: random_product_with_safety)
   expect_agreement(products, review_days, orders_only: true)
 }
