@@ -1,8 +1,6 @@
-import ./helpers { on_day }
+import ./helpers { deliveries_header, items_header, on_day, safety_header, sales_header }
 
-const header = "sku,on_hand,lead_days,pack_size,minimum,shelf_space\n"
-
-fn only_tape() -> Items { read_items("{header}tape,1,2,3,4,5\n") }
+fn only_tape() -> Items { read_items("{items_header}\ntape,1,2,3,4,5\n") }
 
 test "columns are found by name, in a file as a spreadsheet saves it" {
   items = read_items(
@@ -14,7 +12,8 @@ test "columns are found by name, in a file as a spreadsheet saves it" {
 
 test "spaces around a quoted cell are dropped too" {
   space = each(" ", "\t", "  ")
-  var items = read_items("{header}{space}\"tape, red\"{space},1,2,3,4,{space}\"5\"{space}\r\n")
+  var items =
+    read_items("{items_header}\n{space}\"tape, red\"{space},1,2,3,4,{space}\"5\"{space}\r\n")
   add_deliveries(edit items, "due,{space}\"sku\",quantity\n2027-01-09,{space}\"tape, red\",6")
   expect items["tape, red"].terms.shelf_space == 5
   expect items["tape, red"].deliveries == Map.of_pairs([(on_day(3), 6)])
@@ -69,15 +68,15 @@ test "no extra columns change what's read or the line that's blamed, unless they
 
 test "rows for one date are added up, in any order" {
   var items = only_tape()
-  add_sales(edit items, "sku,date,sold\ntape,2027-01-05,2\ntape,2027-01-01,7\ntape,2027-01-05,3")
-  add_deliveries(edit items, "sku,due,quantity\ntape,2027-01-09,6\ntape,2027-01-09,4")
+  add_sales(edit items, "{sales_header}\ntape,2027-01-05,2\ntape,2027-01-01,7\ntape,2027-01-05,3")
+  add_deliveries(edit items, "{deliveries_header}\ntape,2027-01-09,6\ntape,2027-01-09,4")
   expect items["tape"].sales == Map.of_pairs([(on_day(-1), 5), (on_day(-5), 7)])
   expect items["tape"].deliveries == Map.of_pairs([(on_day(3), 10)])
 }
 
 test "a delivery of nothing isn't outstanding" {
   var items = only_tape()
-  add_deliveries(edit items, "sku,due,quantity\ntape,2027-01-01,0")
+  add_deliveries(edit items, "{deliveries_header}\ntape,2027-01-01,0")
   expect items["tape"].deliveries.is_empty()
 }
 
@@ -90,7 +89,7 @@ test "a cell that's out of range is refused" {
     ("tape,1,2,3,,5", "minimum"),
     ("tape,1,2,3,4,1000000000001", "shelf_space"),
   )
-  _ = read_items("{header}{row}") catch csv.RecordError(e) {
+  _ = read_items("{items_header}\n{row}") catch csv.RecordError(e) {
     expect e.line == 2 and e.column == column
     return
   }
@@ -101,52 +100,58 @@ test "a cell that's out of range is refused" {
 test "a sale needs a date that Python has" {
   var items = only_tape()
   date = each("2027-02-30", "0000-01-01", "5/1/27")
-  expect add_sales(edit items, "sku,date,sold\ntape,{date},1") fails csv.RecordError { line: 2, .. }
+  expect add_sales(edit items, "{sales_header}\ntape,{date},1") fails csv.RecordError {
+    line: 2,
+    ..,
+  }
 }
 
 test "an item is listed once, and only listed items are sold or delivered" {
   var items = only_tape()
-  expect read_items("{header}tape,1,2,3,4,5\ntape,1,2,3,4,5") fails BadRow.repeated_item(3, "tape")
-  expect add_sales(edit items, "sku,date,sold\nTape,2027-01-01,1") fails BadRow.unknown_item(
+  expect read_items("{items_header}\ntape,1,2,3,4,5\ntape,1,2,3,4,5") fails BadRow.repeated_item(
+    3,
+    "tape",
+  )
+  expect add_sales(edit items, "{sales_header}\nTape,2027-01-01,1") fails BadRow.unknown_item(
     2,
     "Tape",
   )
   expect add_deliveries(
     edit items,
-    "sku,due,quantity\nglue,2027-01-09,1",
+    "{deliveries_header}\nglue,2027-01-09,1",
   ) fails BadRow.unknown_item(2, "glue")
 }
 
 test "a day's total has to be in range too" {
   var items = only_tape()
   rows = "tape,2027-01-01,1000000000000\ntape,2027-01-01,1"
-  expect add_sales(edit items, "sku,date,sold\n{rows}") fails BadRow.too_many_units(3)
-  expect add_deliveries(edit items, "sku,due,quantity\n{rows}") fails BadRow.too_many_units(3)
+  expect add_sales(edit items, "{sales_header}\n{rows}") fails BadRow.too_many_units(3)
+  expect add_deliveries(edit items, "{deliveries_header}\n{rows}") fails BadRow.too_many_units(3)
 }
 
 test "an empty file, or the wrong one, is refused" {
   var items = only_tape()
   expect add_sales(edit items, "") fails BadRow.missing_column("sku")
-  expect add_sales(edit items, "sku,due,quantity\n") fails BadRow.missing_column("date")
+  expect add_sales(edit items, "{deliveries_header}\n") fails BadRow.missing_column("date")
 }
 
 // The proofs start from what's read, so a row that's lost or altered here would get past them all.
 test "any item is read as it's written" (on_hand: Units, lead_days: Size, terms: Terms) {
   row = "{on_hand},{lead_days},{terms.pack_size},{terms.minimum},{terms.shelf_space}"
-  expect read_items("{header}tape,{row}\nglue,{row}").values()
+  expect read_items("{items_header}\ntape,{row}\nglue,{row}").values()
     == ["tape", "glue"].map(sku => Item { sku, on_hand, lead_days, terms })
 }
 
 test "any sale and any delivery are kept" (date: PythonDate, due: Date, units: Units) {
   var items = only_tape()
-  add_sales(edit items, "sku,date,sold\ntape,{date},{units}")
-  add_deliveries(edit items, "sku,due,quantity\ntape,{due},{units}")
+  add_sales(edit items, "{sales_header}\ntape,{date},{units}")
+  add_deliveries(edit items, "{deliveries_header}\ntape,{due},{units}")
   expect items["tape"].sales.entry_list().map(sale => (sale.key, sale.value)) == [(date, units)]
   expect items["tape"].deliveries.get(due) == if units == 0 { none } else { units }
 }
 
 test "a delivery is kept however long before or after today it's due" {
-  var items = only_tape(), rows = "sku,due,quantity\n", expected = Map<Date, Units>()
+  var items = only_tape(), rows = "{deliveries_header}\n", expected = Map<Date, Units>()
   for day in -1000..1000 {
     rows.add("tape,{on_day(day)},{day + 1001}\n")
     expected[on_day(day)] = day + 1001
@@ -159,11 +164,11 @@ test "a delivery is kept however long before or after today it's due" {
 test "a row that doesn't line up with its header is refused, and not cut short" {
   var items = only_tape()
   text = each(
-    "sku,due,quantity\ntape,2027-01-09,1,000",
-    "sku,due,quantity,note\ntape,2027-01-09,1,\"unclosed\ntape,2027-01-10,2,",
-    "sku,due,quantity,note\ntape,2027-01-09,1, \"unclosed\ntape,2027-01-10,2,",
-    "sku,due,quantity,Quantity\ntape,2027-01-09,1,2",
-    "sku,due,quantity,quantity,note,note\ntape,2027-01-09,1,2,,",
+    "{deliveries_header}\ntape,2027-01-09,1,000",
+    "{deliveries_header},note\ntape,2027-01-09,1,\"unclosed\ntape,2027-01-10,2,",
+    "{deliveries_header},note\ntape,2027-01-09,1, \"unclosed\ntape,2027-01-10,2,",
+    "{deliveries_header},Quantity\ntape,2027-01-09,1,2",
+    "{deliveries_header},quantity,note,note\ntape,2027-01-09,1,2,,",
   )
   expect add_deliveries(edit items, text) fails csv.ParseError { .. }
 }
@@ -173,7 +178,7 @@ data Reading { rows: List<(Int, Int)> = [], stopped_at: Int? = none }
 
 fn read_lines(lines: [Text]) -> Reading {
   var reading = Reading {}
-  text = "sku,due,quantity,note\n{lines.join("")}"
+  text = "{deliveries_header},note\n{lines.join("")}"
   for_each_row<DeliveryRow>(text, (row, line) => reading.rows.push((line, row.quantity))) catch e {
     reading.stopped_at = match e {
       csv.ParseError(error) => error.line
@@ -255,25 +260,26 @@ test "a line with no data is skipped wherever it is after the header, however wi
 test "only a blank line is skipped before the header" {
   var items = only_tape()
   start = each("", "\n", "\u{feff}", "\u{feff}\r\n\r\n")
-  expect add_sales(edit items, "{start},,\nsku,date,sold") fails BadRow.missing_column("sku")
+  expect add_sales(edit items, "{start},,\n{sales_header}") fails BadRow.missing_column("sku")
 }
 
 test "any safety stock is read as it's written, in any column and letter case" (
   given: SafetyStock,
 ) {
   cell = " {given} ".upper_ascii()
-  items = read_items(" Safety_Stock,x,x,{header}{cell},,,tape,1,2,3,4,5\n \t,,,glue,1,2,3,4,5")
+  items =
+    read_items(" Safety_Stock,x,x,{items_header}\n{cell},,,tape,1,2,3,4,5\n \t,,,glue,1,2,3,4,5")
   expect items["tape"].safety_stock == given and items["glue"].safety_stock is none
 }
 
 test "the safety stock's column can't be repeated, or left off a row" {
   (headings, cells) = each(("safety_stock,Safety_Stock", ",1,1"), ("safety_stock", ""))
-  expect read_items("{header.trim()},{headings}\ntape,1,2,3,4,5{cells}") fails csv.ParseError { .. }
+  expect read_items("{items_header},{headings}\ntape,1,2,3,4,5{cells}") fails csv.ParseError { .. }
 }
 
 test "the other files ignore a safety stock's column" {
   var items = only_tape()
-  add_sales(edit items, "sku,date,sold,safety_stock,safety_stock\ntape,2027-01-05,2,x,y")
+  add_sales(edit items, "{sales_header},safety_stock,safety_stock\ntape,2027-01-05,2,x,y")
   expect items["tape"].sales.size == 1 and items["tape"].safety_stock is none
 }
 
@@ -303,9 +309,9 @@ const used_columns: [Str] = [
 // Reads all three files, with a copy of the column `name` under each of `headings` in its place.
 fn read_under(name: Str, headings: [Text]) -> Items {
   files = [
-    ("{header.trim()},safety_stock", "tape,1,2,3,4,5,6"),
-    ("sku,date,sold", "tape,2027-01-05,7"),
-    ("sku,due,quantity", "tape,2027-01-09,8"),
+    (safety_header, "tape,1,2,3,4,5,6"),
+    (sales_header, "tape,2027-01-05,7"),
+    (deliveries_header, "tape,2027-01-09,8"),
   ]
 
   var texts = List<Text>()

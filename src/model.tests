@@ -2,7 +2,7 @@
 // The model shares no code with the program, and finds each figure by search.
 import random { Rng }
 import server/scenarios { CommandResult, run_command, write_file }
-import ./helpers { Few, on_day }
+import ./helpers { Few, deliveries_header, on_day, safety_header, sales_header }
 import ./main
 
 type Small = Int where 0 <= it <= 9
@@ -401,9 +401,9 @@ fn write_files(products: [Product]) {
 
   rng.shuffle(edit sales)
   rng.shuffle(edit deliveries)
-  write_file("items", "sku,on_hand,lead_days,pack_size,minimum,shelf_space,safety_stock\n{items}")
-  write_file("sales", "sku,date,sold\n{sales.join("")}")
-  write_file("deliveries", "sku,due,quantity\n{deliveries.join("")}")
+  write_file("items", "{safety_header}\n{items}")
+  write_file("sales", "{sales_header}\n{sales.join("")}")
+  write_file("deliveries", "{deliveries_header}\n{deliveries.join("")}")
 }
 
 // The model leaves out only the spaces that line things up, which the sample's test checks.
