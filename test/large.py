@@ -20,8 +20,7 @@ def report_on(today, items, sales, deliveries, *options):
     return subprocess.check_output([*command, *options], text=True, timeout=60)
 
 
-def table_rows(today, items, sales, deliveries, *options):
-    report = report_on(today, items, sales, deliveries, *options)
+def table_rows(report):
     return [line.split() for line in report.split("\n\n")[1].splitlines()[1:]]
 
 
@@ -29,12 +28,13 @@ def many_items():
     today = date(2027, 1, 6)
     skus = [f"item{n}" for n in range(10_000)]
     dates = [str(today - timedelta(days)) for days in range(1, 101)]
-    rows = table_rows(
+    report = report_on(
         today,
         [f"{sku},20,3,10,0,100" for sku in skus],
         [f"{sku},{day},5" for day in dates for sku in skus],
         [f"{sku},2027-01-14,50" for sku in skus],
     )
+    rows = table_rows(report)
     assert rows == [[sku, "2027-01-15", "50", "0", "20", "2", "2027-01-10", "-"] for sku in skus]
 
 
@@ -67,12 +67,13 @@ def placeholder_dates():
         ([], ["0", "0", "0", "0", "-", "-"]),
     ]
     items = {f"item{n}": kinds[n % 3] for n in range(10_000)}
-    rows = table_rows(
+    report = report_on(
         today,
         [f"{sku},0,3,12,24,100" for sku in items],
         [f"{sku},{today - timedelta(back)},1" for sku in items for back in items[sku][0]],
         [f"{sku},{date.max},100" for sku in items],
     )
+    rows = table_rows(report)
     assert rows == [[sku, "2027-01-15", *cells] for sku, (_, cells) in items.items()]
 
 
@@ -89,7 +90,7 @@ def placeholder_dates_with_safety_stock():
         "--safety-stock",
         "20",
     )
-    rows = [line.split() for line in report.split("\n\n")[1].splitlines()[1:]]
+    rows = table_rows(report)
     assert [row[5] for row in rows] == [order for _, order in items.values()]
     assert report.count("LOW") == report.count("no room for the 90 due on 9999-12-31") == 3333
 
@@ -100,13 +101,14 @@ def largest_safety_stocks():
     days = (date.max - today).days + 1
     auto = isqrt(4 * 28 * (TRILLION // 2) ** 2 * days // 21) + 1
     for value, units in [("auto", auto), ("365d", 365 * TRILLION // 2), (str(TRILLION), TRILLION)]:
-        [row] = table_rows(
+        report = report_on(
             today,
             [f"x,0,0,1,0,{TRILLION}"],
             [f"x,{today - timedelta(back)},{TRILLION}" for back in range(1, 15)],
             [],
             *["--review-days", str(days), "--safety-stock", value],
         )
+        [row] = table_rows(report)
         demand = str(days * TRILLION // 2)
         assert row[2:6] == [demand, str(units), demand, str(TRILLION)], row
 
@@ -115,7 +117,7 @@ def largest_numbers():
     """A trillion units a day, with a plan that ends on the calendar's last day."""
     today = date(1, 1, 29)
     days = (date.max - today).days + 1
-    rows = table_rows(
+    report = report_on(
         today,
         [f"x,{TRILLION},{days - 7},{TRILLION},{TRILLION},{TRILLION}"],
         [f"x,{today - timedelta(back)},{TRILLION}" for back in range(1, 29)],
@@ -123,6 +125,7 @@ def largest_numbers():
     )
     demand = days * TRILLION
     quantities = [str(n) for n in [demand, demand - 2 * TRILLION, TRILLION, 1]]
+    rows = table_rows(report)
     assert rows == [["x", "9999-12-31", *quantities, "0001-01-30", "0001-01-30"]], rows
 
 
