@@ -1,20 +1,21 @@
 # Reorder Quantity Rewrite
-Suggests a stockroom's purchase orders, beside those of its old formula, and explains each one that
-changes.
+This command tells a stockroom's buyer how much of each item to order today.
 
-The old Python module, legacy/stockroom.py, forecasts demand from each weekday's average over the
-last four weeks. Its formula counts every outstanding delivery as though it were on the shelf. This
-command calls that module for the forecast and the old order. It then follows each item's stock day
-by day, and suggests the smallest order that meets demand and keeps any safety stock, or comes closest
-to that, within the pack size, the supplier's minimum and the shelf space.
+The stockroom's old Python module, legacy/stockroom.py, forecasts demand from each weekday's average
+over the last four weeks. But its reorder formula counts every outstanding delivery as though it were
+already on the shelf. This command keeps the forecast, follows each item's stock day by day, and
+suggests the smallest order that meets demand, or comes closest to it, within the pack size, the
+supplier's minimum and the shelf space. It prints each new order beside the old one, explains any
+difference, and says when the item would run short.
 
 ## Running it
-Building needs Python 3.11 or later and a C compiler. Keep the whole of out/ together.
+Building needs Python 3.11 or later and a C compiler. If you move the program, keep the whole of out/
+together.
 
     stet release -o out/reorder
     out/reorder sample/items.csv sample/sales.csv sample/deliveries.csv --today 2027-01-06
 
-That prints:
+That prints this report:
 
     Orders for 2027-01-06
 
@@ -44,92 +45,85 @@ That prints:
     labels
       OVERDUE: 20 due on 2027-01-04, not counted until it has a new date.
 
-**Through** is the last day that today's order has to cover, and **Forecast** is the demand up to
-then. **Runs short** is the first day that's short if nothing is ordered, and **Still short** is the
-first with the new order. A dash means none up to that last day.
+### The files
+The command takes three CSV files, in this order. Each begins with a header that names its columns.
 
-The report also warns of what the buyer may want to ring a supplier about. A SHORT line names the
-delivery that takes the room, if a larger order would fit when it came, and two other lines tell of
-a shelf that's too full:
-
-    SHORT by 5 on 2027-01-12. A larger order would leave no room for the 60 due on 2027-01-14.
-    OVERFULL by 450 on 2027-01-06, with the 500 due that day.
-    If what's overdue comes, the shelf could be overfull by 35 on 2027-01-06.
-
-An overdue delivery has its own reason for a changed order, which any later ones follow:
-
-    +30 for not counting what's overdue: 20 due on 2027-01-04; and for demand that comes before these deliveries: 50 due on 2027-01-14
-
-The files can't tell lost sales from no demand. So this is an item's last note if it has none on hand,
-has shelf space above 0, and sold nothing on at least one of the 28 days before today:
-
-    EMPTY: none on hand, and no sales on 28 of the last 28 days, so the forecast may be too low.
-
-Each of these that applies goes under the title, in this order. They go by the sales of all the items.
-
-| WARNING | When |
-|-|-|
-| no sales are dated before today, so every forecast is 0. | No row is dated before today |
-| the sales stop at 2026-12-29, so forecasts may be too low. | The latest row before today, even with 0 sold, is more than 7 days before it |
-| the sales only start at 2026-12-10, so forecasts may be too low. | The earliest row before today, even with 0 sold, is fewer than 28 days before it |
-| sales dated after today, up to 2027-12-31, are not counted. | A sale above 0 is dated after today. The latest such date is given |
-
-`--today` is the machine's date unless you give it. `--review-days` is the number of days until the
-next order, 7 by default. The command exits with 0 after a report, even one with shortages or
-warnings, with 1 for bad input, and with 2 for a bad option.
-
-| CSV file | Columns | A row is |
+| File | Columns | Each row is |
 |-|-|-|
-| Items | sku, on_hand, lead_days, pack_size, minimum, shelf_space, and optionally safety_stock | an item, with its stock before today's deliveries and sales |
+| Items | sku, on_hand, lead_days, pack_size, minimum, shelf_space, and optionally safety_stock | an item |
 | Sales | sku, date, sold | a past sale, or a day's total |
 | Deliveries | sku, due, quantity | a delivery that hasn't come yet |
 
+An item's `sku` is its name in all three files, `on_hand` is its stock before today's deliveries and
+sales, and `lead_days` is how long an order takes to come. Every quantity is a whole number of units,
+including the minimum and the shelf space. Dates are written like 2027-01-06.
+
 Headings are matched regardless of letter case, spaces, hyphens and underscores, so `Safety Stock` is
-`safety_stock`. Two that match the same one of a file's columns stop the run. Any other is ignored.
+`safety_stock`. Two headings for the same one of a file's columns stop the run, and any other heading
+is ignored. A bad row stops the run too, with a message that names its file and line.
 
-A row is one line. In any of the three files, a quoted cell that isn't closed on its own line stops
-the run, and the message names the file and that line. So a lone `"` can't be used as a ditto mark.
-A line after the header that has only commas and spaces is skipped.
-
-Every quantity is a whole number of units, including the minimum and the shelf space. NOTES.md has
-the finer rules.
-
-### Safety stock
-An item's `safety_stock` cell says how much to keep in hand. `--safety-stock VALUE` sets it for items
-with no such cell or a blank one, and is 0 by default.
-
-| Value | Keeps |
+### The options
+| Option | What it does |
 |-|-|
-| `12` | that many units, from 0 to a trillion |
-| `3d` | that many days, from 0 to 365: the sales in the 28 days before today, times the days, over 28, rounded up |
-| `auto` | more for uneven sellers. Take each of those 28 days' sales less its weekday's average. Add up the squares, divide by 21 and multiply by the days in the plan. Double the square root, and round up |
+| `--today DATE` | It sets the day of the order, which is otherwise the machine's date. |
+| `--review-days N` | It sets the number of days until the next order, which is otherwise 7. |
+| `--safety-stock VALUE` | It sets the safety stock of each item that has none of its own, which is otherwise 0. |
+| `--orders-only` | It leaves out the items that need no attention, and counts them in a "Not shown" line. |
 
-If the option is given or any cell is filled, the table has a **Safety** column, in units. The order
-aims to have that much left at the close of each *watched day*, from its arrival to **Through**. The
-shelf and later deliveries still win, and nothing is ordered just for a dip that listed deliveries
-restore by the last day. Either way, a LOW line gives the lowest close:
+With `--orders-only`, an item is left out if it has nothing to order and no notes other than OVERDUE
+lines. So use the full report to chase deliveries.
 
-    boxes
-      Changed from 70 to 74:
-         +20 to keep a safety stock of 20
-         -16 to fit the shelf, which has room for 74
-      LOW: down to 4 on 2027-01-14, under the safety stock of 20. The shelf has no room for a larger order.
+A **safety stock** is stock to keep in hand, in case an item sells more than was forecast. The order
+aims to have that much left at the end of each day that it covers. The shelf space and later deliveries
+still come first, and nothing is ordered just for a dip that listed deliveries restore by the last day.
+You can give it in three ways, in the option or in an item's `safety_stock` cell:
+- Write a number of units, such as `12`, if you know how many you want, even of an item that never sells.
+- Write a number of days, such as `3d`, to keep more of items that sell faster. That is multiplied by the
+  average day's sales over the 28 days before today, and rounded up.
+- Write `auto` to keep more of items whose sales vary from week to week, and none of steady ones. It
+  takes each of those 28 days' sales less its weekday's average, adds up the squares, divides by 21 and
+  multiplies by the lead days plus the review days. It then doubles the square root, and rounds up.
 
-    tape
-      LOW: down to 5 on 2027-01-09, under the safety stock of 20. Listed deliveries restore it.
+### Reading the report
+Today's order has to last until the next one could arrive. The days from today until then are the
+item's *plan*, and **Through** is the last of them. **Forecast** is the demand during the plan. **Old**
+is the old formula's order, and **New** and **Packs** are the one to place. **Runs short** is the first
+day that's short if nothing is ordered, and **Still short** is the first with the new order. A dash
+means that no day of the plan is short. If the option or any cell gives a safety stock, even 0, a
+**Safety** column shows it in units.
 
-### Just the orders
-`--orders-only` leaves out the items whose **New** is 0, with their notes, and counts them under the
-title, after any WARNING:
+Below the table, an item has any of these notes that apply.
 
-    Not shown: 3 items with nothing to order.
+| Note | What it means |
+|-|-|
+| Changed from | The order differs from the old one, for reasons that add up to the difference. |
+| SHORT | Some demand can't be met. The line blames the lead time, the shelf, or a later delivery that needs the room. |
+| LOW | The item falls under its safety stock once the order could have come. The line says how far, and why. |
+| OVERFULL | A delivery that's due during the plan leaves more than the shelf can hold. |
+| OVERDUE | A delivery was due before today, and isn't counted until you give it a new date. |
+| If what's overdue comes | The overdue deliveries could overfill the shelf if they turn up after all. |
+| EMPTY | The item has shelf space but none on hand, and sold nothing on at least one of the 28 days before today. It may have lost sales, so its forecast may be too low. |
 
-An item with nothing to order is still shown, and isn't counted, if its order changed, it runs short
-or low, a delivery could overfill its shelf, or it has an EMPTY line, since those are always reported.
-An OVERDUE line alone doesn't keep an item, so use the full report to chase deliveries. The Safety
-column and each WARNING go by all the items, and a bad row of any item stops the run.
+If the sales file as a whole looks incomplete, these WARNINGs go under the title, in this order.
 
-## Limits
+| The WARNING says | It's printed when |
+|-|-|
+| no sales are dated before today | No row is dated before today. |
+| the sales stop at DATE | The latest row before today, even with 0 sold, is more than 7 days old. |
+| the sales only start at DATE | The earliest row before today, even with 0 sold, is fewer than 28 days old. |
+| sales dated after today, up to DATE | A sale above 0 is dated after today, and so isn't counted. |
+
+NOTES.md has the finer rules.
+
+### Exit codes
+| Code | What happened |
+|-|-|
+| 0 | It printed the help or a report, even one with shortages or WARNINGs. |
+| 1 | A file was bad or unreadable, a plan ran past the year 9999, the machine's date couldn't be told, the old module raised an error, or the report couldn't be written. |
+| 2 | The command line was wrong, or Python couldn't start. |
+| 101 | Python died during a call, or the program met a bug of its own. |
+
+### Limits
 - **Running out lowers later forecasts,** since a day with an empty shelf counts as a day with no
   demand. The next order is then smaller, and the item may run out again. A safety stock of `auto`
   softens that. The EMPTY line only appears while there's none on hand.
@@ -139,81 +133,48 @@ column and each WARNING go by all the items, and a bad row of any item stops the
 - **A pasted row of sales or deliveries counts twice,** since rows for one item and date are added up.
 - **A delivery that came but is still listed counts twice,** once on hand and once as due. After its
   date has passed it's OVERDUE, and only the old formula counts it again.
-- **Placeholder dates and lead times are taken literally, and can be slow.** A delivery that's due on
-  9999-12-31 keeps its shelf space, and a lead time of 99999 is planned day by day.
+- **Placeholder dates and lead times are taken literally, and can be slow.** A lead time of 99999 is
+  planned day by day. A delivery that's due on 9999-12-31 keeps its shelf space, which can cost two or
+  three seconds for an item whose order would take centuries to sell.
+- **Large files take time and memory.** A year of daily sales for 50,000 items (18 million rows) takes
+  about 30 seconds and 2.1 GB.
 
 ## What's proved
-These hold for any items that were read and any answers from the old module, on every run that prints
-a report. They take demand to be as forecast, and leave out overdue deliveries unless they say
-otherwise. The *plan* is the days from today to **Through**, and its *watched days* are those from the
-order's arrival on. A day *closes* with what's left after its demand. An order is *permitted* if the
-supplier would sell it and the shelf has room for it, as the first two rules below say.
+The three rules of SPEC.md are proved:
+1. Every new order is a whole number of packs, and is either zero or at least the supplier's minimum.
+2. Neither a delivery nor the new order ever covers demand dated before it arrives.
+3. A shortage during the plan that no permitted order can prevent is always reported, since every day
+   that's still short is within the dates of a SHORT line.
 
-The order:
-- The new quantity is a whole number of packs, and is zero or at least the supplier's minimum.
-- It adds nothing to a shelf beyond its space, on any day, even after the plan.
-- A delivery counts from the date that it's due. It never covers earlier demand, and nor does the
-  new order.
-- No permitted order leaves less shortage on any day of the plan, so a safety stock never adds to one.
-- Nothing is ordered if, with no order, no watched day is short and the last closes with at least the
-  safety stock. Any dip under it before then is a *passing dip*.
-- In every other case, the order keeps each watched day from being short or closing under the safety
-  stock. If no permitted order can, it's the largest permitted one.
-- Each smaller permitted order leaves some watched day shorter, or further under the safety stock.
-- The safety stock is the item's own, or else the option's, or else 0, and comes to exactly the units
-  that the table above says.
-- The forecast and the old order are the old module's answers, unchanged. It's asked about the item's
-  own sales, stock and deliveries, overdue ones too, and its formula is given just the plan's days.
-- Once the files are read, an item is refused only if the old module fails or the plan would run past
-  the year 9999.
+An order is *permitted* if it keeps the first rule and adds nothing to the shelf beyond its space. The
+*watched days* run from its arrival to the end of the plan. The proofs hold for any items that were read
+and any answers from the old module, on every run that prints a report. They take demand to be as
+forecast, and leave out overdue deliveries unless they say otherwise.
 
-What's printed:
-- The report is all that goes to standard output. Its table is made from one row for each item
-  that's shown, in order, with the right figure or date in each column. It has the Safety column just
-  when `--safety-stock` is given or an item, shown or not, has its own value.
-- Without `--orders-only`, every item is shown. With it, an item is shown just when it has something
-  to order, its order changed, a day of the plan is short, a watched day closes under its safety
-  stock, a delivery, even an overdue one, could overfill its shelf during the plan, or it has an
-  EMPTY line. So an item that's left out is never short during the plan, whether or not what's overdue
-  turns up. And if it has shelf space but none on hand, it sold something on each of the last 28 days.
-- An item that's shown has the same figures and notes with `--orders-only` as without. Every item is
-  either in the table or in the "Not shown" count, and never in both. That line is printed just when
-  the count isn't 0.
-- Each day of the plan that's still short is within the dates of a SHORT line in the item's notes.
-  That line has the right total, number of days, and first and last dates. So every shortage in the
-  plan that no permitted order can prevent is reported.
-- That line ends with a true cause. It blames the lead time only for days before an order could
-  arrive, and the shelf or a delivery only if no larger order is permitted. It blames the shelf if
-  the next larger order wouldn't fit on arrival, and otherwise names the delivery that's due on the
-  first morning when it wouldn't.
-- If a watched day closes under the safety stock, the item has a LOW line, with the lowest close and
-  its earliest date. It says that deliveries restore it only for a passing dip, with a later delivery
-  due in the plan. Otherwise no larger order is permitted, and it blames the shelf or a delivery as a
-  SHORT line does.
-- Each day of the plan on which a delivery is due and the shelf is overfull has its OVERFULL line,
-  with the right figures.
-- If an item's overdue deliveries wouldn't all fit on the plan's fullest morning, a line says so,
-  with the right excess and the earliest such date. So whichever of them turn up, and whenever, no
-  delivery overfills the shelf during the plan unless the item has one of these two warnings.
-- An item's notes have an EMPTY line just when it has none on hand, has shelf space, and sold nothing
-  on at least one of the 28 days before today. There's only one, it's last, and its count is right.
-- Each WARNING is under the title just when the table above says, in that order and with the right
-  date, with or without `--orders-only`.
-- Each overdue delivery of an item that's shown has its OVERDUE line, and each order that changes has
-  its "Changed from" line.
+These things are also proved about the order:
+- It's permitted, even counting deliveries after the plan, and no permitted order leaves less shortage on
+  any day of the plan.
+- Nothing is ordered if, with no order, no watched day is short and the last ends with at least the
+  safety stock. Otherwise the order is the smallest permitted one that keeps every watched day from being
+  short or ending under the safety stock, or the largest if none does.
+- The safety stock is the item's own, or else the option's, and comes to the units described above.
+- The forecast and the old order are the old module's answers about that item, unchanged. An item is
+  refused only if that module fails or the plan would run past the year 9999.
 
-The reasons, before they're put into words:
-- An order has reasons just when it changes, and their amounts add up to the change. Each reason that's
-  given is given once, with the right amount. The safety stock, the minimum, the packs and the shelf
-  are named only if they apply. That two reasons which cancel out are both given is only tested.
-- The safety stock's amount is the fewest units that keep it, less the fewest that meet the watched
-  days' demand. A passing dip has none.
-- The room that the shelf is said to have is the most units that would fit, whatever the packs and the
-  minimum.
-- If an item would run short with no order, the deliveries that are called late are just those that
-  are overdue or due after its last short day.
-- A delivery is only blamed for demand that comes before it if, with no order, some day from today on
-  is short before it's due. So an overdue one never is.
+These are proved about the report:
+- Nothing else but the help goes to standard output. Each item that's shown has one row, in order, with
+  the right figures and dates.
+- The Safety column, each WARNING and an item's EMPTY line appear just when this page says, with the
+  right dates and counts.
+- An item that's shown never lacks any other note that applies to it. The first line of each has the
+  right figures and dates, and a SHORT or LOW line gives a true cause.
+- An order has reasons just when it changes. Each is given once, with the right amount, and they add up
+  to the change. The safety stock, the minimum, the packs and the shelf are named only if they apply. A
+  delivery is blamed for earlier demand only if, with no order, some day before it is short.
+- `--orders-only` leaves out just the items that need neither an order nor any note but OVERDUE. It
+  counts them exactly, and changes no other item's figures or notes.
+- Whether or not overdue deliveries turn up, an item that's left out is never short during the plan, and
+  no delivery overfills a shelf during the plan unless the item's notes warn of an overfull shelf.
 
 ### Where the proofs stop
 - **After the plan,** it's only proved that the order fits, and which delivery a larger one would
@@ -224,25 +185,20 @@ The reasons, before they're put into words:
   which delivery is in the way, are proved only if the old module forecasts no later demand either.
   That it doesn't is only tested.
 - **If an overdue delivery turns up,** it's proved that no day is shorter than was reported, and that
-  the shelf is fuller by at most that delivery. The shelf may then be overfull, as the report
-  warns for the days of the plan, and the order may be more than was needed.
+  the shelf is fuller by at most that delivery. The shelf may then be overfull, and the order may be
+  more than was needed.
 
 ## What's only tested
-- The Python module, and passing values to it and back. The length and range of each answer are
-  checked on every call.
-- Reading the files, the options and the machine's date, including the headings and a safety stock's
-  value, and that each line after a header is one row, or has no data, or stops the run.
-- The exit codes.
-- Printing the reasons, with the figures and deliveries that they name.
-- That the notes have no other lines, the order of their lines, and the table's headings and layout.
-- The words after the count in the "Not shown" line, and the closing words of an EMPTY line or a WARNING.
-- That an item's notes are headed by its name, and that it looks the same as in the table.
-- That late deliveries are blamed only when there are some, which depends on the old formula.
-- That no sum overflows, which is also checked as the program runs.
-- That a far-off due date usually costs no time. An item is followed past the plan only while its
-  order may still be on the shelf. If that would take centuries to sell, it can cost two or three
-  seconds for each such item. An item that never sells takes no longer than any other.
+- The Python module is tested, as is passing values to it and back. The length and range of each answer
+  are checked on every call.
+- Reading the files, the options and the machine's date is tested, and so are the exit codes for a
+  report, bad input and a bad option. Those for Python failing to start or dying were only tried by hand.
+- Printing the reasons is tested, with the figures and deliveries that they name. So is that two reasons
+  which cancel out are both given, and that late deliveries are blamed only when there are some.
+- The layout is tested, including the table's headings, the name above an item's notes, their order, that
+  there are no other notes, and the closing words of the OVERDUE, EMPTY, WARNING and "Not shown" lines.
+- Tests show that no sum overflows, which is also checked as the program runs, and that a far-off due
+  date usually costs no time.
 
-A model that tries every order writes whole reports, for up to 100 items, and the command's have to
-match them word for word. By hand, 50,000 items with a year of daily sales (18 million rows) took about 33
-seconds and 2.1 GB, with or without safety stocks.
+A model that tries every order also writes whole reports, for up to 100 items, and the command's have
+to match them word for word.
