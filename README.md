@@ -102,7 +102,7 @@ Below the table, an item has any of these notes that apply.
 | OVERFULL | A delivery that's due during the plan leaves more than the shelf can hold. |
 | OVERDUE | A delivery was due before today, and isn't counted until you give it a new date. |
 | If what's overdue comes | The overdue deliveries could overfill the shelf if they turn up after all. |
-| EMPTY | The item has shelf space but none on hand, and sold nothing on at least one of the 28 days before today. It may have lost sales, so its forecast may be too low. |
+| EMPTY | The item has shelf space but none on hand, and sold nothing on at least one of the 28 days before today. The line counts those days, since lost sales would have lowered its forecast. |
 
 If the sales file as a whole looks incomplete, these WARNINGs go under the title, in this order.
 
@@ -111,7 +111,7 @@ If the sales file as a whole looks incomplete, these WARNINGs go under the title
 | no sales are dated before today | No row is dated before today. |
 | the sales stop at DATE | The latest row before today, even with 0 sold, is more than 7 days old. |
 | the sales only start at DATE | The earliest row before today, even with 0 sold, is fewer than 28 days old. |
-| sales dated after today, up to DATE | A sale above 0 is dated after today, and so isn't counted. |
+| sales dated after today, up to DATE | A sale above 0 is dated after today, and so isn't counted. DATE is the latest. |
 
 NOTES.md has the finer rules.
 
@@ -162,8 +162,8 @@ These things are also proved about the order:
   refused only if that module fails or the plan would run past the year 9999.
 
 These are proved about the report:
-- Nothing else but the help goes to standard output. Each item that's shown has one row, in order, with
-  the right figures and dates.
+- Only the report or the help goes to standard output. Each item that's shown has one row, in order,
+  with the right figures and dates.
 - The Safety column, each WARNING and an item's EMPTY line appear just when this page says, with the
   right dates and counts.
 - An item that's shown never lacks any other note that applies to it. The first line of each has the
