@@ -77,6 +77,7 @@ after its demand. Rules 3 to 5, 10 and 11 take demand to be as forecast.
 - Spaces around a cell are dropped. SKUs have to match exactly.
 - Bad rows include a repeated item, a negative quantity, a sale or a delivery of an item that isn't
   listed, and a row with fewer cells than its header. There's no report after one.
+- A delivery of 0 is ignored, so it's never OVERDUE, though its item still has to be listed.
 - A quoted cell has to be closed on its own line, so a lone `"` can't be used as a ditto mark.
 - A line after the header that has only commas and spaces is skipped, and still counts in line
   numbers. A tab counts as a space, here and around a cell. Before the header, only a blank line is
