@@ -165,6 +165,7 @@ pub proof fn nothing_left_out_runs_short(report: Report, at: Size, actual: Outlo
 
   claim shortage_on(actual, 0, day) == 0
 
+  // A short day would have kept the item in the report, and more deliveries make no day shorter.
   overdue_deliveries_hide_no_shortage(actual, report.entries[at].advice.outlook, 0, day)
 }
 
